@@ -1,0 +1,93 @@
+// Decides which recovery has the probe. Its list of runs is what the console draws, so the rules
+// are stated about that list.
+import ./alarms { Alarm }
+import ./monitor { Wait }
+
+// `wait` is what the monitor was set to when it tripped.
+pub data Trip { alarm: Alarm, at: Int, wait: Wait }
+
+// A run has the probe from `start` up to, but not including, `end`. Until it's interrupted, `end`
+// is when it's due to finish.
+pub data Run { trip: Trip, start: Int, end: Int }
+
+pub fn Run.priority(self) -> Int { @trip.alarm.priority }
+
+pub fn Run.was_interrupted(self) -> Bool { @end < @start + @trip.alarm.length }
+
+pub type Sequencer {
+  pub readonly now: Int = 0,
+  pub readonly runs: List<Run> = [],
+  // Trips that haven't had their turn, oldest first.
+  pub readonly waiting: List<Trip> = [],
+}
+  // Only one recovery runs at a time.
+  claim every later in 0..@runs.size {
+    every earlier in 0..later { @runs[earlier].end <= @runs[later].start }
+  }
+  // A recovery runs for its whole length, unless one of higher priority takes over that second.
+  claim every i, run in @runs {
+    if run.was_interrupted() {
+      i + 1 < @runs.size
+        and @runs[i + 1].start == run.end
+        and @runs[i + 1].priority() > run.priority()
+    }
+  }
+  claim every run in @runs { run.start < run.end <= run.start + run.trip.alarm.length }
+  // No recovery starts before its trip.
+  claim every run in @runs { run.trip.at <= run.start < @now }
+  claim every trip in @waiting { trip.at <= @now }
+
+pub fn Sequencer.new() -> Sequencer { Sequencer {} }
+
+// The run that has the probe at `second`, which is this one or the one just past.
+pub fn Sequencer.running_at(self, second: Int) -> Run? {
+  last = try @runs.last()
+  if last.end > second { last } else { none }
+}
+
+pub fn Sequencer.is_answering(self, alarm: Alarm) -> Bool {
+  @running_at(@now)?.trip.alarm == alarm or @waiting.any(trip => trip.alarm == alarm)
+}
+
+pub fn Sequencer.request(edit self, alarm: Alarm, wait: Wait) {
+  @waiting.push(Trip { alarm, at: @now, wait })
+}
+
+// Drops a trip that's waiting. A recovery that has started carries on.
+pub fn Sequencer.withdraw(edit self, alarm: Alarm) { @waiting.retain(trip => trip.alarm != alarm) }
+
+// Gives this second to the recovery that deserves it, and moves on to the next second.
+pub fn Sequencer.dispatch(edit self) {
+  // A trip is never kept waiting by an idle probe, or by a recovery that it outranks.
+  claim every trip in @waiting {
+    @running_at(old @now) is some(run) and run.priority() >= trip.alarm.priority
+  }
+
+  // No trip is lost or answered twice.
+  claim is_permutation(@trips(), (old self).trips())
+
+  if most_urgent(@waiting) is some(next) and @may_start(@waiting[next].alarm) {
+    trip = @waiting.remove(next)
+    if @runs.size > 0 {
+      edit last = @runs[@runs.size - 1]
+      last.end = min(last.end, @now)
+    }
+
+    @runs.push(Run { trip, start: @now, end: @now + trip.alarm.length })
+  }
+
+  @now += 1
+}
+
+spec fn Sequencer.trips(self) -> [Trip] { @runs.map(run => run.trip) + @waiting }
+
+fn Sequencer.may_start(self, alarm: Alarm) -> Bool {
+  running = @running_at(@now) else return true
+  alarm.priority > running.priority()
+}
+
+// Of two trips with the same priority, the older goes first.
+fn most_urgent(waiting: [Trip]) -> Size? {
+  highest = try waiting.map(trip => trip.alarm.priority).max()
+  waiting.find_where(trip => trip.alarm.priority == highest)
+}
