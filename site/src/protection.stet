@@ -1,0 +1,81 @@
+// The probe's fault protection: monitors, the sequencer and the pairs, working together. It's told
+// only which readings are bad, and answers with what to do to the hardware.
+import ./alarms { Action, Alarm, steps_of }
+import ./equipment { Kind, Unit }
+import ./monitor { Monitor, Wait }
+import ./pair { Pair }
+import ./sequencer { Sequencer, Trip }
+
+// What a step of a recovery came to. A unit is `kept` when it was to be marked failed, but is the
+// last of its pair.
+pub type Deed = switched_off(Kind) | switched_on(Unit) | swept | marked(Unit) | kept(Unit)
+
+pub type Protection {
+  pub readonly monitors: [Monitor; 5],
+  pub readonly pairs: [Pair; 3],
+  pub readonly sequencer: Sequencer,
+}
+  claim every monitor in @monitors { monitor.readings.size == @sequencer.now }
+  // Every recovery, whether it has started or is waiting, follows a full run of bad readings.
+  claim every run in @sequencer.runs {
+    is_earned(run.trip, @monitors[Int(run.trip.alarm)].readings)
+  }
+  claim every trip in @sequencer.waiting { is_earned(trip, @monitors[Int(trip.alarm)].readings) }
+
+spec fn is_earned(trip: Trip, readings: [Bool]) -> Bool {
+  trip.wait - 1 <= trip.at < readings.size
+    and every second in trip.at - trip.wait + 1..=trip.at { readings[second] }
+}
+
+pub fn Protection.new() -> Protection {
+  var monitors = [Monitor(1); 5]
+  for alarm in Alarm.all { monitors[Int(alarm)].setting.wait = alarm.usual_wait }
+  Protection { monitors, pairs: [Pair(); 3], sequencer: Sequencer() }
+}
+
+// Runs one second, in which the readings of the alarms in `bad` are out of limits.
+pub fn Protection.tick(edit self, bad: [Alarm]) -> Deed? {
+  claim every alarm: Alarm {
+    @monitors[Int(alarm)].readings == old @monitors[Int(alarm)].readings + [bad.has(alarm)]
+  }
+
+  second = @sequencer.now
+  for alarm in Alarm.all {
+    edit monitor = @monitors[Int(alarm)]
+    if monitor.observe(bad.has(alarm), @sequencer.is_answering(alarm)) {
+      @sequencer.request(alarm, monitor.setting.wait)
+    }
+  }
+
+  @sequencer.dispatch()
+  run = try @sequencer.running_at(second)
+  step = try steps_of(run.trip.alarm).first_where(it => run.start + it.at == second)
+  carry_out(step.action, edit @pairs)
+}
+
+fn carry_out(action: Action, edit pairs: [Pair; 3]) -> Deed {
+  match action {
+    :switch_off(kind) => :switched_off(kind)
+    :switch_on(kind) => :switched_on(Unit { kind, side: pairs[Int(kind)].active })
+    :sweep => :swept
+    :retire(kind) => {
+      unit = Unit { kind, side: pairs[Int(kind)].active }
+      if pairs[Int(kind)].retire_active() { :marked(unit) } else { :kept(unit) }
+    }
+  }
+}
+
+pub fn Protection.set_wait(edit self, alarm: Alarm, wait: Wait) {
+  @monitors[Int(alarm)].setting.wait = wait
+}
+
+pub fn Protection.set_enabled(edit self, alarm: Alarm, is_enabled: Bool) {
+  claim if not is_enabled {
+    every trip in @sequencer.waiting { trip.alarm != alarm }
+  }
+
+  @monitors[Int(alarm)].set_enabled(is_enabled)
+  if not is_enabled { @sequencer.withdraw(alarm) }
+}
+
+pub fn Protection.restore(edit self, unit: Unit) { @pairs[Int(unit.kind)].restore(unit.side) }
