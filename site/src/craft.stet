@@ -1,0 +1,158 @@
+// The probe's hardware, as it really is. Its parts lean on each other: the sensor aims the dish and
+// the solar wings, the wings feed the heater, and the heater keeps the sensor from going blind.
+import ./equipment { Kind, Side, Unit }
+import ./gauges { Gauge, Readings }
+import ./protection { Deed }
+
+pub const glitch_seconds = 10
+const sweep_seconds = 8
+
+// A glitch stops a unit for a while, and passes by itself. A shorted unit works, but draws far too
+// much power, and a shorted heater also ignores its thermostat.
+pub table Fault | label: Str {
+  glitch        | "Glitch"
+  dead          | "Dead"
+  short         | "Short"
+}
+
+// Trouble from outside, which is no unit's fault.
+pub table Hazard | label: Str    | seconds: Int {
+  eclipse        | "Eclipse"     | 60
+  noise          | "Solar noise" | 15
+}
+
+// Temperatures are in tenths of a degree.
+const thermostat = 200
+const sensor_blind_below = -100
+
+// Pointing errors are in tenths of a degree.
+const best_pointing = 5
+
+// Power is in tenths of a percent of the battery, each second.
+const full_sunlight = 12
+const computer_load = 3
+const sweep_load = 6
+const short_load = 14
+
+table load_of(kind: Kind) -> Int {
+  :radio  => 2
+  :heater => 3
+  :sensor => 1
+}
+
+data Condition { lasting: Fault? = none, glitch_left: Int = 0 }
+
+pub type Craft {
+  pub readonly readings: Readings = Readings {
+    battery: 800,
+    temperature: thermostat,
+    pointing: best_pointing,
+    signal: 975,
+  },
+  // Which unit of each kind has power, if either.
+  powered: [Side?; 3] = [some(Side.a); 3],
+  conditions: [[Condition; 2]; 3] = [[Condition {}; 2]; 3],
+  hazards_left: [Int; 2] = [0; 2],
+  sweep_left: Int = 0,
+}
+
+pub fn Craft.new() -> Craft { Craft {} }
+
+pub fn Craft.is_powered(self, unit: Unit) -> Bool { @powered[Int(unit.kind)] == unit.side }
+
+pub fn Craft.is_in(self, hazard: Hazard) -> Bool { @hazards_left[Int(hazard)] > 0 }
+
+pub fn Craft.is_sweeping(self) -> Bool { @sweep_left > 0 }
+
+pub fn Craft.is_shut_down(self) -> Bool { @readings.battery == 0 }
+
+// A lasting fault is the one that counts, if the unit has a glitch as well.
+pub fn Craft.fault_of(self, unit: Unit) -> Fault? {
+  condition = @conditions[Int(unit.kind)][Int(unit.side)]
+  if condition.lasting is none and condition.glitch_left > 0 { :glitch } else { condition.lasting }
+}
+
+pub fn Craft.is_working(self, kind: Kind) -> Bool {
+  side = @powered[Int(kind)] else return false
+  condition = @conditions[Int(kind)][Int(side)]
+  is_frozen = kind == :sensor and @readings.temperature < sensor_blind_below
+  condition.lasting != Fault.dead and condition.glitch_left == 0 and not is_frozen
+}
+
+fn Craft.is_shorting(self, kind: Kind) -> Bool {
+  side = @powered[Int(kind)] else return false
+  @fault_of(Unit { kind, side }) == Fault.short
+}
+
+pub fn Craft.inject(edit self, unit: Unit, fault: Fault) {
+  edit condition = @conditions[Int(unit.kind)][Int(unit.side)]
+  if fault == :glitch { condition.glitch_left = glitch_seconds } else { condition.lasting = fault }
+}
+
+pub fn Craft.repair(edit self, unit: Unit) {
+  @conditions[Int(unit.kind)][Int(unit.side)] = Condition {}
+}
+
+pub fn Craft.enter(edit self, hazard: Hazard) { @hazards_left[Int(hazard)] = hazard.seconds }
+
+pub fn Craft.obey(edit self, deed: Deed) {
+  match deed {
+    :switched_off(kind) => @powered[Int(kind)] = none
+    :switched_on(unit) => @powered[Int(unit.kind)] = unit.side
+    :swept => @sweep_left = sweep_seconds
+    :marked(_) | :kept(_) => {}
+  }
+}
+
+// Lets one second pass.
+pub fn Craft.advance(edit self) {
+  pointing = Gauge.pointing.bounded(@next_pointing())
+  @readings = Readings {
+    battery: Gauge.battery.bounded(@readings.battery + @sunlight() - @load()),
+    temperature: Gauge.temperature.bounded(@next_temperature()),
+    pointing,
+    signal: Gauge.signal.bounded(@signal_at(pointing)),
+  }
+
+  count_down(edit @sweep_left)
+  for edit left in @hazards_left { count_down(edit left) }
+  for edit pair in @conditions {
+    for edit condition in pair { count_down(edit condition.glitch_left) }
+  }
+}
+
+fn count_down(edit seconds: Int) { seconds = max(seconds - 1, 0) }
+
+// The wings catch less light the further the probe is off target.
+fn Craft.sunlight(self) -> Int {
+  if @is_in(:eclipse) { return 0 }
+  full_sunlight - full_sunlight * @readings.pointing / Gauge.pointing.high
+}
+
+fn Craft.load(self) -> Int {
+  var total = computer_load + (if @is_sweeping() { sweep_load } else { 0 })
+  for kind in Kind.all {
+    if @powered[Int(kind)] is not none { total += load_of(kind) }
+    if @is_shorting(kind) { total += short_load }
+  }
+
+  total
+}
+
+fn Craft.next_temperature(self) -> Int {
+  now = @readings.temperature
+  if not @is_working(:heater) { return now - 11 }
+  if @is_shorting(:heater) { return now + 20 }
+  if now > thermostat { max(now - 11, thermostat) } else { min(now + 20, thermostat) }
+}
+
+fn Craft.next_pointing(self) -> Int {
+  now = @readings.pointing
+  if @is_sweeping() { return now + 12 }
+  if @is_working(:sensor) { max(now - 30, best_pointing) } else { now + 7 }
+}
+
+fn Craft.signal_at(self, pointing: Int) -> Int {
+  if not @is_working(:radio) { return 0 }
+  1000 - pointing * 5 - (if @is_in(:noise) { 700 } else { 0 })
+}
