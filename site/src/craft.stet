@@ -5,7 +5,7 @@ import ./gauges { Gauge, Readings }
 import ./protection { Deed }
 
 pub const glitch_seconds = 10
-const sweep_seconds = 8
+const sweep_seconds = 10
 
 // A glitch stops a unit for a while, and passes by itself. A shorted unit works, but draws far too
 // much power, and a shorted heater also ignores its thermostat.
@@ -23,6 +23,7 @@ pub table Hazard | label: Str    | seconds: Int {
 
 // Temperatures are in tenths of a degree.
 const thermostat = 200
+const cooling = 13
 const sensor_blind_below = -100
 
 // Pointing errors are in tenths of a degree.
@@ -32,7 +33,7 @@ const best_pointing = 5
 const full_sunlight = 12
 const computer_load = 3
 const sweep_load = 6
-const short_load = 14
+const short_load = 26
 
 table load_of(kind: Kind) -> Int {
   :radio  => 2
@@ -44,7 +45,7 @@ data Condition { lasting: Fault? = none, glitch_left: Int = 0 }
 
 pub type Craft {
   pub readonly readings: Readings = Readings {
-    battery: 800,
+    battery: 600,
     temperature: thermostat,
     pointing: best_pointing,
     signal: 975,
@@ -141,9 +142,9 @@ fn Craft.load(self) -> Int {
 
 fn Craft.next_temperature(self) -> Int {
   now = @readings.temperature
-  if not @is_working(:heater) { return now - 11 }
-  if @is_shorting(:heater) { return now + 20 }
-  if now > thermostat { max(now - 11, thermostat) } else { min(now + 20, thermostat) }
+  if not @is_working(:heater) { return now - cooling }
+  if @is_shorting(:heater) { return now + 22 }
+  if now > thermostat { max(now - cooling, thermostat) } else { min(now + 20, thermostat) }
 }
 
 fn Craft.next_pointing(self) -> Int {

@@ -33,12 +33,12 @@ test "a dead sensor lets the probe drift, until the dish and the wings are no us
 
 test "a dead heater blinds a healthy sensor" {
   craft = with_fault(:heater, :dead)
-  expect after(craft, 27).is_working(:sensor) and not after(craft, 28).is_working(:sensor)
+  expect after(craft, 23).is_working(:sensor) and not after(craft, 24).is_working(:sensor)
 }
 
 test "a shorted heater overheats and drains the battery, but only while it has power" {
   var craft = with_fault(:heater, :short)
-  expect after(craft, 10).readings.temperature == 400 and after(craft, 10).readings.battery == 690
+  expect after(craft, 10).readings.temperature == 420 and after(craft, 10).readings.battery == 370
   craft.obey(:switched_on(Unit { kind: :heater, side: :b }))
   expect after(craft, 10).readings == after(Craft(), 10).readings
 }
@@ -57,5 +57,5 @@ test "an eclipse stops the charging, and noise drowns a healthy radio" {
   craft.enter(:eclipse)
   craft.enter(:noise)
   expect after(craft, 15).readings.signal == 275 and after(craft, 16).readings.signal == 975
-  expect after(craft, 60).readings.battery == 260 and after(craft, 61).readings.battery == 263
+  expect after(craft, 60).readings.battery == 60 and after(craft, 61).readings.battery == 63
 }

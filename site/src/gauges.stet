@@ -33,7 +33,7 @@ pub type Direction = below | above
 pub data Limit { gauge: Gauge, bad: Direction, tenths: Int }
 
 pub table limit_of(alarm: Alarm) -> Limit {
-  :low_battery => Limit { gauge: :battery, bad: :below, tenths: 400 }
+  :low_battery => Limit { gauge: :battery, bad: :below, tenths: 300 }
   :too_hot     => Limit { gauge: :temperature, bad: :above, tenths: 350 }
   :too_cold    => Limit { gauge: :temperature, bad: :below, tenths: 50 }
   :off_target  => Limit { gauge: :pointing, bad: :above, tenths: 40 }
@@ -51,10 +51,10 @@ pub fn Readings.is_bad(self, alarm: Alarm) -> Bool {
 pub fn Readings.bad(self) -> List<Alarm> { Alarm.all.filter(alarm => @is_bad(alarm)) }
 
 expect Gauge.temperature.show(-5) == "−0.5 °C" and Gauge.battery.show(1000) == "100.0%"
-expect Readings { battery: 400, temperature: 50, pointing: 40, signal: 400 }.bad().is_empty()
-expect Readings { battery: 400, temperature: 350, pointing: 40, signal: 400 }.bad().is_empty()
+expect Readings { battery: 300, temperature: 50, pointing: 40, signal: 400 }.bad().is_empty()
+expect Readings { battery: 300, temperature: 350, pointing: 40, signal: 400 }.bad().is_empty()
 
-expect Readings { battery: 399, temperature: 351, pointing: 0, signal: 399 }.bad()
+expect Readings { battery: 299, temperature: 351, pointing: 0, signal: 399 }.bad()
   == [Alarm.low_battery, Alarm.too_hot, Alarm.no_signal]
 
 expect Readings { battery: 900, temperature: 49, pointing: 41, signal: 900 }.bad()
