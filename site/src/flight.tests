@@ -1,0 +1,109 @@
+import ./cases
+import ./equipment { Kind }
+
+fn runs_of(flight: Flight) -> List<Text> {
+  flight.runs.map(run => "{run.trip.alarm.name} {run.start}-{run.end}")
+}
+
+test "with nothing wrong, nothing trips" {
+  flight = fly(Script {})
+  expect flight.runs.is_empty() and flight.last_second() == 240 and not flight.ends_in_shutdown()
+}
+
+test "a radio that dies at 10 gives bad readings from 11, and the sixth trips the monitor" {
+  flight = fly(cases.script_of(:textbook))
+  expect runs_of(flight) == ["no_signal 16-30"]
+  expect flight.frames[15].monitor(:no_signal).count == 5
+  expect flight.running_at(15) is none
+    and flight.running_at(29) == 0
+    and flight.running_at(30) is none
+  expect flight.frames[23].craft.readings.bad().is_empty()
+}
+
+test "the shutdown starts from one glitch, and doesn't happen with the protection off" {
+  var script = cases.script_of(:shutdown)
+  flight = fly(script)
+  expect runs_of(flight)[..3] == ["off_target 19-35", "too_cold 35-47", "no_signal 47-56"]
+  expect flight.ends_in_shutdown() and flight.last_second() == 225
+
+  for alarm in Alarm.all { script.add(0, :set_enabled(alarm, false)) }
+  expect not fly(script).ends_in_shutdown()
+}
+
+// Every generated flight starts from one of the cases, so that there's plenty going on in it.
+fn busy_script(case: cases.Case, commands: [(Second, Command)]) -> Script {
+  var script = cases.script_of(case)
+  for (at, command) in commands { script.add(at, command) }
+  script
+}
+
+test "a command never changes the past" (
+  case: cases.Case,
+  commands: List<(Second, Command)>,
+  at: Second,
+  command: Command,
+) {
+  var script = busy_script(case, commands)
+  before = fly(script)
+  script.add(at, command)
+  after = fly(script)
+  seen = min(at, before.last_second())
+  expect after.frames[..seen] == before.frames[..seen]
+  expect after.frames[seen].craft.readings == before.frames[seen].craft.readings
+  expect after.frames[seen].deed == before.frames[seen].deed
+}
+
+// This looks back over the frames for each second, and keeps no count of its own.
+fn should_trip(flight: Flight, script: Script, alarm: Alarm, second: Second) -> Bool {
+  if second == 0 { return false }
+  first = second - script.setting_at(second - 1, alarm).wait + 1
+  if first < 1 { return false }
+  for earlier in first..=second {
+    before = flight.frames[earlier - 1]
+    is_counted = flight.frames[earlier].craft.readings.is_bad(alarm)
+      and script.setting_at(earlier - 1, alarm).is_enabled
+      and not before.waiting.any(trip => trip.alarm == alarm)
+      and not flight.runs.any(
+        run => run.trip.alarm == alarm
+          and run.start < earlier <= run.end
+          and earlier < run.start + alarm.length
+      )
+    if not is_counted { return false }
+  }
+
+  true
+}
+
+test "a monitor trips at just the seconds that its setting and its readings call for" (
+  case: cases.Case,
+  commands: List<(Second, Command)>,
+) {
+  script = busy_script(case, commands)
+  flight = fly(script)
+  for second in 0..flight.last_second() {
+    for alarm in Alarm.all {
+      setting = script.setting_at(second, alarm)
+      expect flight.frames[second].monitor(alarm).setting == setting
+
+      trips = flight.frames[second].waiting + flight.runs.map(run => run.trip)
+      has_tripped = trips.any(trip => trip.alarm == alarm and trip.at == second)
+      is_due = should_trip(flight, script, alarm, second)
+
+      // A trip leaves no trace if its monitor is switched off in the same second.
+      expect has_tripped == is_due or (is_due and not setting.is_enabled)
+    }
+  }
+}
+
+test "a unit that's marked failed never has power" (
+  case: cases.Case,
+  commands: List<(Second, Command)>,
+) {
+  for frame in fly(busy_script(case, commands)).frames {
+    for kind in Kind.all {
+      for unit in [Unit { kind, side: :a }, Unit { kind, side: :b }] {
+        expect not (frame.is_marked(unit) and frame.craft.is_powered(unit))
+      }
+    }
+  }
+}
