@@ -1,0 +1,51 @@
+// Each letter is a run: b for the battery, h hot, c cold, t off target and s for the signal.
+const letters = "bhcts"
+
+fn cycles_in(word: Str) -> List<Text> {
+  launched = word.bytes.map(letter => Alarm.all[letters.bytes.find(letter) else panic("no alarm")])
+  find_cycles(launched).map(cycle => {
+    pattern = cycle.pattern.map(alarm => "{Char(letters[Int(alarm)])}").join("")
+    "{pattern} x{cycle.laps()} at {cycle.members.map(i => "{i}").join(",")}"
+  })
+}
+
+test "a chain that doesn't repeat isn't a cycle" {
+  for word in ["", "s", "ss", "tcsbh", "bcb", "tcsbtcs"] { expect cycles_in(word).is_empty() }
+}
+
+test "two recoveries that take turns are a cycle, with any part of a lap that follows" {
+  expect cycles_in("tsbcbc") == ["bc x2 at 2,3,4,5"]
+  expect cycles_in("bcbcbcbs") == ["bc x3 at 0,1,2,3,4,5,6"]
+}
+
+test "a longer pattern is found, even with a recovery twice in it" {
+  expect cycles_in("bssbss") == ["bss x2 at 0,1,2,3,4,5"]
+}
+
+test "one recovery is a cycle on its third run, whatever comes between" {
+  expect cycles_in("ssss") == ["s x4 at 0,1,2,3"]
+  expect cycles_in("sbscs") == ["s x3 at 0,2,4"]
+}
+
+test "one cycle can give way to another" {
+  expect cycles_in("ssstctcbhbh") == ["s x3 at 0,1,2", "tc x2 at 3,4,5,6", "bh x2 at 7,8,9,10"]
+}
+
+test "every cycle really repeats, and no recovery runs three times unflagged" (
+  launched: List<Alarm>,
+) {
+  cycles = find_cycles(launched)
+  for cycle in cycles {
+    expect cycle.laps() >= (if cycle.pattern.size == 1 { 3 } else { 2 })
+    for i, member in cycle.members {
+      expect launched[member] == cycle.pattern[i % cycle.pattern.size]
+      expect cycles.count(other => other.members.has(member)) == 1
+    }
+  }
+
+  for alarm in Alarm.all {
+    if launched.count(other => other == alarm) >= 3 {
+      expect cycles.any(cycle => cycle.pattern.has(alarm))
+    }
+  }
+}
