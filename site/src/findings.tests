@@ -1,0 +1,51 @@
+import ./cases { script_of }
+import ./flight { fly }
+import ./script { Script }
+
+const radio_a = Unit { kind: :radio, side: :a }
+
+fn verdicts(script: Script) -> List<(Text, Int, Bool)> {
+  retirements(fly(script)).map(it => (it.unit.label(), it.at, it.was_healthy()))
+}
+
+test "each interruption has its victim, the run that took over, and the second" {
+  found = interruptions(fly(script_of(:shutdown))).map(it => (it.victim, it.by(), it.at))
+  expect found == [(0, 1, 35), (2, 3, 56), (5, 6, 109), (7, 8, 141), (9, 10, 169), (11, 12, 197)]
+}
+
+test "the lost probe ends up swapping its heater and shedding loads by turns" {
+  expect cycles(fly(script_of(:shutdown))).map(it => (it.pattern, it.laps()))
+    == [([:too_cold, :low_battery], 4)]
+}
+
+test "a dead unit is rightly given up" {
+  expect verdicts(script_of(:textbook)) == [("Radio A", 19, false)]
+}
+
+test "a unit is healthy if it had only a glitch, or nothing wrong at all" {
+  var script = Script {}
+  script.add(10, :inject(radio_a, :glitch))
+  expect retirements(fly(script)).map(it => (it.fault, it.was_healthy())) == [(:glitch, true)]
+  expect verdicts(script_of(:last_radio)) == [("Radio A", 24, true)]
+}
+
+test "what happens to a unit after it's marked doesn't change the verdict" {
+  var broken_later = script_of(:last_radio), mended_later = script_of(:textbook)
+  broken_later.add(24, :inject(radio_a, :dead))
+  mended_later.add(19, :repair(radio_a))
+  expect verdicts(broken_later) == [("Radio A", 24, true)]
+  expect verdicts(mended_later) == [("Radio A", 19, false)]
+}
+
+test "a restored unit stays on the list, and frees the probe to give up the dead one" {
+  var script = script_of(:last_radio)
+  script.add(50, :restore(radio_a))
+  expect retirements(fly(script)).map(it => it.restored_at) == [50, none]
+  expect verdicts(script) == [("Radio A", 24, true), ("Radio B", 62, false)]
+  expect outcome(fly(script)) == :wasteful(1)
+}
+
+test "each case ends as its briefing says" {
+  expect cases.Case.all.map(case => outcome(fly(script_of(case))))
+    == [:shut_down(225), :sound, :unsettled, :shut_down(185), :shut_down(185), :sound]
+}
