@@ -12,6 +12,25 @@ pub table Case | title: Str {
   blank        | "A quiet cruise"
 }
 
+pub fn briefing_of(case: Case) -> Text {
+  match case {
+    :shutdown => "Halcyon went dark after a ten-second sensor glitch that would have passed by "
+      + "itself. Nobody knew that its spare heater had a short. Fly it, watch each rescue set off "
+      + "the next, and then find a waiting time that saves it."
+    :textbook =>
+      "Radio A dies, one monitor trips, and the spare takes over. This is the protection "
+        + "doing just what it was built for. See what happens if you kill Radio B as well."
+    :last_radio => "A burst of solar noise gets a good radio blamed, and the spare has been dead "
+      + "since launch. It's the last radio, so the probe can never give up on it. Can you bring "
+      + "Radio A back?"
+    :long_night => "Nothing aboard is broken. A minute in shadow runs the battery low, and the "
+      + "recoveries fight over the heater until long after the Sun is back."
+    :too_patient => "To stop false alarms, someone made the cold monitor wait for twenty readings. "
+      + "Then a heater really did fail. How long could it have afforded to wait?"
+    :blank => "A healthy probe, and four quiet minutes. Pick a unit, and break it."
+  }
+}
+
 pub fn script_of(case: Case) -> Script {
   entries: List<Entry> = match case {
     :shutdown => [fault(0, :heater, :b, :short), fault(10, :sensor, :a, :glitch)]

@@ -1,0 +1,75 @@
+.console {
+  max-width: 110rem;
+  margin-inline: auto;
+  padding: 0 1.25rem 3rem;
+}
+
+main {
+  display: grid;
+  grid-template-columns: 21rem minmax(0, 1fr);
+  gap: 0.75rem;
+}
+
+main > * { grid-column: 1 / -1; }
+
+.masthead {
+  display: flex;
+  flex-wrap: wrap;
+  align-items: center;
+  gap: 0.5rem 0.75rem;
+  padding-block: 0.75rem;
+  color: var(--primary-text);
+}
+
+.masthead select { width: auto; }
+
+h1 {
+  margin: 0 0.75rem 0 0;
+  font-size: 1.25rem;
+  letter-spacing: 0.14em;
+  text-transform: uppercase;
+}
+
+h1 small {
+  margin-left: 0.75rem;
+  font-size: 0.875rem;
+  font-weight: 400;
+  letter-spacing: 0;
+  text-transform: none;
+  color: var(--muted-foreground);
+}
+
+.briefing {
+  display: flex;
+  flex-wrap: wrap;
+  align-items: center;
+  justify-content: space-between;
+  gap: 0.75rem 2rem;
+}
+
+.briefing p {
+  flex: 1 1 26rem;
+  max-width: 56rem;
+  margin: 0;
+  font-size: 1.05rem;
+}
+
+.outcome {
+  display: grid;
+  flex: 0 1 26rem;
+  padding: 0.4rem 0.9rem;
+  border-radius: var(--radius);
+  background: color-mix(in srgb, var(--tone) 14%, transparent);
+}
+
+.outcome small { color: var(--muted-foreground); }
+.outcome strong { color: var(--tone); }
+
+.flight > header {
+  display: flex;
+  flex-wrap: wrap;
+  align-items: center;
+  justify-content: space-between;
+  gap: 0.5rem 1rem;
+  padding: 0.6rem 0.9rem;
+}

@@ -1,0 +1,65 @@
+// The console's state, which is only a script and a place in time. The rest follows from those.
+import ./cases { Case, script_of }
+import ./causes { find_causes }
+import ./findings
+import ./flight { fly }
+import ./script { Command, Second }
+
+pub table Speed | seconds_a_second: Int {
+  slow          | 1
+  brisk         | 5
+  fast          | 20
+}
+
+pub var case = Case.shutdown
+pub var script = script_of(Case.shutdown)
+pub var speed = Speed.brisk
+pub var is_flying = false
+var playhead: Second = 0
+
+pub live flight = fly(@script)
+pub live causes = find_causes(@flight, @script)
+pub live outcome = findings.outcome(@flight)
+
+// A change to the script can end the flight before the playhead.
+pub live now: Second = min(@playhead, @flight.last_second())
+pub live frame = @flight.frames[@now]
+pub live has_ended = @now == @flight.last_second()
+
+task keep_flying {
+  run while @is_flying
+  restart on @speed
+
+  while not @has_ended {
+    await sleep(1s / @speed.seconds_a_second)
+    move_playhead(@now + 1)
+  }
+
+  @is_flying = false
+}
+
+fn move_playhead(second: Int) { @playhead = second.clamp(0, @flight.last_second()) }
+
+// Stops the flight at this second, or at the nearest that it has.
+pub fn go_to(second: Int) {
+  @is_flying = false
+  move_playhead(second)
+}
+
+pub fn fly_or_pause() {
+  if @has_ended and not @is_flying { @playhead = 0 }
+  @is_flying = not @is_flying
+}
+
+pub fn set_speed(chosen: Speed) { @speed = chosen }
+
+pub fn open_case(chosen: Case) {
+  @case = chosen
+  @script = script_of(chosen)
+  go_to(0)
+}
+
+// Gives a command at the playhead.
+pub fn send(command: Command) {
+  if not @has_ended { @script.add(@now, command) }
+}

@@ -1,0 +1,5 @@
+import test_tabs { BrowserTab, css }
+
+pub fn clock(tab: BrowserTab) -> Text { tab.texts(css(".clock"))[0] }
+
+pub fn outcome(tab: BrowserTab) -> Text { tab.texts(css(".outcome strong"))[0] }

@@ -1,0 +1,23 @@
+// How the console puts things into words.
+import ./findings { Outcome }
+
+pub fn clock(second: Int) -> Text { "{second / 60}:{(second % 60).zero_pad(2)}" }
+
+pub fn of_outcome(outcome: Outcome) -> Text {
+  match outcome {
+    :shut_down(at) => "Shuts down at {clock(at)}"
+    :unsettled => "Survives, but has bad readings in its last minute"
+    :wasteful(units) => "Recovers, but abandons {units.with_noun("healthy unit", "healthy units")}"
+    :sound => "Ends well, with no healthy unit abandoned"
+  }
+}
+
+// The class that gives an outcome its color.
+pub table tone_of(outcome: Outcome) -> Literal {
+  :shut_down(_) => "shut-down"
+  :unsettled    => "unsettled"
+  :wasteful(_)  => "wasteful"
+  :sound        => "sound"
+}
+
+expect clock(0) == "0:00" and clock(65) == "1:05" and clock(240) == "4:00"
