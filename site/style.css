@@ -26,3 +26,13 @@
 .unsettled { --tone: var(--caution); }
 .wasteful { --tone: #7fb2ff; }
 .sound { --tone: var(--good); }
+
+/* So does each monitor, along with its recovery. */
+.alarm-low_battery { --alarm: #f5d565; }
+.alarm-too_hot { --alarm: #ff9e64; }
+.alarm-too_cold { --alarm: #6cd4f5; }
+.alarm-off_target { --alarm: #c4a7ff; }
+.alarm-no_signal { --alarm: #7ee0a3; }
+
+h2 { margin: 0; font-size: 0.95rem; }
+h2 small { font-size: 0.8rem; font-weight: 400; color: var(--muted-foreground); }

@@ -73,3 +73,13 @@ h1 small {
   gap: 0.5rem 1rem;
   padding: 0.6rem 0.9rem;
 }
+
+/* The monitors and the timeline share these heights, so that their rows line up. */
+.lanes {
+  --above-lanes: 3.5rem;
+  --lane-height: 4.9rem;
+
+  display: grid;
+  grid-template-columns: 17rem minmax(0, 1fr);
+  border-block: 1px solid var(--border);
+}

@@ -3,6 +3,7 @@ import icons { Icon }
 import widgets/tooltips
 import ./cases { Case, briefing_of }
 import ./console
+import ./monitor_rack { MonitorRack }
 import ./transport { Transport }
 import ./wording
 
@@ -13,6 +14,9 @@ view Page() {
       <Briefing/>
       <section class="panel flight" aria-label="The flight">
         <header><Transport/></header>
+        <div class="lanes">
+          <MonitorRack/>
+        </div>
       </section>
     </main>
     <tooltips.Tooltips/>

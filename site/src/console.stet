@@ -25,6 +25,7 @@ pub live outcome = findings.outcome(@flight)
 pub live now: Second = min(@playhead, @flight.last_second())
 pub live frame = @flight.frames[@now]
 pub live has_ended = @now == @flight.last_second()
+pub live running = if @frame.craft.is_shut_down() { none } else { @flight.running_at(@now) }
 
 task keep_flying {
   run while @is_flying

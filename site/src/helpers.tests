@@ -3,3 +3,7 @@ import test_tabs { BrowserTab, css }
 pub fn clock(tab: BrowserTab) -> Text { tab.texts(css(".clock"))[0] }
 
 pub fn outcome(tab: BrowserTab) -> Text { tab.texts(css(".outcome strong"))[0] }
+
+pub fn step_forward(tab: BrowserTab, seconds: Int) {
+  for _ in 0..seconds { tab.click("Forward a second") }
+}
