@@ -2,13 +2,17 @@
 
 @palette { color: #8fb8ff; gray: cool }
 
+/* The console is dark on screen. The light colors are for paper. */
 :root {
   --font-size: 14px;
   --radius: 8px;
   --mono: ui-monospace, "SF Mono", Menlo, Consolas, "DejaVu Sans Mono", monospace;
-  --background: #070b14;
-  --card: #0e1524;
-  --popover: #162036;
+  --background: light-dark(white, #070b14);
+  --card: light-dark(white, #0e1524);
+  --popover: light-dark(white, #162036);
+  --muted: light-dark(white, #131c30);
+  --secondary: light-dark(white, #1a253d);
+  --accent: light-dark(white, #222d45);
   --border: #222d45;
   --bad: #ff6b6b;
   --caution: #ffc457;

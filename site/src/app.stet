@@ -4,6 +4,7 @@ import widgets/tooltips
 import ./cases { Case, briefing_of }
 import ./console
 import ./monitor_rack { MonitorRack }
+import ./timeline { Legend, Timeline }
 import ./transport { Transport }
 import ./wording
 
@@ -13,9 +14,10 @@ view Page() {
     <main>
       <Briefing/>
       <section class="panel flight" aria-label="The flight">
-        <header><Transport/></header>
+        <header><Transport/><Legend/></header>
         <div class="lanes">
           <MonitorRack/>
+          <Timeline/>
         </div>
       </section>
     </main>

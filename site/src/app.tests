@@ -1,20 +1,20 @@
 import test_tabs { css, open_tab, wait }
-import ./helpers { clock, outcome }
+import ./helpers { time_shown, outcome }
 
 with test_tabs
 
 test "the clock runs only while flying, at the chosen speed" {
   tab = open_tab("/")
   wait(2s)
-  expect clock(tab) == "T+0:00"
+  expect time_shown(tab) == "T+0:00"
   tab.click("Fly")
   wait(2100ms)
-  expect clock(tab) == "T+0:10"
+  expect time_shown(tab) == "T+0:10"
   tab.click("1×")
   wait(3100ms)
   tab.click("Pause")
   wait(5s)
-  expect clock(tab) == "T+0:13"
+  expect time_shown(tab) == "T+0:13"
 }
 
 test "the flight stops at the shutdown, and can be flown again" {
@@ -22,24 +22,24 @@ test "the flight stops at the shutdown, and can be flown again" {
   expect outcome(tab) == "Shuts down at 3:45" and tab.is_visible("If you change nothing more")
   tab.click("Fly")
   wait(1m)
-  expect clock(tab) == "T+3:45" and tab.is_visible("How it ended")
+  expect time_shown(tab) == "T+3:45" and tab.is_visible("How it ended")
   tab.click("Fly again")
   wait(1100ms)
-  expect clock(tab) == "T+0:05"
+  expect time_shown(tab) == "T+0:05"
 }
 
 test "stepping pauses the flight, and stays within it" {
   tab = open_tab("/")
   tab.click("Back a second")
-  expect clock(tab) == "T+0:00"
+  expect time_shown(tab) == "T+0:00"
   tab.click("Fly")
   tab.click("Forward a second")
   wait(1s)
-  expect clock(tab) == "T+0:01"
+  expect time_shown(tab) == "T+0:01"
   tab.click("Skip to the end")
   tab.click("Forward a second")
   tab.click("Back a second")
-  expect clock(tab) == "T+3:44"
+  expect time_shown(tab) == "T+3:44"
 }
 
 test "another case starts from launch, even in the middle of a flight" {
@@ -48,6 +48,6 @@ test "another case starts from launch, even in the middle of a flight" {
   wait(3s)
   tab.type("Case", "Case 2: A textbook rescue")
   wait(1s)
-  expect clock(tab) == "T+0:00" and outcome(tab) == "Ends well, with no healthy unit abandoned"
+  expect time_shown(tab) == "T+0:00" and outcome(tab) == "Ends well, with no healthy unit abandoned"
   expect tab.has_text(css(".briefing"), "Radio A dies")
 }

@@ -27,6 +27,9 @@ pub live frame = @flight.frames[@now]
 pub live has_ended = @now == @flight.last_second()
 pub live running = if @frame.craft.is_shut_down() { none } else { @flight.running_at(@now) }
 
+// The recovery that the console explains, which is the last to have started.
+pub live latest = @flight.runs.find_last_where(run => run.start <= @now)
+
 task keep_flying {
   run while @is_flying
   restart on @speed

@@ -1,6 +1,6 @@
 import test_tabs { BrowserTab, css }
 
-pub fn clock(tab: BrowserTab) -> Text { tab.texts(css(".clock"))[0] }
+pub fn time_shown(tab: BrowserTab) -> Text { tab.texts(css(".clock"))[0] }
 
 pub fn outcome(tab: BrowserTab) -> Text { tab.texts(css(".outcome strong"))[0] }
 

@@ -1,5 +1,5 @@
 import test_tabs { BrowserTab, css, open_tab, wait }
-import ./helpers { clock, outcome, step_forward }
+import ./helpers { time_shown, outcome, step_forward }
 
 with test_tabs
 
@@ -30,7 +30,7 @@ test "a longer wait, set in flight, saves the probe without stopping the clock" 
   tab.type("Off target waiting time", "7")
   expect outcome(tab) == "Ends well, with no healthy unit abandoned"
   wait(1s)
-  expect clock(tab) == "T+0:10"
+  expect time_shown(tab) == "T+0:10"
   tab.click("Back to launch")
   expect tab.value("Off target waiting time") == "4"
 }

@@ -1,7 +1,10 @@
 // How the console puts things into words.
 import ./findings { Outcome }
+import ./sequencer { Run }
 
 pub fn clock(second: Int) -> Text { "{second / 60}:{(second % 60).zero_pad(2)}" }
+
+pub fn of_run(position: Size, run: Run) -> Text { "#{position + 1} {run.trip.alarm.recovery}" }
 
 pub fn of_outcome(outcome: Outcome) -> Text {
   match outcome {

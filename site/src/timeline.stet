@@ -1,0 +1,151 @@
+// The whole flight at a glance, with a lane for each monitor. What's still to come is veiled.
+import ./alarms { Alarm }
+import ./console
+import ./findings
+import ./gauges { limit_of }
+import ./plot { across, lane_height }
+import ./script { flight_seconds }
+import ./sequencer { Run }
+import ./wording { clock }
+
+live readings = console.flight.frames.map(frame => frame.craft.readings)
+
+pub view Timeline() {
+  var is_scrubbing = false
+
+  <div class="timeline">
+    <Axis/>
+    <div class="plot">
+      for alarm in Alarm.all { <Lane alarm={alarm}/> }
+      <Links/>
+      <div
+        class="scrubber"
+        on.pointerdown={
+          @is_scrubbing = event.button == 0
+          if @is_scrubbing { console.go_to(plot.second_at(event.x, event.width)) }
+        }
+        on.pointermove={if @is_scrubbing { console.go_to(plot.second_at(event.x, event.width)) }}
+        on.pointerup={@is_scrubbing = false}
+        on.pointercancel={@is_scrubbing = false}
+      ></div>
+      for i, run in console.flight.runs key i { <RunBar position={i} run={run}/> }
+      if console.flight.ends_in_shutdown() {
+        <div class="blackout" style.left="{across(console.flight.last_second())}%">
+          <span>"Shutdown"</span>
+        </div>
+      }
+      <div class="veil" style.left="{across(console.now)}%"></div>
+      <div
+        class="readouts"
+        class.leftward={across(console.now) > 60.0}
+        style.left="{across(console.now)}%"
+      >
+        for alarm in Alarm.all { <Readout alarm={alarm}/> }
+      </div>
+    </div>
+  </div>
+}
+
+view Axis() {
+  <div class="axis">
+    for second in 30..flight_seconds by 30 {
+      <span aria-hidden="true" style.left="{across(second)}%">{clock(second)}</span>
+    }
+    <input
+      type="range"
+      aria-label="Flight time"
+      aria-valuetext={clock(console.now)}
+      min="0"
+      max={flight_seconds}
+      value={Int(console.now)}
+      on.input={console.go_to(value)}
+    />
+  </div>
+}
+
+view Lane(alarm: Alarm) {
+  live limit = plot.limit_height(alarm)
+
+  <svg
+    class="lane alarm-{alarm.name}"
+    viewBox="0 0 {flight_seconds} {lane_height}"
+    preserveAspectRatio="none"
+    aria-hidden="true"
+  >
+    <path class="bad" d={plot.bad_columns(@readings, alarm)}/>
+    <path class="limit" d="M0 {@limit}H{flight_seconds}"/>
+    <path class="trace" d={plot.trace(@readings, alarm)}/>
+  </svg>
+}
+
+view Readout(alarm: Alarm) {
+  live gauge = limit_of(alarm).gauge
+  live latest = console.frame.craft.readings
+
+  <p class="readout" class.out-of-limits={@latest.is_bad(alarm)}>
+    <span>"{@gauge.label} " <b>{@gauge.show(@latest.of(@gauge))}</b></span>
+  </p>
+}
+
+view Links() {
+  live runs = console.flight.runs
+
+  <svg
+    class="links"
+    viewBox="0 0 {flight_seconds} {lane_height * Alarm.all.size}"
+    preserveAspectRatio="none"
+    aria-hidden="true"
+  >
+    for i, run in @runs key i {
+      cause = console.causes[i] else continue
+      <path
+        class="link alarm-{@runs[cause].trip.alarm.name}"
+        class.near={console.latest == i or console.latest == cause}
+        d={plot.link(@runs[cause], run)}
+      />
+    }
+    for cut in findings.interruptions(console.flight) key cut.victim {
+      <path
+        class="cut"
+        d="M{cut.at} {plot.bar_height(@runs[cut.victim])}V{plot.bar_height(@runs[cut.by()])}"
+      />
+    }
+  </svg>
+}
+
+// A dot where the monitor tripped, a line for as long as it was queued, and then the recovery.
+view RunBar(position: Size, run: Run) {
+  live top = F64(plot.bar_height(run)) / F64(Alarm.all.size)
+  live end = min(run.end, console.flight.last_second())
+  live name = wording.of_run(position, run)
+
+  <div class="run alarm-{run.trip.alarm.name}" style.top="{@top}%">
+    <span
+      class="queued"
+      style.left="{across(run.trip.at)}%"
+      style.width="{across(run.start - run.trip.at)}%"
+    ></span>
+    <button
+      class="plain bar"
+      class.interrupted={run.was_interrupted()}
+      aria-label="{@name} at {clock(run.start)}"
+      aria-current={if console.latest == position { "true" }}
+      data-tip={@name}
+      style.left="{across(run.start)}%"
+      style.width="{across(@end - run.start)}%"
+      on.click={console.go_to(run.start)}
+    >
+      <span class="ordinal">"{position + 1}"</span>
+      <span class="name">{run.trip.alarm.recovery}</span>
+    </button>
+  </div>
+}
+
+pub view Legend() {
+  <ul class="legend" aria-label="Key to the timeline">
+    <li><i class="key-bad"></i>"Bad readings"</li>
+    <li><i class="key-trip"></i>"Tripped, queued"</li>
+    <li><i class="key-link"></i>"Set off"</li>
+    <li><i class="key-cut"></i>"Interrupted"</li>
+  </ul>
+}
