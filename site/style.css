@@ -40,3 +40,9 @@
 
 h2 { margin: 0; font-size: 0.95rem; }
 h2 small { font-size: 0.8rem; font-weight: 400; color: var(--muted-foreground); }
+
+/* What the probe is doing with a unit sets the color of its lamp. */
+.in_use { --lamp: var(--good); }
+.switched_off { --lamp: var(--caution); }
+.spare { --lamp: #8e9bb8; }
+.marked { --lamp: var(--bad); }

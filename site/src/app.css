@@ -11,6 +11,8 @@ main {
 }
 
 main > * { grid-column: 1 / -1; }
+.probe { grid-column: 1; display: flex; flex-direction: column; overflow: hidden; }
+.flight { grid-column: 2; }
 
 .masthead {
   display: flex;

@@ -6,6 +6,7 @@ import ./console
 import ./monitor_rack { MonitorRack }
 import ./timeline { Legend, Timeline }
 import ./transport { Transport }
+import ./unit_rack { UnitRack }
 import ./wording
 
 view Page() {
@@ -13,6 +14,9 @@ view Page() {
     <Masthead/>
     <main>
       <Briefing/>
+      <section class="panel probe" aria-label="The probe">
+        <UnitRack/>
+      </section>
       <section class="panel flight" aria-label="The flight">
         <header><Transport/><Legend/></header>
         <div class="lanes">

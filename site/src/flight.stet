@@ -23,6 +23,20 @@ pub fn Frame.monitor(self, alarm: Alarm) -> MonitorState { @monitors[Int(alarm)]
 
 pub fn Frame.is_marked(self, unit: Unit) -> Bool { @pairs[Int(unit.kind)].is_marked(unit.side) }
 
+// What the probe is doing with a unit, whatever its real health.
+pub table Duty | label: Str {
+  in_use       | "In use"
+  switched_off | "Switched off"
+  spare        | "Spare"
+  marked       | "Marked failed"
+}
+
+pub fn Frame.duty_of(self, unit: Unit) -> Duty {
+  if @is_marked(unit) { return :marked }
+  if @pairs[Int(unit.kind)].active != unit.side { return :spare }
+  if @craft.is_powered(unit) and not @craft.is_shut_down() { :in_use } else { :switched_off }
+}
+
 pub type Flight { pub readonly frames: List<Frame>, pub readonly runs: List<Run> }
 
 // The flight ends early if the battery runs out.

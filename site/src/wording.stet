@@ -1,10 +1,26 @@
 // How the console puts things into words.
+import ./craft { Fault, Hazard, glitch_seconds }
 import ./findings { Outcome }
 import ./sequencer { Run }
 
 pub fn clock(second: Int) -> Text { "{second / 60}:{(second % 60).zero_pad(2)}" }
 
 pub fn of_run(position: Size, run: Run) -> Text { "#{position + 1} {run.trip.alarm.recovery}" }
+
+pub fn injection(fault: Fault) -> Text {
+  match fault {
+    :glitch => "Glitch it for {glitch_seconds} s"
+    :dead => "Kill it"
+    :short => "Short it, to drain power"
+  }
+}
+
+pub fn effect_of_hazard(hazard: Hazard) -> Text {
+  match hazard {
+    :eclipse => "No sunlight for {hazard.seconds} s"
+    :noise => "Drowns the signal for {hazard.seconds} s"
+  }
+}
 
 pub fn of_outcome(outcome: Outcome) -> Text {
   match outcome {
