@@ -4,6 +4,7 @@ import widgets/tooltips
 import ./cases { Case, briefing_of }
 import ./console
 import ./monitor_rack { MonitorRack }
+import ./portrait { Portrait }
 import ./timeline { Legend, Timeline }
 import ./transport { Transport }
 import ./unit_rack { UnitRack }
@@ -15,6 +16,7 @@ view Page() {
     <main>
       <Briefing/>
       <section class="panel probe" aria-label="The probe">
+        <Portrait/>
         <UnitRack/>
       </section>
       <section class="panel flight" aria-label="The flight">

@@ -65,6 +65,8 @@ pub fn Craft.is_in(self, hazard: Hazard) -> Bool { @hazards_left[Int(hazard)] > 
 
 pub fn Craft.is_sweeping(self) -> Bool { @sweep_left > 0 }
 
+pub fn Craft.is_sensor_frozen(self) -> Bool { @readings.temperature < sensor_blind_below }
+
 pub fn Craft.is_shut_down(self) -> Bool { @readings.battery == 0 }
 
 // A lasting fault is the one that counts, if the unit has a glitch as well.
@@ -76,7 +78,7 @@ pub fn Craft.fault_of(self, unit: Unit) -> Fault? {
 pub fn Craft.is_working(self, kind: Kind) -> Bool {
   side = @powered[Int(kind)] else return false
   condition = @conditions[Int(kind)][Int(side)]
-  is_frozen = kind == :sensor and @readings.temperature < sensor_blind_below
+  is_frozen = kind == :sensor and @is_sensor_frozen()
   condition.lasting != Fault.dead and condition.glitch_left == 0 and not is_frozen
 }
 
