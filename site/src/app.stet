@@ -3,6 +3,7 @@ import icons { Icon }
 import widgets/tooltips
 import ./cases { Case, briefing_of }
 import ./console
+import ./inspector { Inspector }
 import ./monitor_rack { MonitorRack }
 import ./portrait { Portrait }
 import ./timeline { Legend, Timeline }
@@ -20,11 +21,13 @@ view Page() {
         <UnitRack/>
       </section>
       <section class="panel flight" aria-label="The flight">
-        <header><Transport/><Legend/></header>
+        <header><Transport/></header>
         <div class="lanes">
           <MonitorRack/>
           <Timeline/>
         </div>
+        <Legend/>
+        <Inspector/>
       </section>
     </main>
     <tooltips.Tooltips/>

@@ -31,6 +31,7 @@
 path { fill: none; vector-effect: non-scaling-stroke; stroke-linejoin: round; }
 .lane { display: block; width: 100%; height: var(--lane-height); box-shadow: inset 0 1px var(--border); }
 .trace { stroke: var(--alarm); stroke-width: 1.5; }
+.alternative { stroke: white; stroke-opacity: 0.75; stroke-dasharray: 5 4; }
 .limit { stroke: var(--bad); stroke-opacity: 0.4; stroke-dasharray: 2 4; }
 .bad { fill: var(--bad); fill-opacity: 0.45; }
 .link { stroke: var(--alarm); stroke-opacity: 0.4; }
@@ -131,9 +132,10 @@ path { fill: none; vector-effect: non-scaling-stroke; stroke-linejoin: round; }
 .legend {
   display: flex;
   flex-wrap: wrap;
+  justify-content: flex-end;
   gap: 0.25rem 1rem;
   margin: 0;
-  padding: 0;
+  padding: 0.35rem 0.9rem 0;
   list-style: none;
   font-size: 0.78rem;
   color: var(--muted-foreground);
@@ -144,3 +146,4 @@ path { fill: none; vector-effect: non-scaling-stroke; stroke-linejoin: round; }
 .key-trip { width: 8px; height: 8px; border-radius: 50%; background: currentColor; }
 .key-link { width: 14px; height: 10px; border: solid; border-width: 0 0 2px 2px; border-radius: 0 0 0 10px; }
 .key-cut { width: 2px; height: 14px; background: var(--bad); }
+.key-alternative { width: 16px; border-top: 1px dashed white; }

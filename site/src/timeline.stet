@@ -1,5 +1,6 @@
 // The whole flight at a glance, with a lane for each monitor. What's still to come is veiled.
 import ./alarms { Alarm }
+import ./causes { readings_without }
 import ./console
 import ./findings
 import ./gauges { limit_of }
@@ -9,6 +10,14 @@ import ./sequencer { Run }
 import ./wording { clock }
 
 live readings = console.flight.frames.map(frame => frame.craft.readings)
+
+// While the flight is paused on a recovery, this is how it would have gone on without that one.
+live questioned = if console.is_flying { none } else { console.running }
+
+live alternative = @questioned.map(position => {
+  run = console.flight.runs[position]
+  (run.start, readings_without(run, console.flight, console.script))
+})
 
 pub view Timeline() {
   var is_scrubbing = false
@@ -75,6 +84,9 @@ view Lane(alarm: Alarm) {
     <path class="bad" d={plot.bad_columns(@readings, alarm)}/>
     <path class="limit" d="M0 {@limit}H{flight_seconds}"/>
     <path class="trace" d={plot.trace(@readings, alarm)}/>
+    if @alternative is some((from, unprotected)) {
+      <path class="alternative" d={plot.trace(unprotected, alarm, from: from)}/>
+    }
   </svg>
 }
 
@@ -147,5 +159,6 @@ pub view Legend() {
     <li><i class="key-trip"></i>"Tripped, queued"</li>
     <li><i class="key-link"></i>"Set off"</li>
     <li><i class="key-cut"></i>"Interrupted"</li>
+    <li><i class="key-alternative"></i>"Had the protection stopped before this recovery"</li>
   </ul>
 }

@@ -1,0 +1,67 @@
+import test_tabs { BrowserTab, css, open_tab }
+import ./helpers { go_to, open_quiet_cruise }
+
+with test_tabs
+
+fn heading(tab: BrowserTab) -> List<Text> { tab.texts(css(".inspector h2 > *")) }
+
+fn account(tab: BrowserTab) -> Text { tab.texts(css(".inspector p"))[0] }
+
+test "before any recovery, it says when the first comes, if one does" {
+  tab = open_tab("/")
+  expect account(tab).starts_with("The first comes at 0:19.")
+  open_quiet_cruise(tab)
+  expect tab.is_visible("No monitor trips in this flight")
+}
+
+test "steps light up as they're taken, and those that an interruption costs are struck out" {
+  tab = open_tab("/")
+  go_to(tab, 21)
+  expect heading(tab) == ["#1 Swap sensor", "Running"]
+  expect account(tab)
+    .ends_with("4 bad readings in a row. The injected faults were enough to trip it.")
+  expect tab.texts(css(".sequence .done")) == ["Sensor off", "Heater off", "Mark Sensor A failed"]
+  expect tab.texts(css(".sequence .skipped")) == ["Heater on"]
+}
+
+test "a queued recovery tells of its wait, and of what set it off" {
+  tab = open_tab("/")
+  go_to(tab, 47)
+  expect account(tab)
+    == "“No signal” tripped at 0:34, having waited for 6 bad readings in a row. "
+      + "It was queued for 13 s. Set off by #1 Swap sensor: had the protection stopped before that, "
+      + "this trip wouldn't have happened."
+}
+
+test "it owns up when the probe would have died without the recovery that's blamed" {
+  tab = open_tab("/")
+  go_to(tab, 135)
+  expect account(tab).contains("Set off by #7 Shed loads")
+  go_to(tab, 195)
+  expect account(tab).contains("the temperature would have been in limits when the battery ran out")
+}
+
+test "the last unit of a pair is shown being kept" {
+  tab = open_tab("/")
+  tab.type("Case", "Case 3: The last radio")
+  go_to(tab, 55)
+  expect heading(tab) == ["#2 Swap radio", "Ran to its end"]
+  expect tab.texts(css(".sequence .done"))
+    == ["Radio off", "Keep Radio B, the last one", "Radio B on"]
+}
+
+test "a recovery that the shutdown cuts off takes no more steps" {
+  tab = open_tab("/")
+  tab.click("Skip to the end")
+  expect heading(tab) == ["#14 Swap heater", "Cut off by the shutdown"]
+  expect tab.texts(css(".sequence .skipped")) == ["Change heater", "Heater on"]
+}
+
+test "pausing on a recovery draws the flight without it" {
+  tab = open_tab("/")
+  go_to(tab, 25)
+  line = tab.attribute(css(".lane.alarm-too_cold .alternative"), "d") else ""
+  expect line.starts_with("M19 30.4L20 30.4") and line.ends_with("L225 30.4")
+  tab.click("Fly")
+  expect tab.count(css(".alternative")) == 0
+}

@@ -1,0 +1,74 @@
+// Tells one recovery's story in sentences.
+import ./alarms { Action, Step }
+import ./causes { readings_without }
+import ./flight { Flight }
+import ./gauges { limit_of }
+import ./protection { Deed }
+import ./script { Script }
+import ./sequencer { Run }
+import ./wording { clock }
+
+pub fn trip(run: Run) -> Text {
+  readings = if run.trip.wait == 1 {
+    "1 bad reading"
+  } else {
+    "{run.trip.wait} bad readings in a row"
+  }
+
+  tripped =
+    "“{run.trip.alarm.label}” tripped at {clock(run.trip.at)}, having waited for {readings}."
+  queued = run.start - run.trip.at
+  if queued == 0 { tripped } else { "{tripped} It was queued for {queued} s." }
+}
+
+pub fn cause(run: Run, culprit: Size?, flight: Flight, script: Script) -> Text {
+  position = culprit else return "The injected faults were enough to trip it."
+  earlier = flight.runs[position]
+  gauge = limit_of(run.trip.alarm).gauge.label.lower_ascii()
+  blame = "Set off by {wording.of_run(position, earlier)}: had the protection stopped before that"
+  last = readings_without(earlier, flight, script).size - 1
+  if last < run.trip.at {
+    "{blame}, the {gauge} would have been in limits when the battery ran out, at {clock(last)}."
+  } else {
+    "{blame}, this trip wouldn't have happened."
+  }
+}
+
+pub fn ending(position: Size, flight: Flight) -> Text {
+  run = flight.runs[position]
+  if run.was_interrupted() {
+    "Interrupted by {wording.of_run(position + 1, flight.runs[position + 1])}"
+  } else if run.end <= flight.last_second() {
+    "Ran to its end"
+  } else if flight.ends_in_shutdown() {
+    "Cut off by the shutdown"
+  } else {
+    "Still running at the end"
+  }
+}
+
+// What the step came to, if the run got that far.
+pub fn deed_of(step: Step, run: Run, flight: Flight) -> Deed? {
+  second = run.start + step.at
+  if second >= run.end { return none }
+  (try flight.frames.get(second)).deed
+}
+
+pub fn of_deed(deed: Deed) -> Text {
+  match deed {
+    :switched_off(kind) => "{kind.label} off"
+    :switched_on(unit) => "{unit.label()} on"
+    :swept => "Sweep for stars"
+    :marked(unit) => "Mark {unit.label()} failed"
+    :kept(unit) => "Keep {unit.label()}, the last one"
+  }
+}
+
+pub fn of_action(action: Action) -> Text {
+  match action {
+    :switch_off(kind) => "{kind.label} off"
+    :switch_on(kind) => "{kind.label} on"
+    :sweep => "Sweep for stars"
+    :retire(kind) => "Change {kind.name}"
+  }
+}
