@@ -16,6 +16,7 @@
   --border: #222d45;
   --bad: #ff6b6b;
   --caution: #ffc457;
+  --cycle: #ff8ad8;
   --good: #5fdba0;
 }
 

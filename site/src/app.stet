@@ -6,6 +6,7 @@ import ./console
 import ./inspector { Inspector }
 import ./monitor_rack { MonitorRack }
 import ./portrait { Portrait }
+import ./report { Report, Tallies }
 import ./timeline { Legend, Timeline }
 import ./transport { Transport }
 import ./unit_rack { UnitRack }
@@ -21,7 +22,7 @@ view Page() {
         <UnitRack/>
       </section>
       <section class="panel flight" aria-label="The flight">
-        <header><Transport/></header>
+        <header><Transport/><Tallies/></header>
         <div class="lanes">
           <MonitorRack/>
           <Timeline/>
@@ -29,6 +30,7 @@ view Page() {
         <Legend/>
         <Inspector/>
       </section>
+      <Report/>
     </main>
     <tooltips.Tooltips/>
   </div>

@@ -19,6 +19,9 @@ var playhead: Second = 0
 
 pub live flight = fly(@script)
 pub live causes = find_causes(@flight, @script)
+pub live interruptions = findings.interruptions(@flight)
+pub live cycles = findings.cycles(@flight)
+pub live retirements = findings.retirements(@flight)
 pub live outcome = findings.outcome(@flight)
 
 // A change to the script can end the flight before the playhead.

@@ -11,6 +11,13 @@ pub data Cycle { pattern: List<Alarm>, members: List<Size> }
 
 pub fn Cycle.laps(self) -> Int { @members.size / @pattern.size }
 
+// The run with which it has repeated enough to be a cycle.
+pub fn Cycle.confirmed_by(self) -> Size {
+  @members[(if @pattern.size == 1 { fewest_repeats } else { fewest_laps * @pattern.size }) - 1]
+}
+
+pub fn Cycle.last(self) -> Size { @members[@members.size - 1] }
+
 // `launched` has the alarm of each run, in order. No run is in two cycles.
 pub fn find_cycles(launched: [Alarm]) -> List<Cycle> {
   var cycles = List<Cycle>()

@@ -54,12 +54,15 @@ pub fn bad_columns(readings: [Readings], alarm: Alarm) -> Text {
   path
 }
 
-pub fn bar_height(run: Run) -> Int { Int(run.trip.alarm) * lane_height + bar_middle }
+pub fn bar_height(alarm: Alarm) -> Int { Int(alarm) * lane_height + bar_middle }
+
+// How far down the timeline a lane's bars are, in percent.
+pub fn down(alarm: Alarm) -> F64 { F64(bar_height(alarm)) / F64(Alarm.all.size) }
 
 // A curve from the start of one run to the trip that it set off.
 pub fn link(cause: Run, effect: Run) -> Text {
-  (x1, y1) = (cause.start + 1, bar_height(cause))
-  (x2, y2) = (effect.trip.at, bar_height(effect))
+  (x1, y1) = (cause.start + 1, bar_height(cause.trip.alarm))
+  (x2, y2) = (effect.trip.at, bar_height(effect.trip.alarm))
 
   // Within one lane it has to arch, or it would hide behind the bars.
   if y1 == y2 { return "M{x1} {y1}C{x1} {y1 - 45} {x2} {y2 - 45} {x2} {y2}" }

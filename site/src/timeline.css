@@ -38,6 +38,31 @@ path { fill: none; vector-effect: non-scaling-stroke; stroke-linejoin: round; }
 .link.near { stroke-opacity: 1; stroke-width: 2; }
 .cut { stroke: var(--bad); stroke-width: 2; }
 
+.cycle-band {
+  position: absolute;
+  box-sizing: content-box;
+  height: 24px;
+  margin: -13px 0 0 -7px;
+  padding-inline: 6px 3px;
+  border: 1px solid var(--cycle);
+  border-radius: 6px;
+  background: color-mix(in srgb, var(--cycle) 14%, transparent);
+}
+
+.cycle-band span {
+  position: absolute;
+  bottom: 100%;
+  left: 4px;
+  padding-inline: 4px;
+  border-radius: 4px 4px 0 0;
+  background: var(--cycle);
+  color: var(--background);
+  font-size: 0.68rem;
+  font-weight: 700;
+  line-height: 1.25;
+  white-space: nowrap;
+}
+
 .run { position: absolute; inset-inline: 0; }
 
 .queued {

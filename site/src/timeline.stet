@@ -2,7 +2,7 @@
 import ./alarms { Alarm }
 import ./causes { readings_without }
 import ./console
-import ./findings
+import ./cycles { Cycle }
 import ./gauges { limit_of }
 import ./plot { across, lane_height }
 import ./script { flight_seconds }
@@ -26,6 +26,7 @@ pub view Timeline() {
     <Axis/>
     <div class="plot">
       for alarm in Alarm.all { <Lane alarm={alarm}/> }
+      for i, cycle in console.cycles key i { <CycleBand cycle={cycle}/> }
       <Links/>
       <div
         class="scrubber"
@@ -116,22 +117,38 @@ view Links() {
         d={plot.link(@runs[cause], run)}
       />
     }
-    for cut in findings.interruptions(console.flight) key cut.victim {
+    for cut in console.interruptions key cut.victim {
       <path
         class="cut"
-        d="M{cut.at} {plot.bar_height(@runs[cut.victim])}V{plot.bar_height(@runs[cut.by()])}"
+        d="M{cut.at} {plot.bar_height(@runs[cut.victim].trip.alarm)}V{plot.bar_height(@runs[cut.by()].trip.alarm)}"
       />
     }
   </svg>
 }
 
+// A frame round the runs of a cycle.
+view CycleBand(cycle: Cycle) {
+  live start = console.flight.runs[cycle.members[0]].trip.at
+  live end = min(console.flight.runs[cycle.last()].end, console.flight.last_second())
+
+  for alarm in Alarm.all if cycle.pattern.has(alarm) {
+    <div
+      class="cycle-band"
+      style.left="{across(@start)}%"
+      style.width="{across(@end - @start)}%"
+      style.top="{plot.down(alarm)}%"
+    >
+      <span>"↻ Cycle"</span>
+    </div>
+  }
+}
+
 // A dot where the monitor tripped, a line for as long as it was queued, and then the recovery.
 view RunBar(position: Size, run: Run) {
-  live top = F64(plot.bar_height(run)) / F64(Alarm.all.size)
   live end = min(run.end, console.flight.last_second())
   live name = wording.of_run(position, run)
 
-  <div class="run alarm-{run.trip.alarm.name}" style.top="{@top}%">
+  <div class="run alarm-{run.trip.alarm.name}" style.top="{plot.down(run.trip.alarm)}%">
     <span
       class="queued"
       style.left="{across(run.trip.at)}%"

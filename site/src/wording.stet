@@ -15,6 +15,13 @@ pub fn injection(fault: Fault) -> Text {
   }
 }
 
+pub table verdict(fault: Fault?) -> Str {
+  none          => "Nothing was wrong with it."
+  some(:glitch) => "It had only a glitch, which was about to pass."
+  some(:dead)   => "It was dead."
+  some(:short)  => "It had a short."
+}
+
 pub fn effect_of_hazard(hazard: Hazard) -> Text {
   match hazard {
     :eclipse => "No sunlight for {hazard.seconds} s"

@@ -1,0 +1,63 @@
+import test_tabs { BrowserTab, css, open_tab }
+import ./helpers { go_to, open_quiet_cruise, pick, time_shown }
+
+with test_tabs
+
+fn tallies_at(tab: BrowserTab, second: Int) -> Text {
+  go_to(tab, second)
+  tab.texts(css(".tallies li")).join(", ")
+}
+
+test "the report says who interrupted whom, and a row leads to its moment" {
+  tab = open_tab("/")
+  expect tab.texts(css(".cuts button > span")) == [
+    "#2 Swap heater interrupted #1 Swap sensor",
+    "#4 Shed loads interrupted #3 Swap radio",
+    "#7 Shed loads interrupted #6 Swap heater",
+    "#9 Shed loads interrupted #8 Swap heater",
+    "#11 Shed loads interrupted #10 Swap heater",
+    "#13 Shed loads interrupted #12 Swap heater",
+  ]
+  expect tab.texts(css(".cuts time")) == ["0:35", "0:56", "1:49", "2:21", "2:49", "3:17"]
+  tab.click(css(".cuts li:nth-child(2) button"))
+  expect time_shown(tab) == "T+0:56" and tab.count(css(".cuts .ahead")) == 4
+}
+
+test "the tallies count only what has happened by the playhead" {
+  tab = open_tab("/")
+  expect tallies_at(tab, 20) == "0 interruptions, 0 cycles, 0 wrongly abandoned"
+  expect tallies_at(tab, 21) == "0 interruptions, 0 cycles, 1 wrongly abandoned"
+  expect tallies_at(tab, 35) == "1 interruption, 0 cycles, 1 wrongly abandoned"
+  expect tallies_at(tab, 140) == "3 interruptions, 0 cycles, 3 wrongly abandoned"
+  expect tallies_at(tab, 141) == "4 interruptions, 1 cycle, 3 wrongly abandoned"
+}
+
+test "a cycle is named in the report, and framed in its lanes" {
+  tab = open_tab("/")
+  expect tab.has_text(css(".report .cycles"), "Swap heater → Shed loads → again")
+  expect tab.texts(css(".cycles small"))
+    == ["4 full laps. The first recovery starts at 1:40, and the last at 3:43."]
+  expect tab.count(css(".cycle-band")) == 2
+}
+
+test "healthy units are listed apart from those that really failed" {
+  tab = open_tab("/")
+  expect tab.texts(css(".wrongly b:first-child")) == ["Sensor A", "Heater A", "Radio A"]
+  expect tab.count(css(".rightly")) == 0
+  tab.type("Case", "Case 3: The last radio")
+  go_to(tab, 50)
+  pick(tab, "Radio A", "Clear its failed mark")
+  expect tab.texts(css(".wrongly b")) == ["Radio A", "#1 Swap radio"]
+  expect tab.texts(css(".wrongly small"))
+    == ["Nothing was wrong with it. A reviewer cleared its mark at 0:50."]
+  expect tab.texts(css(".rightly b")) == ["Radio B", "#3 Swap radio"]
+  expect tab.texts(css(".rightly small")) == ["It was dead."]
+  expect tallies_at(tab, 240) == "0 interruptions, 1 cycle, 1 wrongly abandoned"
+}
+
+test "a quiet flight says that it has nothing to report" {
+  tab = open_tab("/")
+  expect tab.count(css(".report p")) == 0
+  open_quiet_cruise(tab)
+  expect tab.count(css(".report p")) == 3 and tab.count(css(".report li")) == 0
+}
