@@ -85,3 +85,5 @@ h1 small {
   grid-template-columns: 17rem minmax(0, 1fr);
   border-block: 1px solid var(--border);
 }
+
+.study { padding: 0.75rem 0.9rem; }

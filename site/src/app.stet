@@ -10,6 +10,7 @@ import ./report { Report, Tallies }
 import ./timeline { Legend, Timeline }
 import ./transport { Transport }
 import ./unit_rack { UnitRack }
+import ./what_if_map { WhatIfMap }
 import ./wording
 
 view Page() {
@@ -31,6 +32,10 @@ view Page() {
         <Inspector/>
       </section>
       <Report/>
+      <section class="panel study">
+        <h2>"What would have changed the ending?"</h2>
+        <WhatIfMap/>
+      </section>
     </main>
     <tooltips.Tooltips/>
   </div>

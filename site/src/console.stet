@@ -1,9 +1,12 @@
 // The console's state, which is only a script and a place in time. The rest follows from those.
+import ./alarms { Alarm }
 import ./cases { Case, script_of }
 import ./causes { find_causes }
 import ./findings
 import ./flight { fly }
+import ./monitor { Wait }
 import ./script { Command, Second }
+import ./what_if
 
 pub table Speed | seconds_a_second: Int {
   slow          | 1
@@ -69,4 +72,10 @@ pub fn open_case(chosen: Case) {
 // Gives a command at the playhead.
 pub fn send(command: Command) {
   if not @has_ended { @script.add(@now, command) }
+}
+
+// Sets a monitor for the whole flight, and goes back to the launch.
+pub fn try_setting(alarm: Alarm, choice: Wait?) {
+  @script = what_if.with_setting(@script, alarm, choice)
+  go_to(0)
 }

@@ -1,0 +1,74 @@
+// A map of how the flight ends for every setting of every monitor.
+import ./alarms { Alarm }
+import ./console
+import ./monitor { longest_wait }
+import ./script { Script }
+import ./what_if { Trial, trials }
+import ./wording
+
+// The script that a row was worked out for tells whether it's out of date.
+data Row { script: Script, trials: List<Trial> }
+
+pub view WhatIfMap() {
+  var rows = Map<Alarm, Row>()
+
+  // That's 155 flights, so it waits for a slider to settle, and lets the page draw between rows.
+  task fly_trials {
+    restart on console.script
+
+    await sleep(150ms)
+    for alarm in Alarm.all {
+      @rows[alarm] = Row { script: console.script, trials: trials(console.script, alarm) }
+      await sleep(10ms)
+    }
+  }
+
+  <p>
+    "Each square is this flight flown again, with the same faults, and one monitor set differently "
+    "from launch to the end. Pick one to load it into the console."
+  </p>
+  <div class="map">
+    <div class="row-of-trials scale" aria-hidden="true">
+      <span>"Waiting time, s"</span>
+      <span>"Off"</span>
+      for wait in 1..=longest_wait { <span>"{wait}"</span> }
+    </div>
+    for alarm in Alarm.all {
+      <div
+        class="row-of-trials alarm-{alarm.name}"
+        role="radiogroup"
+        aria-label="What if: {alarm.label}"
+        aria-busy={@rows.get(alarm)?.script != console.script}
+      >
+        <strong>{alarm.label}</strong>
+        if @rows.get(alarm) is some(row) {
+          for i, trial in row.trials key i { <Square alarm={alarm} trial={trial}/> }
+        }
+      </div>
+    }
+  </div>
+  <ul class="key">
+    <li class="shut-down"><i></i>"Shuts down"</li>
+    <li class="unsettled"><i></i>"Not settled by the end"</li>
+    <li class="wasteful"><i></i>"Abandons healthy units"</li>
+    <li class="sound"><i></i>"Ends well"</li>
+  </ul>
+}
+
+view Square(alarm: Alarm, trial: Trial) {
+  live setting = if trial.choice is some(wait) { "waits {wait} s" } else { "is off" }
+  live summary = "{alarm.label} {@setting}: {wording.of_outcome(trial.outcome)}"
+
+  <label class="square {wording.tone_of(trial.outcome)}" data-tip={@summary}>
+    <input
+      type="radio"
+      name="what-if-{alarm.name}"
+      aria-label={@summary}
+      checked={what_if.is_current(console.script, alarm, trial.choice)}
+      on.change={console.try_setting(alarm, trial.choice)}
+    />
+    <i>
+      if trial.outcome is :wasteful(units) { "{units}" }
+    </i>
+  </label>
+}
