@@ -3,6 +3,7 @@ import ./craft { Fault }
 import ./cycles { Cycle, find_cycles }
 import ./equipment { Unit }
 import ./flight { Flight }
+import ./sequencer { Trip }
 
 // The run after `victim` is the one that took over.
 pub data Interruption { victim: Size, at: Int }
@@ -16,6 +17,22 @@ pub fn interruptions(flight: Flight) -> List<Interruption> {
   }
 
   found
+}
+
+// A trip that sat in the queue until `until`, when the flight ended or its monitor was disabled.
+pub data UnansweredTrip { trip: Trip, until: Int }
+
+pub fn unanswered_trips(flight: Flight) -> List<UnansweredTrip> {
+  var last_seen = Map<Trip, Int>()
+  for second, frame in flight.frames {
+    for trip in frame.waiting { last_seen[trip] = second }
+  }
+
+  last_seen.retain((trip, _) => not flight.runs.any(run => run.trip == trip))
+  last_seen.map((trip, second) => UnansweredTrip {
+    trip,
+    until: min(second + 1, flight.last_second()),
+  })
 }
 
 pub fn cycles(flight: Flight) -> List<Cycle> { find_cycles(flight.runs.map(run => run.trip.alarm)) }

@@ -49,3 +49,13 @@ test "each case ends as its briefing says" {
   expect cases.Case.all.map(case => outcome(fly(script_of(case))))
     == [:shut_down(225), :sound, :unsettled, :shut_down(185), :shut_down(185), :sound]
 }
+
+test "a trip that never gets its turn is found, with how long it was queued" {
+  // The radio goes off at 56, and higher priorities have the probe from then until the end.
+  var script = script_of(:shutdown)
+  starved = Trip { alarm: :no_signal, at: 62, wait: 6 }
+  expect unanswered_trips(fly(script))[0] == UnansweredTrip { trip: starved, until: 225 }
+  script.add(70, :set_enabled(:no_signal, false))
+  expect unanswered_trips(fly(script))[0] == UnansweredTrip { trip: starved, until: 70 }
+  expect unanswered_trips(fly(script_of(:last_radio))).is_empty()
+}

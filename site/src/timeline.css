@@ -67,7 +67,7 @@ path { fill: none; vector-effect: non-scaling-stroke; stroke-linejoin: round; }
 
 .queued {
   position: absolute;
-  top: -1px;
+  margin-top: -1px;
   border-top: 2px dotted var(--alarm);
 }
 

@@ -3,10 +3,11 @@ import ./alarms { Alarm }
 import ./causes { readings_without }
 import ./console
 import ./cycles { Cycle }
+import ./findings
 import ./gauges { limit_of }
 import ./plot { across, lane_height }
 import ./script { flight_seconds }
-import ./sequencer { Run }
+import ./sequencer { Run, Trip }
 import ./wording { clock }
 
 live readings = console.flight.frames.map(frame => frame.craft.readings)
@@ -38,7 +39,13 @@ pub view Timeline() {
         on.pointerup={@is_scrubbing = false}
         on.pointercancel={@is_scrubbing = false}
       ></div>
-      for i, run in console.flight.runs key i { <RunBar position={i} run={run}/> }
+      for i, left in findings.unanswered_trips(console.flight) key i {
+        <Queued trip={left.trip} until={left.until}/>
+      }
+      for i, run in console.flight.runs key i {
+        <Queued trip={run.trip} until={run.start}/>
+        <RunBar position={i} run={run}/>
+      }
       if console.flight.ends_in_shutdown() {
         <div class="blackout" style.left="{across(console.flight.last_second())}%">
           <span>"Shutdown"</span>
@@ -143,17 +150,21 @@ view CycleBand(cycle: Cycle) {
   }
 }
 
-// A dot where the monitor tripped, a line for as long as it was queued, and then the recovery.
+// A dot where the monitor tripped, and a line for as long as it was queued.
+view Queued(trip: Trip, until: Int) {
+  <span
+    class="queued alarm-{trip.alarm.name}"
+    style.top="{plot.down(trip.alarm)}%"
+    style.left="{across(trip.at)}%"
+    style.width="{across(until - trip.at)}%"
+  ></span>
+}
+
 view RunBar(position: Size, run: Run) {
   live end = min(run.end, console.flight.last_second())
   live name = wording.of_run(position, run)
 
   <div class="run alarm-{run.trip.alarm.name}" style.top="{plot.down(run.trip.alarm)}%">
-    <span
-      class="queued"
-      style.left="{across(run.trip.at)}%"
-      style.width="{across(run.start - run.trip.at)}%"
-    ></span>
     <button
       class="plain bar"
       class.interrupted={run.was_interrupted()}
