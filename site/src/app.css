@@ -4,15 +4,14 @@
   padding: 0 1.25rem 3rem;
 }
 
-main {
+main, .bridge {
   display: grid;
-  grid-template-columns: 21rem minmax(0, 1fr);
+  grid-template-columns: minmax(0, 1fr);
   gap: 0.75rem;
 }
 
-main > * { grid-column: 1 / -1; }
-.probe { grid-column: 1; display: flex; flex-direction: column; overflow: hidden; }
-.flight { grid-column: 2; }
+.bridge { grid-template-columns: 21rem minmax(0, 1fr); }
+.probe { display: flex; flex-direction: column; overflow: hidden; }
 
 .masthead {
   display: flex;

@@ -18,19 +18,7 @@ view Page() {
     <Masthead/>
     <main>
       <Briefing/>
-      <section class="panel probe" aria-label="The probe">
-        <Portrait/>
-        <UnitRack/>
-      </section>
-      <section class="panel flight" aria-label="The flight">
-        <header><Transport/><Tallies/></header>
-        <div class="lanes">
-          <MonitorRack/>
-          <Timeline/>
-        </div>
-        <Legend/>
-        <Inspector/>
-      </section>
+      <Bridge/>
       <Report/>
       <section class="panel study">
         <h2>"What would have changed the ending?"</h2>
@@ -62,5 +50,23 @@ view Briefing() {
       </small>
       <strong>{wording.of_outcome(console.outcome)}</strong>
     </div>
+  </div>
+}
+
+view Bridge() {
+  <div class="bridge">
+    <section class="panel probe" aria-label="The probe">
+      <Portrait/>
+      <UnitRack/>
+    </section>
+    <section class="panel flight" aria-label="The flight">
+      <header><Transport/><Tallies/></header>
+      <div class="lanes">
+        <MonitorRack/>
+        <Timeline/>
+      </div>
+      <Legend/>
+      <Inspector/>
+    </section>
   </div>
 }

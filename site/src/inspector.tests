@@ -38,7 +38,7 @@ test "it owns up when the probe would have died without the recovery that's blam
   go_to(tab, 135)
   expect account(tab).contains("Set off by #7 Shed loads")
   go_to(tab, 195)
-  expect account(tab).contains("the temperature would have been in limits when the battery ran out")
+  expect account(tab).contains("though the battery would have run out at 2:3")
 }
 
 test "the last unit of a pair is shown being kept" {

@@ -49,7 +49,7 @@ test "healthy units are listed apart from those that really failed" {
   pick(tab, "Radio A", "Clear its failed mark")
   expect tab.texts(css(".wrongly b")) == ["Radio A", "#1 Swap radio"]
   expect tab.texts(css(".wrongly small"))
-    == ["Nothing was wrong with it. A reviewer cleared its mark at 0:50."]
+    == ["It was in working order. A reviewer cleared its mark at 0:50."]
   expect tab.texts(css(".rightly b")) == ["Radio B", "#3 Swap radio"]
   expect tab.texts(css(".rightly small")) == ["It was dead."]
   expect tallies_at(tab, 240) == "0 interruptions, 1 cycle, 1 wrongly abandoned"

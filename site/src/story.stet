@@ -2,7 +2,6 @@
 import ./alarms { Action, Step }
 import ./causes { readings_without }
 import ./flight { Flight }
-import ./gauges { limit_of }
 import ./protection { Deed }
 import ./script { Script }
 import ./sequencer { Run }
@@ -24,14 +23,12 @@ pub fn trip(run: Run) -> Text {
 pub fn cause(run: Run, culprit: Size?, flight: Flight, script: Script) -> Text {
   position = culprit else return "The injected faults were enough to trip it."
   earlier = flight.runs[position]
-  gauge = limit_of(run.trip.alarm).gauge.label.lower_ascii()
-  blame = "Set off by {wording.of_run(position, earlier)}: had the protection stopped before that"
-  last = readings_without(earlier, flight, script).size - 1
-  if last < run.trip.at {
-    "{blame}, the {gauge} would have been in limits when the battery ran out, at {clock(last)}."
-  } else {
-    "{blame}, this trip wouldn't have happened."
-  }
+  blame = "Set off by {wording.of_run(position, earlier)}: had the protection stopped before that, "
+    + "this trip wouldn't have happened"
+  readings = readings_without(earlier, flight, script)
+  last = readings.size - 1
+  if readings[last].battery > 0 { return "{blame}." }
+  "{blame}, though the battery would have run out at {clock(last)}."
 }
 
 pub fn ending(position: Size, flight: Flight) -> Text {

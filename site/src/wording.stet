@@ -16,7 +16,7 @@ pub fn injection(fault: Fault) -> Text {
 }
 
 pub table verdict(fault: Fault?) -> Str {
-  none          => "Nothing was wrong with it."
+  none          => "It was in working order."
   some(:glitch) => "It had only a glitch, which was about to pass."
   some(:dead)   => "It was dead."
   some(:short)  => "It had a short."
