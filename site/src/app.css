@@ -86,3 +86,10 @@ h1 small {
 }
 
 .study { padding: 0.75rem 0.9rem; }
+.tools { display: flex; flex-wrap: wrap; margin-left: auto; }
+
+.records {
+  display: grid;
+  grid-template-columns: repeat(auto-fit, minmax(min(26rem, 100%), 1fr));
+  gap: 0.75rem;
+}

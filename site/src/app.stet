@@ -7,6 +7,7 @@ import ./inspector { Inspector }
 import ./monitor_rack { MonitorRack }
 import ./portrait { Portrait }
 import ./report { Report, Tallies }
+import ./script_log { ScriptLog }
 import ./timeline { Legend, Timeline }
 import ./transport { Transport }
 import ./unit_rack { UnitRack }
@@ -24,6 +25,9 @@ view Page() {
         <h2>"What would have changed the ending?"</h2>
         <WhatIfMap/>
       </section>
+      <div class="records">
+        <ScriptLog/>
+      </div>
     </main>
     <tooltips.Tooltips/>
   </div>
@@ -33,17 +37,31 @@ view Masthead() {
   <header class="masthead">
     <Icon name={icons.satellite}/>
     <h1>"Halcyon" <small>"Fault protection review"</small></h1>
-    <select aria-label="Case" value={console.case} on.change={console.open_case(value)}>
+    <select aria-label="Case" value={console.review.case} on.change={console.open_case(value)}>
       for i, case in Case.all key case {
         <option value={case.name}>"Case {i + 1}: {case.title}"</option>
       }
     </select>
+    <div class="tools">
+      <button class="ghost" disabled={not console.can_undo} on.click={console.undo_change()}>
+        <Icon name={icons.undo_2}/>
+        "Undo"
+      </button>
+      <button
+        class="ghost"
+        disabled={not console.review.is_changed()}
+        on.click={console.open_case(console.review.case)}
+      >
+        <Icon name={icons.rotate_ccw}/>
+        "Reset case"
+      </button>
+    </div>
   </header>
 }
 
 view Briefing() {
   <div class="briefing">
-    <p>{briefing_of(console.case)}</p>
+    <p>{briefing_of(console.review.case)}</p>
     <div class="outcome {wording.tone_of(console.outcome)}" role="status">
       <small>
         if console.has_ended { "How it ended" } else { "If you change nothing more" }

@@ -1,11 +1,13 @@
 // The console's state, which is only a script and a place in time. The rest follows from those.
+import extra/undo
 import ./alarms { Alarm }
-import ./cases { Case, script_of }
+import ./cases { Case }
 import ./causes { find_causes }
 import ./findings
 import ./flight { fly }
 import ./monitor { Wait }
-import ./script { Command, Second }
+import ./review { Review }
+import ./script { Command, Script, Second }
 import ./what_if
 
 pub table Speed | seconds_a_second: Int {
@@ -14,12 +16,15 @@ pub table Speed | seconds_a_second: Int {
   fast          | 20
 }
 
-pub var case = Case.shutdown
-pub var script = script_of(Case.shutdown)
+pub var review = Review(Case.shutdown)
 pub var speed = Speed.brisk
 pub var is_flying = false
 var playhead: Second = 0
+var history = undo.History<Review>.new()
+var dragged: Alarm? = none
 
+pub live can_undo = @history.can_undo()
+pub live script = @review.script
 pub live flight = fly(@script)
 pub live causes = find_causes(@flight, @script)
 pub live interruptions = findings.interruptions(@flight)
@@ -63,19 +68,50 @@ pub fn fly_or_pause() {
 
 pub fn set_speed(chosen: Speed) { @speed = chosen }
 
-pub fn open_case(chosen: Case) {
-  @case = chosen
-  @script = script_of(chosen)
+// Each change can be undone, unless it changed nothing.
+fn change_to(take changed: Review) {
+  @dragged = none
+  if changed != @review { @history.record(replace(edit @review, changed)) }
+}
+
+fn change_script(take changed: Script) { change_to(Review { case: @review.case, script: changed }) }
+
+pub fn undo_change() {
+  @dragged = none
+  @history.undo(edit @review)
+}
+
+pub fn open_case(case: Case) {
+  change_to(Review(case))
   go_to(0)
 }
 
 // Gives a command at the playhead.
 pub fn send(command: Command) {
-  if not @has_ended { @script.add(@now, command) }
+  if @has_ended { return }
+  var changed = @script
+  changed.add(@now, command)
+  change_script(changed)
+}
+
+// A slider sends many values in one drag, and Undo takes them back together.
+pub fn drag_wait(alarm: Alarm, wait: Wait) {
+  if @has_ended { return }
+  if @dragged != alarm { @history.record(@review) }
+  @dragged = alarm
+  @review.script.add(@now, :set_wait(alarm, wait))
+}
+
+pub fn end_drag() { @dragged = none }
+
+pub fn remove_entry(position: Size) {
+  var changed = @script
+  _ = changed.entries.remove(position)
+  change_script(changed)
 }
 
 // Sets a monitor for the whole flight, and goes back to the launch.
 pub fn try_setting(alarm: Alarm, choice: Wait?) {
-  @script = what_if.with_setting(@script, alarm, choice)
+  change_script(what_if.with_setting(@script, alarm, choice))
   go_to(0)
 }

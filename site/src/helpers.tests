@@ -16,3 +16,10 @@ pub fn pick(tab: BrowserTab, unit: Str, choice: Str) {
 }
 
 pub fn open_quiet_cruise(tab: BrowserTab) { tab.type("Case", "Case 6: A quiet cruise") }
+
+pub fn script_lines(tab: BrowserTab) -> List<Text> {
+  tab.texts(css(".script td"))
+    .filter(cell => not cell.is_empty())
+    .chunks(2)
+    .map(row => row.join(" "))
+}

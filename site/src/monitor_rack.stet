@@ -40,7 +40,8 @@ view MonitorControls(alarm: Alarm) {
         min="1"
         max={longest_wait}
         value={@state.setting.wait}
-        on.input={console.send(:set_wait(alarm, value))}
+        on.input={console.drag_wait(alarm, value)}
+        on.change={console.end_drag()}
       />
     </div>
     <div class="progress">

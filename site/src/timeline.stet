@@ -7,6 +7,7 @@ import ./findings
 import ./gauges { limit_of }
 import ./plot { across, lane_height }
 import ./script { flight_seconds }
+import ./script_log { ScriptMarks }
 import ./sequencer { Run, Trip }
 import ./wording { clock }
 
@@ -51,6 +52,7 @@ pub view Timeline() {
           <span>"Shutdown"</span>
         </div>
       }
+      <ScriptMarks/>
       <div class="veil" style.left="{across(console.now)}%"></div>
       <div
         class="readouts"

@@ -1,6 +1,7 @@
 // How the console puts things into words.
 import ./craft { Fault, Hazard, glitch_seconds }
 import ./findings { Outcome }
+import ./script { Command }
 import ./sequencer { Run }
 
 pub fn clock(second: Int) -> Text { "{second / 60}:{(second % 60).zero_pad(2)}" }
@@ -26,6 +27,20 @@ pub fn effect_of_hazard(hazard: Hazard) -> Text {
   match hazard {
     :eclipse => "No sunlight for {hazard.seconds} s"
     :noise => "Drowns the signal for {hazard.seconds} s"
+  }
+}
+
+pub fn of_command(command: Command) -> Text {
+  match command {
+    :inject(unit, :glitch) => "{unit.label()} glitches for {glitch_seconds} s"
+    :inject(unit, :dead) => "{unit.label()} dies"
+    :inject(unit, :short) => "{unit.label()} gets a short"
+    :repair(unit) => "{unit.label()} is repaired"
+    :restore(unit) => "{unit.label()} has its failed mark cleared"
+    :enter(hazard) => "{hazard.label} for {hazard.seconds} s"
+    :set_wait(alarm, wait) => "“{alarm.label}” waits {wait} s"
+    :set_enabled(alarm, true) => "“{alarm.label}” is enabled"
+    :set_enabled(alarm, false) => "“{alarm.label}” is disabled"
   }
 }
 

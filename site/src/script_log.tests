@@ -1,0 +1,69 @@
+import test_tabs { css, open_tab, wait }
+import ./helpers { go_to, open_quiet_cruise, outcome, pick, script_lines, time_shown }
+
+with test_tabs
+
+const shutdown_lines: List<Text> = ["0:00 Heater B gets a short", "0:10 Sensor A glitches for 10 s"]
+
+test "commands join the script in order of time, and are marked on the timeline" {
+  tab = open_tab("/")
+  go_to(tab, 5)
+  tab.click("Too hot monitor")
+  tab.click("Eclipse")
+  expect script_lines(tab)
+    == [shutdown_lines[0], "0:05 “Too hot” is disabled", "0:05 Eclipse for 60 s", shutdown_lines[1]]
+  expect tab.count(css(".mark")) == 3
+  tab.click("0:10 Sensor A glitches for 10 s")
+  expect time_shown(tab) == "T+0:10"
+}
+
+test "removing the hidden short saves the probe, and Undo brings it back" {
+  tab = open_tab("/")
+  expect tab.is_disabled("Undo") and tab.is_disabled("Reset case")
+  tab.click("Remove 0:00 Heater B gets a short")
+  expect outcome(tab) == "Recovers, but abandons 3 healthy units"
+  tab.click("Skip to the end")
+  tab.click("Undo")
+  expect script_lines(tab) == shutdown_lines and time_shown(tab) == "T+3:45"
+  expect tab.is_disabled("Undo")
+}
+
+test "a reset or a change of case can be undone" {
+  tab = open_tab("/")
+  pick(tab, "Radio A", "Kill it")
+  changed = script_lines(tab)
+  tab.click("Reset case")
+  expect script_lines(tab) == shutdown_lines
+  open_quiet_cruise(tab)
+  expect tab.is_visible("Nothing has been done to this probe yet.")
+  tab.click("Undo")
+  tab.click("Undo")
+  expect script_lines(tab) == changed and tab.value("Case") == "shutdown"
+}
+
+test "one drag of a slider is one step to undo, though the probe flies on meanwhile" {
+  tab = open_tab("/")
+  tab.resize(1440, 900)
+  tab.click("Fly")
+  tab.point_at("Too hot waiting time", 60.0, 8.0)
+  tab.pointer_down()
+  for x in [80.0, 100.0] {
+    wait(400ms)
+    tab.point_at("Too hot waiting time", x, 8.0)
+  }
+
+  tab.pointer_up()
+  expect script_lines(tab).size == 5
+  tab.click("Undo")
+  expect script_lines(tab) == shutdown_lines and tab.is_disabled("Undo")
+}
+
+test "a command that the probe doesn't live to see says so" {
+  tab = open_tab("/")
+  go_to(tab, 100)
+  tab.click("Solar noise")
+  go_to(tab, 0)
+  pick(tab, "Sensor A", "Short it, to drain power")
+  pick(tab, "Sensor B", "Short it, to drain power")
+  expect script_lines(tab).last() == "1:40 Solar noise for 15 s (after the shutdown)"
+}
