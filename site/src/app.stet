@@ -2,6 +2,7 @@
 import icons { Icon }
 import widgets/tooltips
 import ./cases { Case, briefing_of }
+import ./chain { Chain }
 import ./console
 import ./inspector { Inspector }
 import ./monitor_rack { MonitorRack }
@@ -26,6 +27,7 @@ view Page() {
         <WhatIfMap/>
       </section>
       <div class="records">
+        <Chain/>
         <ScriptLog/>
       </div>
     </main>

@@ -1,0 +1,18 @@
+import test_tabs { css, open_tab }
+import ./helpers { open_quiet_cruise, time_shown }
+
+with test_tabs
+
+test "each recovery is listed under its cause, and leads to its start" {
+  tab = open_tab("/")
+  tab.type("Case", "Case 5: Too patient")
+  expect tab.texts(css(`.chain [aria-level="1"] b`)) == ["#1 Swap heater", "#2 Swap sensor"]
+  expect tab.texts(css(`.chain [aria-level="2"] b`)) == ["#3 Swap heater", "#4 Swap sensor"]
+  expect tab.texts(css(`.chain [aria-level="1"] small`))
+    == ["0:41 · Ran to its end", "0:53 · Interrupted by #3 Swap heater"]
+  expect tab.count(css(".chain b")) == 10
+  tab.click(css(".chain b", text: "#4 Swap sensor"))
+  expect time_shown(tab) == "T+1:24"
+  open_quiet_cruise(tab)
+  expect tab.is_visible("No recovery runs in this flight.")
+}
