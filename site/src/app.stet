@@ -1,6 +1,9 @@
 // A fault injection console over the automatic protections of an invented probe.
 import icons { Icon }
+import site
+import widgets/toasts
 import widgets/tooltips
+import ./address
 import ./cases { Case, briefing_of }
 import ./chain { Chain }
 import ./console
@@ -14,6 +17,8 @@ import ./transport { Transport }
 import ./unit_rack { UnitRack }
 import ./what_if_map { WhatIfMap }
 import ./wording
+
+const config = site.Config { base: "./" }
 
 view Page() {
   <div class="console dark">
@@ -32,6 +37,7 @@ view Page() {
       </div>
     </main>
     <tooltips.Tooltips/>
+    <toasts.ToastList/>
   </div>
 }
 
@@ -56,6 +62,9 @@ view Masthead() {
       >
         <Icon name={icons.rotate_ccw}/>
         "Reset case"
+      </button>
+      <button class="ghost" on.click={address.copy_link()}>
+        <Icon name={icons.link}/>"Copy link"
       </button>
     </div>
   </header>

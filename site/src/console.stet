@@ -86,6 +86,9 @@ pub fn open_case(case: Case) {
   go_to(0)
 }
 
+// Starts from a review that came in a link, with nothing to undo.
+pub fn load(take linked: Review) { @review = linked }
+
 // Gives a command at the playhead.
 pub fn send(command: Command) {
   if @has_ended { return }

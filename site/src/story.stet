@@ -20,7 +20,7 @@ pub fn trip(run: Run) -> Text {
   if queued == 0 { tripped } else { "{tripped} It was queued for {queued} s." }
 }
 
-pub fn cause(run: Run, culprit: Size?, flight: Flight, script: Script) -> Text {
+pub fn cause(culprit: Size?, flight: Flight, script: Script) -> Text {
   position = culprit else return "The injected faults were enough to trip it."
   earlier = flight.runs[position]
   blame = "Set off by {wording.of_run(position, earlier)}: had the protection stopped before that, "

@@ -19,7 +19,7 @@ pub fn trials(script: Script, alarm: Alarm) -> List<Trial> {
   for wait in 1..=longest_wait { choices.push(wait) }
   choices.map(choice => Trial {
     choice,
-    outcome: outcome(fly(with_setting(script, alarm, choice))),
+    outcome: outcome(fly(with_setting(copy script, alarm, choice))),
   })
 }
 

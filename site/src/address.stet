@@ -1,0 +1,36 @@
+// Keeps the review in the page's address, so that a reload or a link brings back the same flight.
+import browser
+import router
+import widgets/toasts
+import ./console
+import ./review
+
+task read_address {
+  text = router.query("flight") else return
+  if review.from_link(text) is some(linked) {
+    console.load(linked)
+  } else {
+    toasts.show("That link is damaged, so this is the first case instead.", kind: :warning)
+  }
+}
+
+// Browsers limit how often the address can change, so this waits for a slider to settle.
+task follow_review {
+  restart on console.review
+
+  await sleep(300ms)
+  write_address()
+}
+
+fn write_address() { router.replace("?flight={console.review.to_link()}") }
+
+pub action copy_link() {
+  skip if running
+
+  write_address()
+  if await Clipboard.write(window.location.href) {
+    toasts.show("Copied a link to this flight.", kind: :success)
+  } else {
+    toasts.show("This browser wouldn't copy it. The address bar has the same link.", kind: :warning)
+  }
+}
