@@ -1,12 +1,14 @@
 // A fault injection console over the automatic protections of an invented probe.
 import icons { Icon }
 import site
+import widgets/shortcuts
 import widgets/toasts
 import widgets/tooltips
 import ./address
 import ./cases { Case, briefing_of }
 import ./chain { Chain }
 import ./console
+import ./help
 import ./inspector { Inspector }
 import ./monitor_rack { MonitorRack }
 import ./portrait { Portrait }
@@ -21,7 +23,9 @@ import ./wording
 const config = site.Config { base: "./" }
 
 view Page() {
-  <div class="console dark">
+  var listener = shortcuts.Listener()
+
+  <div class="console dark" on.keydown={if @listener.press(event, help.commands) is some(id) { help.perform(id) }}>
     <Masthead/>
     <main>
       <Briefing/>
@@ -36,6 +40,7 @@ view Page() {
         <ScriptLog/>
       </div>
     </main>
+    if help.is_open { <help.Help/> }
     <tooltips.Tooltips/>
     <toasts.ToastList/>
   </div>
@@ -66,6 +71,7 @@ view Masthead() {
       <button class="ghost" on.click={address.copy_link()}>
         <Icon name={icons.link}/>"Copy link"
       </button>
+      <button class="ghost" on.click={help.open()}><Icon name={icons.book_open}/>"How it works"</button>
     </div>
   </header>
 }

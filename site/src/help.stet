@@ -1,0 +1,79 @@
+// The keyboard's shortcuts, and a dialog that explains the probe.
+import widgets/dialog
+import widgets/shortcuts { Command }
+import ./alarms { Alarm, steps_of }
+import ./console
+import ./gauges { limit_of }
+import ./story
+
+pub type Shortcut = fly | back | forward | previous_run | next_run | launch | undo | help
+
+pub var is_open = false
+
+pub live commands = [
+  Command { id: Shortcut.fly, label: "Fly or pause", keys: "f" },
+  Command { id: Shortcut.back, label: "Back a second", keys: "j" },
+  Command { id: Shortcut.forward, label: "Forward a second", keys: "k" },
+  Command { id: Shortcut.previous_run, label: "Previous recovery", keys: "p" },
+  Command { id: Shortcut.next_run, label: "Next recovery", keys: "n" },
+  Command { id: Shortcut.launch, label: "Back to launch", keys: "r" },
+  Command { id: Shortcut.undo, label: "Undo", keys: "mod+z" },
+  Command { id: Shortcut.help, label: "How it works", keys: "?" },
+]
+
+pub fn open() { @is_open = true }
+
+pub fn perform(shortcut: Shortcut) {
+  starts = console.flight.runs.map(run => run.start)
+  match shortcut {
+    :fly => console.fly_or_pause()
+    :back => console.go_to(console.now - 1)
+    :forward => console.go_to(console.now + 1)
+    :previous_run => console.go_to(starts.last_where(start => start < console.now) else 0)
+    :next_run => console.go_to(starts.first_where(start => start > console.now) else console.now)
+    :launch => console.go_to(0)
+    :undo => console.undo_change()
+    :help => open()
+  }
+}
+
+pub view Help() {
+  <dialog.Dialog class="help" aria-label="How it works" on.close={@is_open = false}>
+    <header>
+      <h2>"How Halcyon protects itself"</h2>
+      <button autofocus on.click={@is_open = false}>"Close"</button>
+    </header>
+    <p>
+      "The sensor aims the dish and the solar wings. The wings charge the battery, which runs the "
+      "heater, and below −10 °C the sensor goes blind. So one part's trouble soon looks like "
+      "another's, and the probe can't tell a broken unit from a bad reading."
+    </p>
+    <h3>"The rules"</h3>
+    <ul>
+      <li>
+        "A monitor reads its gauge every second, and trips only after its waiting time's worth of bad readings in a row."
+      </li>
+      <li>
+        "Only one recovery runs at a time. A higher priority interrupts it for good, and leaves the switches as they are. Any other trip is queued, and runs even if the trouble has passed."
+      </li>
+      <li>
+        "The last available unit of a pair is never marked failed. It's only switched off and on again."
+      </li>
+    </ul>
+    <h3>"The recoveries"</h3>
+    <dl class="recoveries">
+      for alarm in Alarm.all {
+        limit = limit_of(alarm)
+        <dt class="alarm-{alarm.name}">{alarm.recovery}</dt>
+        <dd>
+          {steps_of(alarm).map(step => story.of_action(step.action)).join(" → ")}
+          <small>
+            "{limit.gauge.label} {limit.describe()}, priority {alarm.priority}, takes {alarm.length} s"
+          </small>
+        </dd>
+      }
+    </dl>
+    <h3>"Keys"</h3>
+    <shortcuts.Sheet commands={@commands}/>
+  </dialog.Dialog>
+}

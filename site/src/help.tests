@@ -1,0 +1,32 @@
+import test_tabs { css, open_tab }
+import ./helpers { time_shown }
+
+with test_tabs
+
+test "the keys fly, step and move between recoveries" {
+  tab = open_tab("/")
+  stops = ["n", "n", "k", "p", "j", "r"].map(key => {
+    tab.press(key)
+    time_shown(tab)
+  })
+
+  expect stops == ["T+0:19", "T+0:35", "T+0:36", "T+0:35", "T+0:34", "T+0:00"]
+  tab.press("f")
+  expect tab.is_visible("Pause")
+}
+
+test "the keys still work after a click on a switch" {
+  tab = open_tab("/")
+  tab.click("Off target monitor")
+  tab.press("ctrl+z")
+  expect tab.is_checked("Off target monitor")
+}
+
+test "the help lists each recovery's steps, and Escape closes it" {
+  tab = open_tab("/")
+  tab.click("How it works")
+  expect tab.has_text(css(".recoveries"), "Radio off → Change radio → Radio on")
+  expect tab.has_text(css(".recoveries"), "Signal below 40%, priority 1, takes 14 s")
+  tab.press("escape")
+  expect tab.count(css(".recoveries")) == 0
+}
