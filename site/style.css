@@ -40,7 +40,7 @@
 .alarm-no_signal { --alarm: #7ee0a3; }
 
 h2 { margin: 0; font-size: 0.95rem; }
-h2 small { font-size: 0.8rem; font-weight: 400; color: var(--muted-foreground); }
+h2 small { margin-left: 0.25rem; font-size: 0.8rem; font-weight: 400; color: var(--muted-foreground); }
 
 /* What the probe is doing with a unit sets the color of its lamp. */
 .in_use { --lamp: var(--good); }

@@ -93,3 +93,20 @@ h1 small {
   grid-template-columns: repeat(auto-fit, minmax(min(26rem, 100%), 1fr));
   gap: 0.75rem;
 }
+
+/* On a tablet the probe goes above the timeline, with its picture beside its units. */
+@media (width < 1180px) {
+  .bridge { grid-template-columns: minmax(0, 1fr); }
+  .outcome { flex: 1 1 20rem; }
+  .probe { display: grid; grid-template-columns: 1fr 1fr; }
+}
+
+/* On a phone everything is in one column, with the monitors under the timeline. */
+@media (width < 720px) {
+  .console { padding: 0 0.6rem 5rem; }
+  .masthead select { width: 100%; }
+  .tools { margin-left: 0; }
+  .tools button { padding-inline: 0.45rem; font-size: 0.85rem; }
+  h1 small { margin-left: 0.4rem; }
+  .probe, .lanes { grid-template-columns: minmax(0, 1fr); }
+}

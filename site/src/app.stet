@@ -25,7 +25,10 @@ const config = site.Config { base: "./" }
 view Page() {
   var listener = shortcuts.Listener()
 
-  <div class="console dark" on.keydown={if @listener.press(event, help.commands) is some(id) { help.perform(id) }}>
+  <div
+    class="console dark"
+    on.keydown={if @listener.press(event, help.commands) is some(id) { help.perform(id) }}
+  >
     <Masthead/>
     <main>
       <Briefing/>
@@ -71,7 +74,9 @@ view Masthead() {
       <button class="ghost" on.click={address.copy_link()}>
         <Icon name={icons.link}/>"Copy link"
       </button>
-      <button class="ghost" on.click={help.open()}><Icon name={icons.book_open}/>"How it works"</button>
+      <button class="ghost" on.click={help.open()}>
+        <Icon name={icons.book_open}/>"How it works"
+      </button>
     </div>
   </header>
 }
@@ -81,7 +86,7 @@ view Briefing() {
     <p>{briefing_of(console.review.case)}</p>
     <div class="outcome {wording.tone_of(console.outcome)}" role="status">
       <small>
-        if console.has_ended { "How it ended" } else { "If you change nothing more" }
+        if console.has_ended { "How it ends" } else { "If you change nothing more" }
       </small>
       <strong>{wording.of_outcome(console.outcome)}</strong>
     </div>

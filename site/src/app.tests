@@ -22,7 +22,7 @@ test "the flight stops at the shutdown, and can be flown again" {
   expect outcome(tab) == "Shuts down at 3:45" and tab.is_visible("If you change nothing more")
   tab.click("Fly")
   wait(1m)
-  expect time_shown(tab) == "T+3:45" and tab.is_visible("How it ended")
+  expect time_shown(tab) == "T+3:45" and tab.is_visible("How it ends")
   tab.click("Fly again")
   wait(1100ms)
   expect time_shown(tab) == "T+0:05"
@@ -50,4 +50,14 @@ test "another case starts from launch, even in the middle of a flight" {
   wait(1s)
   expect time_shown(tab) == "T+0:00" and outcome(tab) == "Ends well, with no healthy unit abandoned"
   expect tab.has_text(css(".briefing"), "Radio A dies")
+}
+
+test "the page fits a phone, and the clock stays in reach" {
+  tab = open_tab("/")
+  tab.resize(390, 800)
+  tab.click("Skip to the end")
+  wait(1s)
+  expect not tab.overflows_horizontally(css("html"))
+  button = tab.bounding_box("20×")
+  expect button.x + button.width <= 390.0 and button.y + button.height <= 800.0
 }

@@ -6,6 +6,8 @@ h2 {
   padding-inline: 0.9rem;
 }
 
+h2 small { margin: 0; }
+
 .monitor {
   display: grid;
   align-content: center;

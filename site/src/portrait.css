@@ -16,6 +16,7 @@ figcaption {
   text-align: center;
   font-size: 0.85rem;
   color: var(--foreground);
+  text-shadow: 0 0 6px black;
 }
 
 text { fill: var(--muted-foreground); font-size: 10px; }

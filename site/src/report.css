@@ -5,7 +5,8 @@
 ul { margin: 0; padding: 0; list-style: none; }
 li { margin: 0; }
 
-.tallies { display: flex; flex-wrap: wrap; gap: 0.35rem; }
+.tallies { display: flex; flex-wrap: wrap; align-items: baseline; gap: 0.35rem; }
+.tallies::before { content: "So far"; font-size: 0.82rem; color: var(--muted-foreground); }
 
 .tallies li {
   padding: 0.15rem 0.6rem;
@@ -49,4 +50,4 @@ button:hover { background: var(--secondary); }
 time { font: 0.82rem var(--mono); }
 b { color: var(--alarm, inherit); font-weight: 600; }
 small { display: block; }
-.ahead:not(:hover, :focus-within) { opacity: 0.62; }
+.ahead:not(:hover, :focus-within) { opacity: 0.75; }

@@ -1,6 +1,6 @@
 section { padding: 0.75rem 0.9rem; }
 h2 { margin-bottom: 0.5rem; }
-.script { max-height: 22rem; }
+.script { --background: var(--card); max-height: 29rem; }
 
 .mark {
   position: absolute;

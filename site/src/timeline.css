@@ -117,7 +117,7 @@ path { fill: none; vector-effect: non-scaling-stroke; stroke-linejoin: round; }
 .veil {
   top: calc(1.4rem - var(--above-lanes));
   border-left: 1px solid white;
-  background: color-mix(in srgb, var(--card) 42%, transparent);
+  background: color-mix(in srgb, var(--card) 34%, transparent);
 }
 
 .veil::before {
@@ -147,7 +147,7 @@ path { fill: none; vector-effect: non-scaling-stroke; stroke-linejoin: round; }
   color: var(--bad);
 }
 
-.readouts { position: absolute; top: 0; padding-inline: 4px; white-space: nowrap; }
+.readouts { position: absolute; top: 0; width: max-content; padding-inline: 4px; }
 .readouts.leftward { translate: -100%; text-align: right; }
 .readout { height: var(--lane-height); margin: 0; padding: 2px 0; font-size: 0.72rem; }
 .readout span { padding: 1px 5px; border-radius: 4px; background: #0e1524d9; color: var(--muted-foreground); }
@@ -172,3 +172,9 @@ path { fill: none; vector-effect: non-scaling-stroke; stroke-linejoin: round; }
 .key-link { width: 14px; height: 10px; border: solid; border-width: 0 0 2px 2px; border-radius: 0 0 0 10px; }
 .key-cut { width: 2px; height: 14px; background: var(--bad); }
 .key-alternative { width: 16px; border-top: 1px dashed white; }
+
+@media (width < 720px) {
+  .timeline { order: -1; padding-left: 0.9rem; }
+  .axis span:nth-child(odd) { display: none; }
+  .legend { justify-content: flex-start; padding-bottom: 0.6rem; }
+}

@@ -5,7 +5,7 @@
   gap: 0.5rem 0.75rem;
 }
 
-.fly { min-width: 7rem; }
+.fly { min-width: 7.5rem; }
 .steps { display: flex; }
 
 .clock {
@@ -17,4 +17,23 @@
   margin-right: 0.2em;
   font-size: 0.6em;
   color: var(--muted-foreground);
+}
+
+/* On a phone the page is long, so the clock stays in reach along the bottom. */
+@media (width < 720px) {
+  .transport {
+    position: fixed;
+    inset: auto 0 0;
+    z-index: 5;
+    justify-content: space-between;
+    gap: 0.25rem;
+    padding: 0.5rem;
+    border-top: 1px solid var(--border);
+    background: var(--popover);
+  }
+
+  .fly { min-width: 5.6rem; padding-inline: 0.4rem; }
+  .steps button { width: 1.9rem; min-width: 0; }
+  .segmented button { padding-inline: 0.4rem; }
+  .clock { font-size: 1.1rem; }
 }

@@ -9,7 +9,6 @@
 }
 
 h2 { grid-column: 1 / -1; }
-h2 small { margin-left: 0.25rem; }
 
 .unit {
   display: grid;
