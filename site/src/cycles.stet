@@ -18,13 +18,14 @@ pub fn Cycle.confirmed_by(self) -> Size {
 
 pub fn Cycle.last(self) -> Size { @members[@members.size - 1] }
 
-// `launched` has the alarm of each run, in order. No run is in two cycles.
+// `launched` has the alarm of each run, in order.
 pub fn find_cycles(launched: [Alarm]) -> List<Cycle> {
   var cycles = List<Cycle>()
   var from: Size = 0
   while from < launched.size {
     if cycle_from(from, launched) is some(cycle) {
-      from += cycle.members.size
+      // The next cycle may begin with this one's last run.
+      from += cycle.members.size - 1
       cycles.push(cycle)
     } else {
       from += 1

@@ -31,15 +31,23 @@ test "one cycle can give way to another" {
   expect cycles_in("ssstctcbhbh") == ["s x3 at 0,1,2", "tc x2 at 3,4,5,6", "bh x2 at 7,8,9,10"]
 }
 
+test "a run can end one cycle and begin the next, as in the long night" {
+  expect cycles_in("bcbctctcbcb") == ["bc x2 at 0,1,2,3", "ct x2 at 3,4,5,6,7", "cb x2 at 7,8,9,10"]
+}
+
+test "a repeat within the last lap of a longer cycle isn't a second cycle" {
+  expect cycles_in("tththtthth") == ["tthth x2 at 0,1,2,3,4,5,6,7,8,9"]
+}
+
 test "every cycle really repeats, and no recovery runs three times unflagged" (
   launched: List<Alarm>,
 ) {
   cycles = find_cycles(launched)
   for cycle in cycles {
     expect cycle.laps() >= (if cycle.pattern.size == 1 { 3 } else { 2 })
+    expect cycles.count(other => cycle.members.all(run => other.members.has(run))) == 1
     for i, member in cycle.members {
       expect launched[member] == cycle.pattern[i % cycle.pattern.size]
-      expect cycles.count(other => other.members.has(member)) == 1
     }
   }
 

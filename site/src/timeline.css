@@ -54,6 +54,8 @@ path { fill: none; vector-effect: non-scaling-stroke; stroke-linejoin: round; }
   bottom: 100%;
   left: 4px;
   padding-inline: 4px;
+  max-width: calc(100% - 8px);
+  overflow: hidden;
   border-radius: 4px 4px 0 0;
   background: var(--cycle);
   color: var(--background);

@@ -28,7 +28,9 @@ pub view Timeline() {
     <Axis/>
     <div class="plot">
       for alarm in Alarm.all { <Lane alarm={alarm}/> }
-      for i, cycle in console.cycles key i { <CycleBand cycle={cycle}/> }
+      for i, cycle in console.cycles key i {
+        for alarm in Alarm.all { <CycleBand cycle={cycle} alarm={alarm}/> }
+      }
       <Links/>
       <div
         class="scrubber"
@@ -135,21 +137,21 @@ view Links() {
   </svg>
 }
 
-// A frame round the runs of a cycle.
-view CycleBand(cycle: Cycle) {
-  live start = console.flight.runs[cycle.members[0]].trip.at
-  live end = min(console.flight.runs[cycle.last()].end, console.flight.last_second())
+// A frame round those of a cycle's runs that are in one lane.
+view CycleBand(cycle: Cycle, alarm: Alarm) {
+  live runs = cycle.members.map(i => console.flight.runs[i]).filter(run => run.trip.alarm == alarm)
 
-  for alarm in Alarm.all if cycle.pattern.has(alarm) {
-    <div
-      class="cycle-band"
-      style.left="{across(@start)}%"
-      style.width="{across(@end - @start)}%"
-      style.top="{plot.down(alarm)}%"
-    >
-      <span>"↻ Cycle"</span>
-    </div>
-  }
+  first = @runs.first() else return
+  end = min(@runs[@runs.size - 1].end, console.flight.last_second())
+
+  <div
+    class="cycle-band"
+    style.left="{across(first.start)}%"
+    style.width="{across(end - first.start)}%"
+    style.top="{plot.down(alarm)}%"
+  >
+    <span>"↻ Cycle"</span>
+  </div>
 }
 
 // A dot where the monitor tripped, and a line for as long as it was queued.
