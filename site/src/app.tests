@@ -61,3 +61,8 @@ test "the page fits a phone, and the clock stays in reach" {
   button = tab.bounding_box("20×")
   expect button.x + button.width <= 390.0 and button.y + button.height <= 800.0
 }
+
+test "nothing that someone does at random makes the page panic" {
+  set_time_limit(2m)
+  open_tab("/").run_random_steps(150)
+}

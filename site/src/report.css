@@ -51,3 +51,8 @@ time { font: 0.82rem var(--mono); }
 b { color: var(--alarm, inherit); font-weight: 600; }
 small { display: block; }
 .ahead:not(:hover, :focus-within) { opacity: 0.75; }
+
+@media (width < 1400px) {
+  .tallies::before { content: none; }
+  .tallies li { padding-inline: 0.45rem; font-size: 0.78rem; }
+}

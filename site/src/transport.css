@@ -25,6 +25,7 @@
     position: fixed;
     inset: auto 0 0;
     z-index: 5;
+    flex-wrap: nowrap;
     justify-content: space-between;
     gap: 0.25rem;
     padding: 0.5rem;
@@ -32,8 +33,8 @@
     background: var(--popover);
   }
 
-  .fly { min-width: 5.6rem; padding-inline: 0.4rem; }
-  .steps button { width: 1.9rem; min-width: 0; }
-  .segmented button { padding-inline: 0.4rem; }
-  .clock { font-size: 1.1rem; }
+  .fly { min-width: 4.8rem; padding-inline: 0.4rem; }
+  .steps button { width: 1.75rem; min-width: 0; }
+  .segmented button { padding-inline: 0.3rem; }
+  .clock { font-size: 1rem; }
 }
