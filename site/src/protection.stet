@@ -1,7 +1,7 @@
 // The probe's fault protection: monitors, the sequencer and the pairs, working together. It's told
 // only which readings are bad, and answers with what to do to the hardware.
 import ./alarms { Action, Alarm, steps_of }
-import ./equipment { Kind, Unit }
+import ./equipment { Kind, Unit, other_than }
 import ./monitor { Monitor, Wait }
 import ./pair { Pair }
 import ./sequencer { Sequencer, Trip }
@@ -39,6 +39,21 @@ pub fn Protection.tick(edit self, bad: [Alarm]) -> Deed? {
     @monitors[Int(alarm)].readings == old @monitors[Int(alarm)].readings + [bad.has(alarm)]
   }
 
+  // A trip comes only from a monitor that's enabled, and the wait that it records is the real one.
+  claim every trip in @sequencer.waiting {
+    if trip.at == old @sequencer.now { @is_set_for(trip) }
+  }
+
+  claim every run in @sequencer.runs {
+    if run.trip.at == old @sequencer.now { @is_set_for(run.trip) }
+  }
+
+  // Whichever recovery marks a unit, the probe is left with the other one.
+  claim if result is some(:marked(unit)) {
+    @pairs[Int(unit.kind)].is_marked(unit.side)
+      and not @pairs[Int(unit.kind)].is_marked(other_than(unit.side))
+  }
+
   second = @sequencer.now
   for alarm in Alarm.all {
     edit monitor = @monitors[Int(alarm)]
@@ -51,6 +66,11 @@ pub fn Protection.tick(edit self, bad: [Alarm]) -> Deed? {
   run = try @sequencer.running_at(second)
   step = try steps_of(run.trip.alarm).first_where(it => run.start + it.at == second)
   carry_out(step.action, edit @pairs)
+}
+
+spec fn Protection.is_set_for(self, trip: Trip) -> Bool {
+  setting = @monitors[Int(trip.alarm)].setting
+  setting.is_enabled and setting.wait == trip.wait
 }
 
 fn carry_out(action: Action, edit pairs: [Pair; 3]) -> Deed {
