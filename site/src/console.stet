@@ -78,7 +78,10 @@ fn change_script(take changed: Script) { change_to(Review { case: @review.case, 
 
 pub fn undo_change() {
   @dragged = none
-  @history.undo(edit @review)
+
+  // A slider that was dragged back to where it began leaves a step that changes nothing.
+  before = copy @review
+  while @review == before and @history.can_undo() { @history.undo(edit @review) }
 }
 
 pub fn open_case(case: Case) {

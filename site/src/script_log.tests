@@ -67,3 +67,17 @@ test "a command that the probe doesn't live to see says so" {
   pick(tab, "Sensor B", "Short it, to drain power")
   expect script_lines(tab).last() == "1:40 Solar noise for 15 s (after the shutdown)"
 }
+
+test "Undo passes over a drag that ended where it began" {
+  tab = open_tab("/")
+  tab.resize(1440, 900)
+  tab.click("Eclipse")
+  tab.type("Too hot waiting time", "1")
+  tab.point_at("Too hot waiting time", 80.0, 8.0)
+  tab.pointer_down()
+  expect tab.value("Too hot waiting time") != "1"
+  tab.point_at("Too hot waiting time", 1.0, 8.0)
+  tab.pointer_up()
+  tab.click("Undo")
+  expect tab.value("Too hot waiting time") == "4" and script_lines(tab).size == 3
+}
