@@ -22,8 +22,8 @@ These are proved, for every script.
 |-|-|-|
 | A monitor trips only after its required run of consecutive bad readings. | A monitor trips exactly when its count reaches its waiting time. A good reading clears the count, and a disabled monitor never trips. Every recovery in a flight follows a full run of bad readings in that flight's record. | monitor, protection, flight |
 | Only one recovery runs at a time. | No two recoveries in a flight overlap. | sequencer, flight |
-| Only a higher priority can interrupt it. | A recovery is cut short only by one of strictly higher priority, which starts that very second. A trip is never left waiting while the probe is idle or running something lower, and choosing what runs next never loses a trip or answers one twice. | sequencer, flight |
-| The last available unit of a pair is never automatically marked failed. | The unit that a pair is using is never marked, so one is always left. A unit is given up exactly when its partner is unmarked. | pair, protection |
+| Only a higher priority can interrupt it. | Until the flight ends, a recovery is cut short only by one of strictly higher priority, which starts that very second. A trip is never left waiting while the probe is idle or running something lower, and choosing what runs next never loses a trip or answers one twice. | sequencer, flight |
+| The last available unit of a pair is never automatically marked failed. | The unit that a pair is using is never marked, so one is always left. When a recovery asks to give a unit up, that happens exactly if its partner is unmarked. | pair, protection |
 
 It's also proved that a recovery is only ever blamed on an earlier one.
 

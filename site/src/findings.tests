@@ -59,3 +59,13 @@ test "a trip that never gets its turn is found, with how long it was queued" {
   expect unanswered_trips(fly(script))[0] == UnansweredTrip { trip: starved, until: 70 }
   expect unanswered_trips(fly(script_of(:last_radio))).is_empty()
 }
+
+test "a probe has settled only if its whole last minute is good" {
+  // Noise spoils the 15 readings after it starts, and the last minute begins at 181.
+  for (start, expected) in [(165, Outcome.sound), (166, Outcome.unsettled)] {
+    var script = Script {}
+    script.add(0, :set_enabled(:no_signal, false))
+    script.add(start, :enter(:noise))
+    expect outcome(fly(script)) == expected
+  }
+}

@@ -66,3 +66,29 @@ test "dragging along the timeline moves the playhead, until the pointer is let g
   tab.point_at(css(".scrubber"), width / 2.0, 10.0)
   expect time_shown(tab) == "T+3:45"
 }
+
+// The seconds at which an element's left and right edges lie, and the lane of its middle.
+fn place_of(tab: BrowserTab, selector: Str) -> (Int, Int, Int) {
+  whole = tab.bounding_box(css(".plot"))
+  box = tab.bounding_box(css(selector))
+  lane = (box.y + box.height / 2.0 - whole.y) / whole.height * 5.0
+  (
+    plot.second_at(box.x - whole.x, whole.width),
+    plot.second_at(box.x + box.width - whole.x, whole.width),
+    lane.floor().to_int_clamped(-1, 5),
+  )
+}
+
+test "bars, queues, cycles and marks each lie at their own seconds, in their own lane" {
+  tab = open_tab("/")
+  tab.resize(1760, 900)
+  expect place_of(tab, ".alarm-too_hot .bar") == (82, 100, 1)
+  expect place_of(tab, ".queued.alarm-too_hot") == (59, 82, 1)
+
+  // This trip is never answered.
+  expect place_of(tab, ".queued:has(+ .queued.alarm-off_target).alarm-no_signal") == (62, 225, 4)
+
+  // A frame stands a few pixels clear of its bars, and a mark is centered on its second.
+  expect place_of(tab, ".cycle-band + .cycle-band") == (98, 226, 2)
+  expect place_of(tab, ".mark + .mark") == (8, 12, -1)
+}
