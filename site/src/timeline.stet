@@ -111,6 +111,17 @@ view Readout(alarm: Alarm) {
   </p>
 }
 
+// One run can set off the same alarm a dozen times, and a line to each would bury the lane.
+fn is_repeat(position: Size) -> Bool {
+  runs = console.flight.runs
+  for earlier in 0..position {
+    has_same_cause = console.causes[earlier] == console.causes[position]
+    if has_same_cause and runs[earlier].trip.alarm == runs[position].trip.alarm { return true }
+  }
+
+  false
+}
+
 view Links() {
   live runs = console.flight.runs
 
@@ -122,6 +133,7 @@ view Links() {
   >
     for i, run in @runs key i {
       cause = console.causes[i] else continue
+      if is_repeat(i) and console.latest != i { continue }
       <path
         class="link alarm-{@runs[cause].trip.alarm.name}"
         class.near={console.latest == i or console.latest == cause}
