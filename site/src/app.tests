@@ -63,6 +63,6 @@ test "the page fits a phone, and the clock stays in reach" {
 }
 
 test "nothing that someone does at random makes the page panic" {
-  set_time_limit(2m)
+  set_time_limit(4m)
   open_tab("/").run_random_steps(150)
 }

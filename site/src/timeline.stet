@@ -28,10 +28,10 @@ pub view Timeline() {
     <Axis/>
     <div class="plot">
       for alarm in Alarm.all { <Lane alarm={alarm}/> }
+      <Links/>
       for i, cycle in console.cycles key i {
         for alarm in Alarm.all { <CycleBand cycle={cycle} alarm={alarm}/> }
       }
-      <Links/>
       <div
         class="scrubber"
         on.pointerdown={
