@@ -41,7 +41,7 @@ pub fn script_of(case: Case) -> Script {
     :blank => []
   }
 
-  Script { entries }
+  Script.of(entries)
 }
 
 fn at(second: Second, command: Command) -> Entry { Entry { at: second, command } }

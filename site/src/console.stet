@@ -112,7 +112,7 @@ pub fn end_drag() { @dragged = none }
 
 pub fn remove_entry(position: Size) {
   var changed = @script
-  _ = changed.entries.remove(position)
+  changed.remove(position)
   change_script(changed)
 }
 

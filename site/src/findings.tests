@@ -23,7 +23,7 @@ test "a dead unit is rightly given up" {
 }
 
 test "a unit is healthy if it had only a glitch, or nothing wrong at all" {
-  var script = Script {}
+  var script = Script()
   script.add(10, :inject(radio_a, :glitch))
   expect retirements(fly(script)).map(it => (it.fault, it.was_healthy())) == [(:glitch, true)]
   expect verdicts(script_of(:last_radio)) == [("Radio A", 24, true)]
@@ -63,7 +63,7 @@ test "a trip that never gets its turn is found, with how long it was queued" {
 test "a probe has settled only if its whole last minute is good" {
   // Noise spoils the 15 readings after it starts, and the last minute begins at 181.
   for (start, expected) in [(165, Outcome.sound), (166, Outcome.unsettled)] {
-    var script = Script {}
+    var script = Script()
     script.add(0, :set_enabled(:no_signal, false))
     script.add(start, :enter(:noise))
     expect outcome(fly(script)) == expected

@@ -6,7 +6,7 @@ fn runs_of(flight: Flight) -> List<Text> {
 }
 
 test "with nothing wrong, nothing trips" {
-  flight = fly(Script {})
+  flight = fly(Script())
   expect flight.runs.is_empty() and flight.last_second() == 240 and not flight.ends_in_shutdown()
 }
 

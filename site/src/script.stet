@@ -21,15 +21,42 @@ pub type Command =
 // seen.
 pub data Entry { at: Second, command: Command }
 
-pub data Script { entries: List<Entry> = [] }
+pub type Script { pub readonly entries: List<Entry> = [] }
+  // Commands are in order of time, so the last in the list is the last to be carried out.
+  claim every later in 0..@entries.size {
+    every earlier in 0..later { @entries[earlier].at <= @entries[later].at }
+  }
+
+pub fn Script.new() -> Script { Script {} }
+
+pub fn Script.of(entries: [Entry]) -> Script {
+  claim is_permutation(result.entries, entries)
+
+  Script { entries: entries.sorted_by(entry => entry.at) }
+}
+
+pub fn Script.remove(edit self, position: Size) { _ = @entries.remove(position) }
 
 // Adds a command. A monitor's new setting holds for the rest of the flight, so it takes the place
 // of any change to that setting from the same second on.
 pub fn Script.add(edit self, at: Second, command: Command) {
+  // A reviewer's new setting is the one in force for the rest of the flight.
+  claim every second in at + 1..=flight_seconds { is_in_force(command, @entries, second) }
+
   @entries.retain(entry => entry.at < at or not sets_the_same(entry.command, command))
-  if @would_change_nothing(at, command) { return }
+  if @would_change_nothing(at, command) {
+    prove every second in at + 1..=flight_seconds { is_in_force(command, @entries, second) } by {
+      stays_in_force(command, @entries, at + 1, second)
+    }
+
+    return
+  }
+
   position = @entries.find_where(entry => entry.at > at) else @entries.size
   @entries.insert(position, Entry { at, command })
+  prove every second in at + 1..=flight_seconds { is_in_force(command, @entries, second) } by {
+    last_word_wins(@entries, position, second)
+  }
 }
 
 fn sets_the_same(first: Command, second: Command) -> Bool {
@@ -47,9 +74,14 @@ fn Script.would_change_nothing(self, at: Second, command: Command) -> Bool {
   }
 }
 
+// How the reviewers have set a monitor by the end of this second.
 pub fn Script.setting_at(self, second: Second, alarm: Alarm) -> Setting {
+  claim result == @setting_for(second + 1, alarm)
+
   var setting = Setting { wait: alarm.usual_wait }
-  for entry in @entries {
+  for i, entry in @entries {
+    invariant setting == last_setting(@entries[..i], second + 1, alarm)
+
     if entry.at > second { continue }
     match entry.command {
       :set_wait(target, wait) if target == alarm => setting.wait = wait
@@ -59,4 +91,55 @@ pub fn Script.setting_at(self, second: Second, alarm: Alarm) -> Setting {
   }
 
   setting
+}
+
+// The setting by which a monitor has to judge this second's reading.
+pub spec fn Script.setting_for(self, second: Int, alarm: Alarm) -> Setting {
+  last_setting(@entries, second, alarm)
+}
+
+// Each part of a setting is what the last command before this second made it, if there was one.
+pub spec fn last_setting(entries: [Entry], second: Int, alarm: Alarm) -> Setting {
+  last = entries.last() else return Setting { wait: alarm.usual_wait }
+  earlier = last_setting(entries[..entries.size - 1], second, alarm)
+  if last.at < second { changed_by(last.command, earlier, alarm) } else { earlier }
+}
+
+pub spec fn changed_by(command: Command, setting: Setting, alarm: Alarm) -> Setting {
+  match command {
+    :set_wait(target, wait) if target == alarm => Setting { ..setting, wait }
+    :set_enabled(target, is_enabled) if target == alarm => Setting { ..setting, is_enabled }
+    else => setting
+  }
+}
+
+spec fn is_in_force(command: Command, entries: [Entry], second: Int) -> Bool {
+  match command {
+    :set_wait(alarm, wait) => last_setting(entries, second, alarm).wait == wait
+    :set_enabled(alarm, is_enabled) => last_setting(entries, second, alarm).is_enabled == is_enabled
+    else => true
+  }
+}
+
+proof fn stays_in_force(command: Command, entries: [Entry], from: Int, to: Int) {
+  require from <= to
+  require every entry in entries { entry.at < from or not sets_the_same(entry.command, command) }
+  claim is_in_force(command, entries, to) == is_in_force(command, entries, from)
+
+  if entries.size > 0 {
+    stays_in_force(command, entries[..entries.size - 1], from, to)
+  }
+}
+
+proof fn last_word_wins(entries: [Entry], position: Int, second: Int) {
+  require 0 <= position < entries.size, entries[position].at < second
+  require every later in position + 1..entries.size {
+    not sets_the_same(entries[later].command, entries[position].command)
+  }
+
+  claim is_in_force(entries[position].command, entries, second)
+
+  if position < entries.size - 1 {
+    last_word_wins(entries[..entries.size - 1], position, second)
+  }
 }
