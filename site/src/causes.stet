@@ -2,21 +2,18 @@
 // protection stopped dead just before a recovery, and with the same faults.
 import ./flight { Flight, disturb }
 import ./gauges { Readings }
-import ./script { Script }
 import ./sequencer { Run, Trip }
 
 // The readings for each second since launch, had neither this run nor any later one happened. They
 // end early if the probe would have shut down.
-pub fn readings_without(run: Run, flight: Flight, script: Script) -> List<Readings> {
+pub fn readings_without(run: Run, flight: Flight) -> List<Readings> {
   var readings = flight.frames[..run.start].map(frame => frame.craft.readings)
   var craft = flight.frames[run.start - 1].craft
   for second in run.start..flight.frames.size {
     craft.advance()
     readings.push(craft.readings)
     if craft.is_shut_down() { break }
-    for entry in script.entries {
-      if entry.at == second { disturb(edit craft, entry.command) }
-    }
+    disturb(edit craft, flight.script, second)
   }
 
   readings
@@ -24,13 +21,13 @@ pub fn readings_without(run: Run, flight: Flight, script: Script) -> List<Readin
 
 // For each run, the position of the run that set it off. That's the latest one such that stopping
 // before it would have avoided the trip. It's none if the faults alone were enough.
-pub fn find_causes(flight: Flight, script: Script) -> List<Size?> {
+pub fn find_causes(flight: Flight) -> List<Size?> {
   claim result.size == flight.runs.size
   claim every i, cause in result {
     if cause is some(earlier) { earlier < i }
   }
 
-  alternatives = flight.runs.map(run => readings_without(run, flight, script))
+  alternatives = flight.runs.map(run => readings_without(run, flight))
   var causes = List<Size?>()
   for i, run in flight.runs {
     causes.push(alternatives[..i].find_last_where(readings => avoids(readings, run.trip)))

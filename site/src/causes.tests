@@ -1,8 +1,9 @@
 import ./cases
 import ./equipment { Unit }
 import ./flight { fly }
+import ./script { Script }
 
-fn causes_of(script: Script) -> List<Size?> { find_causes(fly(script), script) }
+fn causes_of(script: Script) -> List<Size?> { find_causes(fly(script)) }
 
 test "the sensor swap sets off two recoveries, and the shorted spare heater two more" {
   expect causes_of(cases.script_of(:shutdown))[..5] == [none, 0, 0, 1, 1]
@@ -22,9 +23,8 @@ test "a later fault isn't blamed on the recovery that brought its unit in" {
 }
 
 test "without its first recovery, the lost probe is back on target in three seconds" {
-  script = cases.script_of(:shutdown)
-  flight = fly(script)
-  readings = readings_without(flight.runs[0], flight, script)
+  flight = fly(cases.script_of(:shutdown))
+  readings = readings_without(flight.runs[0], flight)
   expect readings[19..24].map(it => it.pointing) == [68, 75, 45, 15, 5]
   expect readings.size == flight.frames.size and readings[30..].all(it => it.bad().is_empty())
 }

@@ -26,7 +26,7 @@ var dragged: Alarm? = none
 pub live can_undo = @history.can_undo()
 pub live script = @review.script
 pub live flight = fly(@script)
-pub live causes = find_causes(@flight, @script)
+pub live causes = find_causes(@flight)
 pub live interruptions = findings.interruptions(@flight)
 pub live cycles = findings.cycles(@flight)
 pub live retirements = findings.retirements(@flight)

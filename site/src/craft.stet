@@ -99,6 +99,8 @@ pub fn Craft.repair(edit self, unit: Unit) {
 pub fn Craft.enter(edit self, hazard: Hazard) { @hazards_left[Int(hazard)] = hazard.seconds }
 
 pub fn Craft.obey(edit self, deed: Deed) {
+  claim @readings == old @readings
+
   match deed {
     :switched_off(kind) => @powered[Int(kind)] = none
     :switched_on(unit) => @powered[Int(unit.kind)] = unit.side

@@ -37,33 +37,46 @@ pub fn Frame.duty_of(self, unit: Unit) -> Duty {
   if @craft.is_powered(unit) and not @craft.is_shut_down() { :in_use } else { :switched_off }
 }
 
-pub type Flight { pub readonly frames: List<Frame>, pub readonly runs: List<Run> }
-
-// The flight ends early if the battery runs out.
-pub fn fly(script: Script) -> Flight {
-  // These are the mission's rules again, about the very frames and runs that the console draws.
-  claim every run in result.runs {
+// Only `fly` makes one. These are the mission's rules again, about the very frames and runs that
+// the console draws, and the findings are proved from them.
+pub type Flight {
+  pub readonly script: Script,
+  pub readonly frames: List<Frame>,
+  pub readonly runs: List<Run>,
+}
+  // It lasts the full time, unless the battery runs out, and then that's its last frame.
+  claim 1 <= @frames.size <= flight_seconds + 1
+  claim @frames.size == flight_seconds + 1 or @frames[@frames.size - 1].craft.is_shut_down()
+  claim every second in 0..@frames.size - 1 { not @frames[second].craft.is_shut_down() }
+  // Every recovery follows a full run of bad readings, and nothing is bad at launch.
+  claim every run in @runs { run.trip.wait <= run.trip.at <= run.start < @frames.size }
+  claim every run in @runs {
     every second in run.trip.at - run.trip.wait + 1..=run.trip.at {
-      0 <= second < result.frames.size
-        and result.frames[second].craft.readings.is_bad(run.trip.alarm)
+      0 <= second < @frames.size and @frames[second].craft.readings.is_bad(run.trip.alarm)
     }
   }
-
-  claim every later in 0..result.runs.size {
-    every earlier in 0..later { result.runs[earlier].end <= result.runs[later].start }
+  // Only one runs at a time, and only a higher priority cuts it short.
+  claim every run in @runs { run.start < run.end <= run.start + run.trip.alarm.length }
+  claim every later in 0..@runs.size {
+    every earlier in 0..later { @runs[earlier].end <= @runs[later].start }
   }
-
-  claim every i, run in result.runs {
+  claim every i, run in @runs {
     if run.was_interrupted() {
-      i + 1 < result.runs.size
-        and result.runs[i + 1].start == run.end
-        and result.runs[i + 1].priority() > run.priority()
+      i + 1 < @runs.size
+        and @runs[i + 1].start == run.end
+        and @runs[i + 1].priority() > run.priority()
     }
   }
+
+pub fn fly(script: Script) -> Flight {
+  claim result.script == script
 
   var craft = Craft(), protection = Protection(), frames = List<Frame>()
   for second in 0..=flight_seconds {
     invariant frames.size == protection.sequencer.now and was_told_the_truth(protection, frames)
+    invariant frames.size == second
+    invariant every frame in frames { not frame.craft.is_shut_down() }
+    invariant (if second == 0 { craft } else { frames[0].craft }).readings == Craft().readings
 
     if second > 0 { craft.advance() }
     if craft.is_shut_down() {
@@ -73,16 +86,12 @@ pub fn fly(script: Script) -> Flight {
 
     deed = protection.tick(craft.readings.bad())
     if deed is some(done) { craft.obey(done) }
-    for entry in script.entries {
-      if entry.at != second { continue }
-      disturb(edit craft, entry.command)
-      configure(edit protection, entry.command)
-    }
-
+    disturb(edit craft, script, second)
+    configure(edit protection, script, second)
     frames.push(frame_of(craft, protection, deed))
   }
 
-  Flight { frames, runs: protection.sequencer.runs }
+  Flight { script, frames, runs: protection.sequencer.runs }
 }
 
 spec fn was_told_the_truth(protection: Protection, frames: [Frame]) -> Bool {
@@ -93,26 +102,43 @@ spec fn was_told_the_truth(protection: Protection, frames: [Frame]) -> Bool {
   }
 }
 
-// Carries out the commands that are about the hardware.
-pub fn disturb(edit craft: Craft, command: Command) {
-  match command {
-    :inject(unit, fault) => craft.inject(unit, fault)
-    :repair(unit) => craft.repair(unit)
-    :enter(hazard) => craft.enter(hazard)
-    :restore(_) | :set_wait(_, _) | :set_enabled(_, _) => {}
+// Carries out this second's commands that are about the hardware.
+pub fn disturb(edit craft: Craft, script: Script, second: Int) {
+  claim craft.readings == old craft.readings
+
+  for entry in script.entries {
+    if entry.at != second { continue }
+    match entry.command {
+      :inject(unit, fault) => craft.inject(unit, fault)
+      :repair(unit) => craft.repair(unit)
+      :enter(hazard) => craft.enter(hazard)
+      :restore(_) | :set_wait(_, _) | :set_enabled(_, _) => {}
+    }
   }
 }
 
-fn configure(edit protection: Protection, command: Command) {
-  match command {
-    :restore(unit) => protection.restore(unit)
-    :set_wait(alarm, wait) => protection.set_wait(alarm, wait)
-    :set_enabled(alarm, is_enabled) => protection.set_enabled(alarm, is_enabled)
-    :inject(_, _) | :repair(_) | :enter(_) => {}
+// Carries out the rest of this second's commands.
+fn configure(edit protection: Protection, script: Script, second: Int) {
+  claim protection.sequencer.now == old protection.sequencer.now
+  claim protection.sequencer.runs == old protection.sequencer.runs
+  claim every alarm: Alarm {
+    protection.monitors[Int(alarm)].readings == old protection.monitors[Int(alarm)].readings
+  }
+
+  for entry in script.entries {
+    if entry.at != second { continue }
+    match entry.command {
+      :restore(unit) => protection.restore(unit)
+      :set_wait(alarm, wait) => protection.set_wait(alarm, wait)
+      :set_enabled(alarm, is_enabled) => protection.set_enabled(alarm, is_enabled)
+      :inject(_, _) | :repair(_) | :enter(_) => {}
+    }
   }
 }
 
 fn frame_of(craft: Craft, protection: Protection, deed: Deed?) -> Frame {
+  claim result.craft == craft and result.deed == deed and result.pairs == protection.pairs
+
   Frame {
     craft,
     monitors: protection.monitors.map(it => MonitorState { setting: it.setting, count: it.count }),

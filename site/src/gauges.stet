@@ -48,7 +48,11 @@ pub fn Readings.is_bad(self, alarm: Alarm) -> Bool {
   if limit.bad == :below { reading < limit.tenths } else { reading > limit.tenths }
 }
 
-pub fn Readings.bad(self) -> List<Alarm> { Alarm.all.filter(alarm => @is_bad(alarm)) }
+pub fn Readings.bad(self) -> List<Alarm> {
+  claim every alarm: Alarm { result.has(alarm) == @is_bad(alarm) }
+
+  Alarm.all.filter(alarm => @is_bad(alarm))
+}
 
 expect Gauge.temperature.show(-5) == "−0.5 °C" and Gauge.battery.show(1000) == "100.0%"
 expect Readings { battery: 300, temperature: 50, pointing: 40, signal: 400 }.bad().is_empty()

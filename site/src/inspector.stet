@@ -23,7 +23,7 @@ pub view Inspector() {
 
 view RunStory(position: Size) {
   live run = console.flight.runs[position]
-  live cause = story.cause(console.causes[position], console.flight, console.script)
+  live cause = story.cause(console.causes[position], console.flight)
 
   <h2 class="alarm-{@run.trip.alarm.name}">
     <span>{wording.of_run(position, @run)}</span>

@@ -35,6 +35,7 @@ pub fn Protection.new() -> Protection {
 
 // Runs one second, in which the readings of the alarms in `bad` are out of limits.
 pub fn Protection.tick(edit self, bad: [Alarm]) -> Deed? {
+  claim @sequencer.now == old @sequencer.now + 1
   claim every alarm: Alarm {
     @monitors[Int(alarm)].readings == old @monitors[Int(alarm)].readings + [bad.has(alarm)]
   }

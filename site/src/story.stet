@@ -3,7 +3,6 @@ import ./alarms { Action, Step }
 import ./causes { readings_without }
 import ./flight { Flight }
 import ./protection { Deed }
-import ./script { Script }
 import ./sequencer { Run }
 import ./wording { clock }
 
@@ -20,12 +19,12 @@ pub fn trip(run: Run) -> Text {
   if queued == 0 { tripped } else { "{tripped} It was queued for {queued} s." }
 }
 
-pub fn cause(culprit: Size?, flight: Flight, script: Script) -> Text {
+pub fn cause(culprit: Size?, flight: Flight) -> Text {
   position = culprit else return "The injected faults were enough to trip it."
   earlier = flight.runs[position]
   blame = "Set off by {wording.of_run(position, earlier)}: had the protection stopped before that, "
     + "this trip wouldn't have happened"
-  readings = readings_without(earlier, flight, script)
+  readings = readings_without(earlier, flight)
   last = readings.size - 1
   if readings[last].battery > 0 { return "{blame}." }
   "{blame}, though the battery would have run out at {clock(last)}."

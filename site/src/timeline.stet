@@ -18,7 +18,7 @@ live questioned = if console.is_flying { none } else { console.running }
 
 live alternative = @questioned.map(position => {
   run = console.flight.runs[position]
-  (run.start, readings_without(run, console.flight, console.script))
+  (run.start, readings_without(run, console.flight))
 })
 
 pub view Timeline() {
