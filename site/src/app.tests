@@ -18,6 +18,7 @@ test "the clock runs only while flying, at the chosen speed" {
 }
 
 test "the flight stops at the shutdown, and can be flown again" {
+  set_time_limit(2m)
   tab = open_tab("/")
   expect outcome(tab) == "Shuts down at 3:45" and tab.is_visible("If you change nothing more")
   tab.click("Fly")
