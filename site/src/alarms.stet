@@ -57,6 +57,17 @@ pub fn steps_of(alarm: Alarm) -> List<Step> {
   }
 }
 
+// What a recovery does this many seconds after it starts.
+pub fn action_at(alarm: Alarm, seconds: Int) -> Action? {
+  claim every step in steps_of(alarm) {
+    if step.at == seconds { result == step.action }
+  }
+
+  claim if every step in steps_of(alarm) { step.at != seconds } { result is none }
+
+  steps_of(alarm).first_where(it => it.at == seconds)?.action
+}
+
 test "a recovery's steps are in order, one to a second, and all within its length" {
   for alarm in Alarm.all {
     times = steps_of(alarm).map(it => it.at) + [alarm.length]

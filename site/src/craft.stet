@@ -98,6 +98,22 @@ pub fn Craft.repair(edit self, unit: Unit) {
 
 pub fn Craft.enter(edit self, hazard: Hazard) { @hazards_left[Int(hazard)] = hazard.seconds }
 
+// Whether the switches and thrusters are as this deed leaves them, a second after `before`.
+pub spec fn Craft.has_done_just(self, deed: Deed?, before: Craft) -> Bool {
+  @sweep_left == (if deed is some(:swept) { sweep_seconds } else { max(before.sweep_left - 1, 0) })
+    and every kind: Kind {
+      @powered[Int(kind)] == match deed {
+        some(:switched_off(target)) if target == kind => none
+        some(:switched_on(unit)) if unit.kind == kind => some(unit.side)
+        else => before.powered[Int(kind)]
+      }
+    }
+}
+
+pub spec fn Craft.is_switched_like(self, other: Craft) -> Bool {
+  @powered == other.powered and @sweep_left == other.sweep_left
+}
+
 pub fn Craft.obey(edit self, deed: Deed) {
   claim @readings == old @readings
 
@@ -111,6 +127,8 @@ pub fn Craft.obey(edit self, deed: Deed) {
 
 // Lets one second pass.
 pub fn Craft.advance(edit self) {
+  claim @has_done_just(none, old self)
+
   pointing = Gauge.pointing.bounded(@next_pointing())
   @readings = Readings {
     battery: Gauge.battery.bounded(@readings.battery + @sunlight() - @load()),

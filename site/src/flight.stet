@@ -4,9 +4,9 @@ import ./craft { Craft }
 import ./equipment { Unit }
 import ./monitor { Setting }
 import ./pair { Pair }
-import ./protection { Deed, Protection }
+import ./protection { Deed, Protection, action_of }
 import ./script { Command, Script, Second, flight_seconds }
-import ./sequencer { Run, Trip }
+import ./sequencer { Run, Trip, is_due }
 
 pub data MonitorState { setting: Setting, count: Int }
 
@@ -67,6 +67,17 @@ pub type Flight {
         and @runs[i + 1].priority() > run.priority()
     }
   }
+  // Each second's deed is the step that's due from the recovery that has the probe.
+  claim every second, frame in @frames { does_what_is_due(frame, @runs, second) }
+  // The hardware does that deed, and nothing else works a switch or the thrusters.
+  claim every second in 1..@frames.size {
+    @frames[second].craft.has_done_just(@frames[second].deed, @frames[second - 1].craft)
+  }
+
+spec fn does_what_is_due(frame: Frame, runs: [Run], second: Int) -> Bool {
+  if frame.craft.is_shut_down() { return frame.deed is none }
+  is_due(action_of(frame.deed), runs, second)
+}
 
 pub fn fly(script: Script) -> Flight {
   claim result.script == script
@@ -77,6 +88,14 @@ pub fn fly(script: Script) -> Flight {
     invariant frames.size == second
     invariant every frame in frames { not frame.craft.is_shut_down() }
     invariant (if second == 0 { craft } else { frames[0].craft }).readings == Craft().readings
+    invariant if second > 0 { frames[second - 1].craft == craft }
+    invariant every past, frame in frames {
+      is_due(action_of(frame.deed), protection.sequencer.runs, past)
+    }
+
+    invariant every past in 1..second {
+      frames[past].craft.has_done_just(frames[past].deed, frames[past - 1].craft)
+    }
 
     if second > 0 { craft.advance() }
     if craft.is_shut_down() {
@@ -104,7 +123,7 @@ spec fn was_told_the_truth(protection: Protection, frames: [Frame]) -> Bool {
 
 // Carries out this second's commands that are about the hardware.
 pub fn disturb(edit craft: Craft, script: Script, second: Int) {
-  claim craft.readings == old craft.readings
+  claim craft.readings == old craft.readings and craft.is_switched_like(old craft)
 
   for entry in script.entries {
     if entry.at != second { continue }

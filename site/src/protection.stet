@@ -1,14 +1,24 @@
 // The probe's fault protection: monitors, the sequencer and the pairs, working together. It's told
 // only which readings are bad, and answers with what to do to the hardware.
-import ./alarms { Action, Alarm, steps_of }
+import ./alarms { Action, Alarm }
 import ./equipment { Kind, Unit, other_than }
 import ./monitor { Monitor, Wait }
 import ./pair { Pair }
-import ./sequencer { Sequencer, Trip }
+import ./sequencer { Sequencer, Trip, is_due }
 
 // What a step of a recovery came to. A unit is `kept` when it was to be marked failed, but is the
 // last of its pair.
 pub type Deed = switched_off(Kind) | switched_on(Unit) | swept | marked(Unit) | kept(Unit)
+
+// The action that a deed carries out.
+pub spec fn action_of(deed: Deed?) -> Action? {
+  match try deed {
+    :switched_off(kind) => :switch_off(kind)
+    :switched_on(unit) => :switch_on(unit.kind)
+    :swept => :sweep
+    :marked(unit) | :kept(unit) => :retire(unit.kind)
+  }
+}
 
 pub type Protection {
   pub readonly monitors: [Monitor; 5],
@@ -55,7 +65,13 @@ pub fn Protection.tick(edit self, bad: [Alarm]) -> Deed? {
       and not @pairs[Int(unit.kind)].is_marked(other_than(unit.side))
   }
 
-  second = @sequencer.now
+  claim is_due(action_of(result), @sequencer.runs, old @sequencer.now)
+  claim every second in 0..old @sequencer.now {
+    every action: Action? {
+      if is_due(action, old @sequencer.runs, second) { is_due(action, @sequencer.runs, second) }
+    }
+  }
+
   for alarm in Alarm.all {
     edit monitor = @monitors[Int(alarm)]
     if monitor.observe(bad.has(alarm), @sequencer.is_answering(alarm)) {
@@ -64,9 +80,7 @@ pub fn Protection.tick(edit self, bad: [Alarm]) -> Deed? {
   }
 
   @sequencer.dispatch()
-  run = try @sequencer.running_at(second)
-  step = try steps_of(run.trip.alarm).first_where(it => run.start + it.at == second)
-  carry_out(step.action, edit @pairs)
+  carry_out(try @sequencer.action(), edit @pairs)
 }
 
 spec fn Protection.is_set_for(self, trip: Trip) -> Bool {
@@ -75,6 +89,8 @@ spec fn Protection.is_set_for(self, trip: Trip) -> Bool {
 }
 
 fn carry_out(action: Action, edit pairs: [Pair; 3]) -> Deed {
+  claim action_of(result) == action
+
   match action {
     :switch_off(kind) => :switched_off(kind)
     :switch_on(kind) => :switched_on(Unit { kind, side: pairs[Int(kind)].active })

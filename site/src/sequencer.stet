@@ -1,6 +1,6 @@
 // Decides which recovery has the probe. Its list of runs is what the console draws, so the rules
 // are stated about that list.
-import ./alarms { Alarm }
+import ./alarms { Action, Alarm, action_at }
 import ./monitor { Wait }
 
 // `wait` is what the monitor was set to when it tripped.
@@ -13,6 +13,16 @@ pub data Run { trip: Trip, start: Int, end: Int }
 pub fn Run.priority(self) -> Int { @trip.alarm.priority }
 
 pub fn Run.was_interrupted(self) -> Bool { @end < @start + @trip.alarm.length }
+
+// Whether this is the action that's due at this second. That's the step of the recovery that has
+// the probe, and nothing if none has it. So an interrupted or queued recovery does nothing.
+pub spec fn is_due(action: Action?, runs: [Run], second: Int) -> Bool {
+  opaque
+
+  (every run in runs {
+    if run.start <= second < run.end { action == action_at(run.trip.alarm, second - run.start) }
+  }) and (action is none or any run in runs { run.start <= second < run.end })
+}
 
 pub type Sequencer {
   pub readonly now: Int = 0,
@@ -66,6 +76,13 @@ pub fn Sequencer.dispatch(edit self) {
   // No trip is lost or answered twice.
   claim is_permutation(@trips(), (old self).trips())
 
+  // What was due in the past stays so.
+  claim every second in 0..old @now {
+    every action: Action? {
+      if is_due(action, old @runs, second) { is_due(action, @runs, second) }
+    }
+  }
+
   if most_urgent(@waiting) is some(next) and @may_start(@waiting[next].alarm) {
     trip = @waiting.remove(next)
     if @runs.size > 0 {
@@ -77,6 +94,14 @@ pub fn Sequencer.dispatch(edit self) {
   }
 
   @now += 1
+}
+
+// What's to be done in the second that has just been dispatched.
+pub fn Sequencer.action(self) -> Action? {
+  claim is_due(result, @runs, @now - 1)
+
+  run = try @running_at(@now - 1)
+  action_at(run.trip.alarm, @now - 1 - run.start)
 }
 
 spec fn Sequencer.trips(self) -> [Trip] { @runs.map(run => run.trip) + @waiting }

@@ -1,8 +1,8 @@
 // Tells one recovery's story in sentences.
-import ./alarms { Action, Step }
+import ./alarms { Action, Step, steps_of }
 import ./causes { readings_without }
 import ./flight { Flight }
-import ./protection { Deed }
+import ./protection { Deed, action_of }
 import ./sequencer { Run }
 import ./wording { clock }
 
@@ -45,9 +45,19 @@ pub fn ending(position: Size, flight: Flight) -> Text {
 
 // What the step came to, if the run got that far.
 pub fn deed_of(step: Step, run: Run, flight: Flight) -> Deed? {
+  // A recovery takes each of its steps on time, until it's interrupted or the flight ends.
+  claim if flight.runs.has(run) and steps_of(run.trip.alarm).has(step) {
+    action_of(result) == if is_reached(step, run, flight) { some(step.action) } else { none }
+  }
+
   second = run.start + step.at
   if second >= run.end { return none }
   (try flight.frames.get(second)).deed
+}
+
+spec fn is_reached(step: Step, run: Run, flight: Flight) -> Bool {
+  second = run.start + step.at
+  0 <= second < min(run.end, flight.frames.size) and not flight.frames[second].craft.is_shut_down()
 }
 
 pub fn of_deed(deed: Deed) -> Text {
