@@ -5,7 +5,9 @@ import ./equipment { Unit }
 import ./monitor { Setting }
 import ./pair { Pair }
 import ./protection { Deed, Protection, action_of }
-import ./script { Command, Script, Second, flight_seconds }
+import ./script {
+  Script, Second, changed_at, flight_seconds, settings_go_by_seconds, settings_start_as_usual,
+}
 import ./sequencer { Run, Trip, is_due }
 
 pub data MonitorState { setting: Setting, count: Int }
@@ -55,6 +57,16 @@ pub type Flight {
       0 <= second < @frames.size and @frames[second].craft.readings.is_bad(run.trip.alarm)
     }
   }
+  // That run is as long as the reviewers had asked for, and they had the monitor enabled from its
+  // first reading until the recovery started.
+  claim every run in @runs {
+    run.trip.wait == @script.setting_for(run.trip.at, run.trip.alarm).wait
+  }
+  claim every run in @runs {
+    every second in run.trip.at - run.trip.wait + 1..=run.start {
+      @script.setting_for(second, run.trip.alarm).is_enabled
+    }
+  }
   // Only one runs at a time, and only a higher priority cuts it short.
   claim every run in @runs { run.start < run.end <= run.start + run.trip.alarm.length }
   claim every later in 0..@runs.size {
@@ -83,9 +95,10 @@ pub fn fly(script: Script) -> Flight {
   claim result.script == script
 
   var craft = Craft(), protection = Protection(), frames = List<Frame>()
+  proof settings_start_as_usual(script)
   for second in 0..=flight_seconds {
     invariant frames.size == protection.sequencer.now and was_told_the_truth(protection, frames)
-    invariant frames.size == second
+    invariant frames.size == second and was_set_by(script, protection)
     invariant every frame in frames { not frame.craft.is_shut_down() }
     invariant (if second == 0 { craft } else { frames[0].craft }).readings == Craft().readings
     invariant if second > 0 { frames[second - 1].craft == craft }
@@ -107,6 +120,7 @@ pub fn fly(script: Script) -> Flight {
     if deed is some(done) { craft.obey(done) }
     disturb(edit craft, script, second)
     configure(edit protection, script, second)
+    proof settings_go_by_seconds(script, second)
     frames.push(frame_of(craft, protection, deed))
   }
 
@@ -118,6 +132,14 @@ spec fn was_told_the_truth(protection: Protection, frames: [Frame]) -> Bool {
     every second, frame in frames {
       protection.monitors[Int(alarm)].readings[second] == frame.craft.readings.is_bad(alarm)
     }
+  }
+}
+
+spec fn was_set_by(script: Script, protection: Protection) -> Bool {
+  every alarm: Alarm {
+    monitor = protection.monitors[Int(alarm)]
+    monitor.setting == script.setting_for(protection.sequencer.now, alarm)
+      and every second, setting in monitor.settings { setting == script.setting_for(second, alarm) }
   }
 }
 
@@ -142,9 +164,24 @@ fn configure(edit protection: Protection, script: Script, second: Int) {
   claim protection.sequencer.runs == old protection.sequencer.runs
   claim every alarm: Alarm {
     protection.monitors[Int(alarm)].readings == old protection.monitors[Int(alarm)].readings
+      and protection.monitors[Int(alarm)].settings == old protection.monitors[Int(alarm)].settings
   }
 
-  for entry in script.entries {
+  claim every alarm: Alarm {
+    protection.monitors[Int(alarm)].setting
+      == changed_at(second, script.entries, old protection.monitors[Int(alarm)].setting, alarm)
+  }
+
+  for i, entry in script.entries {
+    invariant every alarm: Alarm {
+      protection.monitors[Int(alarm)].setting == changed_at(
+        second,
+        script.entries[..i],
+        old protection.monitors[Int(alarm)].setting,
+        alarm,
+      )
+    }
+
     if entry.at != second { continue }
     match entry.command {
       :restore(unit) => protection.restore(unit)

@@ -2,7 +2,7 @@
 // only which readings are bad, and answers with what to do to the hardware.
 import ./alarms { Action, Alarm }
 import ./equipment { Kind, Unit, other_than }
-import ./monitor { Monitor, Wait }
+import ./monitor { Monitor, Setting, Wait }
 import ./pair { Pair }
 import ./sequencer { Sequencer, Trip, is_due }
 
@@ -31,13 +31,31 @@ pub type Protection {
     is_earned(run.trip, @monitors[Int(run.trip.alarm)].readings)
   }
   claim every trip in @sequencer.waiting { is_earned(trip, @monitors[Int(trip.alarm)].readings) }
+  // Its monitor had that wait when it tripped, and was enabled until the recovery started.
+  claim every run in @sequencer.runs {
+    is_authorized(run.trip, @monitors[Int(run.trip.alarm)], run.start)
+  }
+  claim every trip in @sequencer.waiting {
+    is_authorized(trip, @monitors[Int(trip.alarm)], @sequencer.now - 1)
+      and @monitors[Int(trip.alarm)].setting.is_enabled
+  }
 
 spec fn is_earned(trip: Trip, readings: [Bool]) -> Bool {
   trip.wait - 1 <= trip.at < readings.size
     and every second in trip.at - trip.wait + 1..=trip.at { readings[second] }
 }
 
+spec fn is_authorized(trip: Trip, monitor: Monitor, until: Int) -> Bool {
+  0 <= trip.at < monitor.settings.size
+    and monitor.settings[trip.at].wait == trip.wait
+    and monitor.was_enabled(trip.at - trip.wait + 1, until)
+}
+
 pub fn Protection.new() -> Protection {
+  claim every alarm: Alarm {
+    result.monitors[Int(alarm)].setting == Setting { wait: alarm.usual_wait }
+  }
+
   var monitors = [Monitor(1); 5]
   for alarm in Alarm.all { monitors[Int(alarm)].setting.wait = alarm.usual_wait }
   Protection { monitors, pairs: [Pair(); 3], sequencer: Sequencer() }
@@ -48,6 +66,12 @@ pub fn Protection.tick(edit self, bad: [Alarm]) -> Deed? {
   claim @sequencer.now == old @sequencer.now + 1
   claim every alarm: Alarm {
     @monitors[Int(alarm)].readings == old @monitors[Int(alarm)].readings + [bad.has(alarm)]
+  }
+
+  claim every alarm: Alarm {
+    @monitors[Int(alarm)].setting == old @monitors[Int(alarm)].setting
+      and @monitors[Int(alarm)].settings
+        == old @monitors[Int(alarm)].settings + [@monitors[Int(alarm)].setting]
   }
 
   // A trip comes only from a monitor that's enabled, and the wait that it records is the real one.
@@ -72,15 +96,42 @@ pub fn Protection.tick(edit self, bad: [Alarm]) -> Deed? {
     }
   }
 
-  for alarm in Alarm.all {
-    edit monitor = @monitors[Int(alarm)]
-    if monitor.observe(bad.has(alarm), @sequencer.is_answering(alarm)) {
-      @sequencer.request(alarm, monitor.setting.wait)
-    }
-  }
-
+  watch(bad, edit @monitors, edit @sequencer)
   @sequencer.dispatch()
   carry_out(try @sequencer.action(), edit @pairs)
+}
+
+// Gives each monitor its reading, and queues the trips.
+fn watch(bad: [Alarm], edit monitors: [Monitor; 5], edit sequencer: Sequencer) {
+  proved require every monitor in monitors { monitor.readings.size == sequencer.now }
+  claim sequencer.now == old sequencer.now and sequencer.runs == old sequencer.runs
+  claim every alarm: Alarm {
+    has_observed(bad.has(alarm), old monitors[Int(alarm)], monitors[Int(alarm)])
+  }
+
+  claim every trip in sequencer.waiting {
+    (old sequencer.waiting).has(trip) or is_fresh(trip, monitors[Int(trip.alarm)])
+  }
+
+  for alarm in Alarm.all {
+    edit monitor = monitors[Int(alarm)]
+    if monitor.observe(bad.has(alarm), sequencer.is_answering(alarm)) {
+      sequencer.request(alarm, monitor.setting.wait)
+    }
+  }
+}
+
+spec fn has_observed(is_bad: Bool, before: Monitor, after: Monitor) -> Bool {
+  after.readings == before.readings + [is_bad]
+    and after.settings == before.settings + [before.setting]
+    and after.setting == before.setting
+}
+
+spec fn is_fresh(trip: Trip, monitor: Monitor) -> Bool {
+  trip.at == monitor.readings.size - 1
+    and monitor.setting == Setting { wait: trip.wait, is_enabled: true }
+    and is_earned(trip, monitor.readings)
+    and is_authorized(trip, monitor, trip.at)
 }
 
 spec fn Protection.is_set_for(self, trip: Trip) -> Bool {

@@ -76,6 +76,17 @@ pub fn Sequencer.dispatch(edit self) {
   // No trip is lost or answered twice.
   claim is_permutation(@trips(), (old self).trips())
 
+  // A recovery starts only from a trip that was waiting, and no trip is made up.
+  claim @now == old @now + 1
+  claim every trip in @waiting { (old @waiting).has(trip) }
+  claim every i, run in @runs {
+    if i < old @runs.size {
+      run.trip == (old @runs)[i].trip and run.start == (old @runs)[i].start
+    } else {
+      run.start == old @now and (old @waiting).has(run.trip)
+    }
+  }
+
   // What was due in the past stays so.
   claim every second in 0..old @now {
     every action: Action? {
