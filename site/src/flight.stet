@@ -67,6 +67,10 @@ pub type Flight {
       @script.setting_for(second, run.trip.alarm).is_enabled
     }
   }
+  // The same goes for a trip that's queued, even if it never gets its turn.
+  claim every second, frame in @frames {
+    every trip in frame.waiting { is_rightly_queued(trip, @script, @frames, second) }
+  }
   // Only one runs at a time, and only a higher priority cuts it short.
   claim every run in @runs { run.start < run.end <= run.start + run.trip.alarm.length }
   claim every later in 0..@runs.size {
@@ -86,6 +90,15 @@ pub type Flight {
     @frames[second].craft.has_done_just(@frames[second].deed, @frames[second - 1].craft)
   }
 
+spec fn is_rightly_queued(trip: Trip, script: Script, frames: [Frame], now: Int) -> Bool {
+  first = trip.at - trip.wait + 1
+  0 <= first
+    and trip.at <= now < frames.size
+    and trip.wait == script.setting_for(trip.at, trip.alarm).wait
+    and (every second in first..=trip.at { frames[second].craft.readings.is_bad(trip.alarm) })
+    and every second in first..=now { script.setting_for(second, trip.alarm).is_enabled }
+}
+
 spec fn does_what_is_due(frame: Frame, runs: [Run], second: Int) -> Bool {
   if frame.craft.is_shut_down() { return frame.deed is none }
   is_due(action_of(frame.deed), runs, second)
@@ -104,6 +117,10 @@ pub fn fly(script: Script) -> Flight {
     invariant if second > 0 { frames[second - 1].craft == craft }
     invariant every past, frame in frames {
       is_due(action_of(frame.deed), protection.sequencer.runs, past)
+    }
+
+    invariant every past, frame in frames {
+      every trip in frame.waiting { is_rightly_queued(trip, script, frames, past) }
     }
 
     invariant every past in 1..second {
@@ -194,6 +211,7 @@ fn configure(edit protection: Protection, script: Script, second: Int) {
 
 fn frame_of(craft: Craft, protection: Protection, deed: Deed?) -> Frame {
   claim result.craft == craft and result.deed == deed and result.pairs == protection.pairs
+  claim result.waiting == protection.sequencer.waiting
 
   Frame {
     craft,

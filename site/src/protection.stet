@@ -83,6 +83,15 @@ pub fn Protection.tick(edit self, bad: [Alarm]) -> Deed? {
     if run.trip.at == old @sequencer.now { @is_set_for(run.trip) }
   }
 
+  // A monitor that has counted enough does trip, and its trip is started or queued.
+  claim every alarm: Alarm {
+    monitor = old @monitors[Int(alarm)]
+    if is_counted(alarm, bad, monitor, old @sequencer)
+        and monitor.count + 1 >= monitor.setting.wait {
+      @sequencer.has(Trip { alarm, at: old @sequencer.now, wait: monitor.setting.wait })
+    }
+  }
+
   // Whichever recovery marks a unit, the probe is left with the other one.
   claim if result is some(:marked(unit)) {
     @pairs[Int(unit.kind)].is_marked(unit.side)
@@ -113,12 +122,24 @@ fn watch(bad: [Alarm], edit monitors: [Monitor; 5], edit sequencer: Sequencer) {
     (old sequencer.waiting).has(trip) or is_fresh(trip, monitors[Int(trip.alarm)])
   }
 
+  claim every alarm: Alarm {
+    monitor = old monitors[Int(alarm)]
+    if is_counted(alarm, bad, monitor, old sequencer)
+        and monitor.count + 1 >= monitor.setting.wait {
+      sequencer.waiting.has(Trip { alarm, at: sequencer.now, wait: monitor.setting.wait })
+    }
+  }
+
   for alarm in Alarm.all {
     edit monitor = monitors[Int(alarm)]
     if monitor.observe(bad.has(alarm), sequencer.is_answering(alarm)) {
       sequencer.request(alarm, monitor.setting.wait)
     }
   }
+}
+
+spec fn is_counted(alarm: Alarm, bad: [Alarm], monitor: Monitor, sequencer: Sequencer) -> Bool {
+  bad.has(alarm) and monitor.setting.is_enabled and not sequencer.is_answering(alarm)
 }
 
 spec fn has_observed(is_bad: Bool, before: Monitor, after: Monitor) -> Bool {

@@ -87,6 +87,8 @@ pub fn Sequencer.dispatch(edit self) {
     }
   }
 
+  claim every trip in old @waiting { @has(trip) }
+
   // What was due in the past stays so.
   claim every second in 0..old @now {
     every action: Action? {
@@ -113,6 +115,10 @@ pub fn Sequencer.action(self) -> Action? {
 
   run = try @running_at(@now - 1)
   action_at(run.trip.alarm, @now - 1 - run.start)
+}
+
+pub spec fn Sequencer.has(self, trip: Trip) -> Bool {
+  @waiting.has(trip) or @runs.last()?.trip == trip
 }
 
 spec fn Sequencer.trips(self) -> [Trip] { @runs.map(run => run.trip) + @waiting }
