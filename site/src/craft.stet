@@ -100,6 +100,8 @@ pub fn Craft.enter(edit self, hazard: Hazard) { @hazards_left[Int(hazard)] = haz
 
 // Whether the switches and thrusters are as this deed leaves them, a second after `before`.
 pub spec fn Craft.has_done_just(self, deed: Deed?, before: Craft) -> Bool {
+  opaque
+
   @sweep_left == (if deed is some(:swept) { sweep_seconds } else { max(before.sweep_left - 1, 0) })
     and every kind: Kind {
       @powered[Int(kind)] == match deed {

@@ -4,11 +4,14 @@ import ./craft { Craft }
 import ./equipment { Unit }
 import ./monitor { Setting }
 import ./pair { Pair }
-import ./protection { Deed, Protection, action_of }
+import ./protection { Deed, Protection, action_of, has_mark, suits }
 import ./script {
-  Script, Second, changed_at, flight_seconds, settings_go_by_seconds, settings_start_as_usual,
+  Command, Script, Second, changed_at, flight_seconds, settings_go_by_seconds,
+  settings_start_as_usual,
 }
-import ./sequencer { Run, Trip, is_due }
+import ./sequencer { Run, Trip, is_due, keeps_the_past }
+
+part proofs/flight
 
 pub data MonitorState { setting: Setting, count: Int }
 
@@ -89,8 +92,25 @@ pub type Flight {
   claim every second in 1..@frames.size {
     @frames[second].craft.has_done_just(@frames[second].deed, @frames[second - 1].craft)
   }
+  // A failed mark appears only by that second's deed, and goes only by a reviewer's command.
+  claim @frames[0].deed is none and every unit: Unit { not @frames[0].is_marked(unit) }
+  claim every second in 1..@frames.size {
+    accounts_for_marks(@frames[second], @frames[second - 1].pairs, @script, second)
+  }
+
+spec fn accounts_for_marks(frame: Frame, before: [Pair; 3], script: Script, second: Int) -> Bool {
+  opaque
+
+  suits(frame.deed, before) and every unit: Unit {
+    is_cleared = script.restores(unit, second) and not frame.craft.is_shut_down()
+    frame.is_marked(unit)
+      == ((has_mark(before, unit) or frame.deed == Deed.marked(unit)) and not is_cleared)
+  }
+}
 
 spec fn is_rightly_queued(trip: Trip, script: Script, frames: [Frame], now: Int) -> Bool {
+  opaque
+
   first = trip.at - trip.wait + 1
   0 <= first
     and trip.at <= now < frames.size
@@ -110,54 +130,65 @@ pub fn fly(script: Script) -> Flight {
   var craft = Craft(), protection = Protection(), frames = List<Frame>()
   proof settings_start_as_usual(script)
   for second in 0..=flight_seconds {
-    invariant frames.size == protection.sequencer.now and was_told_the_truth(protection, frames)
-    invariant frames.size == second and was_set_by(script, protection)
+    invariant frames.size == second and protection.sequencer.now == second
+    invariant was_told_the_truth(protection, frames) and was_set_by(script, protection)
     invariant every frame in frames { not frame.craft.is_shut_down() }
-    invariant (if second == 0 { craft } else { frames[0].craft }).readings == Craft().readings
-    invariant if second > 0 { frames[second - 1].craft == craft }
-    invariant every past, frame in frames {
-      is_due(action_of(frame.deed), protection.sequencer.runs, past)
+    invariant if frames.last() is some(last) {
+      last.craft == craft and last.pairs == protection.pairs and is_launch(frames[0])
+    } else {
+      craft.readings == Craft().readings
+        and every unit: Unit { not has_mark(protection.pairs, unit) }
     }
 
-    invariant every past, frame in frames {
-      every trip in frame.waiting { is_rightly_queued(trip, script, frames, past) }
-    }
+    invariant obeys(frames, protection.sequencer.runs) and is_unbroken(frames, script)
+    invariant queues_rightly(frames, script)
 
-    invariant every past in 1..second {
-      frames[past].craft.has_done_just(frames[past].deed, frames[past - 1].craft)
-    }
-
-    if second > 0 { craft.advance() }
-    if craft.is_shut_down() {
-      frames.push(frame_of(craft, protection, none))
-      break
-    }
-
-    deed = protection.tick(craft.readings.bad())
-    if deed is some(done) { craft.obey(done) }
-    disturb(edit craft, script, second)
-    configure(edit protection, script, second)
-    proof settings_go_by_seconds(script, second)
-    frames.push(frame_of(craft, protection, deed))
+    spec earlier = frames
+    frames.push(fly_second(edit craft, edit protection, script, second))
+    proof queue_stays_right(earlier, frames, protection, script)
+    if craft.is_shut_down() { break }
   }
 
+  proof runs_are_warranted(frames, protection, script)
   Flight { script, frames, runs: protection.sequencer.runs }
 }
 
-spec fn was_told_the_truth(protection: Protection, frames: [Frame]) -> Bool {
-  every alarm: Alarm {
-    every second, frame in frames {
-      protection.monitors[Int(alarm)].readings[second] == frame.craft.readings.is_bad(alarm)
+fn fly_second(
+  edit craft: Craft,
+  edit protection: Protection,
+  script: Script,
+  second: Int,
+) -> Frame {
+  proved require protection.sequencer.now == second and was_set_by(script, protection)
+  claim result.craft == craft and result.pairs == protection.pairs
+  claim result.waiting == protection.sequencer.waiting and was_set_by(script, protection)
+  claim accounts_for_marks(result, old protection.pairs, script, second)
+  claim does_what_is_due(result, protection.sequencer.runs, second)
+  claim keeps_the_past(protection.sequencer, old protection.sequencer)
+  claim if second == 0 {
+    craft.readings == old craft.readings
+  } else {
+    craft.has_done_just(result.deed, old craft)
+  }
+
+  claim if craft.is_shut_down() {
+    protection == old protection
+  } else {
+    protection.sequencer.now == second + 1 and every alarm: Alarm {
+      protection.monitors[Int(alarm)].readings
+        == old protection.monitors[Int(alarm)].readings + [craft.readings.is_bad(alarm)]
     }
   }
-}
 
-spec fn was_set_by(script: Script, protection: Protection) -> Bool {
-  every alarm: Alarm {
-    monitor = protection.monitors[Int(alarm)]
-    monitor.setting == script.setting_for(protection.sequencer.now, alarm)
-      and every second, setting in monitor.settings { setting == script.setting_for(second, alarm) }
-  }
+  if second > 0 { craft.advance() }
+  if craft.is_shut_down() { return frame_of(craft, protection, none) }
+
+  deed = protection.tick(craft.readings.bad())
+  if deed is some(done) { craft.obey(done) }
+  disturb(edit craft, script, second)
+  configure(edit protection, script, second)
+  proof settings_go_by_seconds(script, second)
+  frame_of(craft, protection, deed)
 }
 
 // Carries out this second's commands that are about the hardware.
@@ -189,7 +220,19 @@ fn configure(edit protection: Protection, script: Script, second: Int) {
       == changed_at(second, script.entries, old protection.monitors[Int(alarm)].setting, alarm)
   }
 
+  claim every unit: Unit {
+    has_mark(protection.pairs, unit)
+      == (has_mark(old protection.pairs, unit) and not script.restores(unit, second))
+  }
+
   for i, entry in script.entries {
+    invariant every unit: Unit {
+      has_mark(protection.pairs, unit)
+        == (has_mark(old protection.pairs, unit) and not any done in script.entries[..i] {
+          done.at == second and done.command == Command.restore(unit)
+        })
+    }
+
     invariant every alarm: Alarm {
       protection.monitors[Int(alarm)].setting == changed_at(
         second,

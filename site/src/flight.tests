@@ -1,6 +1,5 @@
 import ./cases
 import ./equipment { Kind }
-import ./script { Command }
 
 fn runs_of(flight: Flight) -> List<Text> {
   flight.runs.map(run => "{run.trip.alarm.name} {run.start}-{run.end}")

@@ -10,7 +10,11 @@ pub type Pair {
   // There's always a unit left, and it's the one that the probe uses.
   claim if @active == :a { not @is_a_marked } else { not @is_b_marked }
 
-pub fn Pair.new() -> Pair { Pair {} }
+pub fn Pair.new() -> Pair {
+  claim every side: Side { not result.is_marked(side) }
+
+  Pair {}
+}
 
 pub fn Pair.is_marked(self, side: Side) -> Bool {
   if side == :a { @is_a_marked } else { @is_b_marked }

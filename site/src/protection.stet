@@ -4,7 +4,7 @@ import ./alarms { Action, Alarm }
 import ./equipment { Kind, Unit, other_than }
 import ./monitor { Monitor, Setting, Wait }
 import ./pair { Pair }
-import ./sequencer { Sequencer, Trip, is_due }
+import ./sequencer { Sequencer, Trip, is_due, keeps_the_past }
 
 // What a step of a recovery came to. A unit is `kept` when it was to be marked failed, but is the
 // last of its pair.
@@ -17,6 +17,27 @@ pub spec fn action_of(deed: Deed?) -> Action? {
     :switched_on(unit) => :switch_on(unit.kind)
     :swept => :sweep
     :marked(unit) | :kept(unit) => :retire(unit.kind)
+  }
+}
+
+pub spec fn has_mark(pairs: [Pair; 3], unit: Unit) -> Bool {
+  pairs[Int(unit.kind)].is_marked(unit.side)
+}
+
+// A deed is done to the unit that's in use, and gives it up only if its partner is available.
+pub spec fn suits(deed: Deed?, pairs: [Pair; 3]) -> Bool {
+  match deed {
+    some(:switched_on(unit)) => unit.side == pairs[Int(unit.kind)].active
+    some(:marked(unit)) | some(:kept(unit)) => unit.side == pairs[Int(unit.kind)].active
+      and pairs[Int(unit.kind)].is_marked(other_than(unit.side)) == (deed is some(:kept(_)))
+    else => true
+  }
+}
+
+// The deed's mark is the only one that appears, and none goes.
+pub spec fn marks_just(deed: Deed?, before: [Pair; 3], after: [Pair; 3]) -> Bool {
+  every unit: Unit {
+    has_mark(after, unit) == (has_mark(before, unit) or deed == Deed.marked(unit))
   }
 }
 
@@ -55,6 +76,8 @@ pub fn Protection.new() -> Protection {
   claim every alarm: Alarm {
     result.monitors[Int(alarm)].setting == Setting { wait: alarm.usual_wait }
   }
+
+  claim every unit: Unit { not has_mark(result.pairs, unit) }
 
   var monitors = [Monitor(1); 5]
   for alarm in Alarm.all { monitors[Int(alarm)].setting.wait = alarm.usual_wait }
@@ -98,12 +121,9 @@ pub fn Protection.tick(edit self, bad: [Alarm]) -> Deed? {
       and not @pairs[Int(unit.kind)].is_marked(other_than(unit.side))
   }
 
+  claim suits(result, old @pairs) and marks_just(result, old @pairs, @pairs)
   claim is_due(action_of(result), @sequencer.runs, old @sequencer.now)
-  claim every second in 0..old @sequencer.now {
-    every action: Action? {
-      if is_due(action, old @sequencer.runs, second) { is_due(action, @sequencer.runs, second) }
-    }
-  }
+  claim keeps_the_past(@sequencer, old @sequencer)
 
   watch(bad, edit @monitors, edit @sequencer)
   @sequencer.dispatch()
@@ -162,6 +182,7 @@ spec fn Protection.is_set_for(self, trip: Trip) -> Bool {
 
 fn carry_out(action: Action, edit pairs: [Pair; 3]) -> Deed {
   claim action_of(result) == action
+  claim suits(result, old pairs) and marks_just(result, old pairs, pairs)
 
   match action {
     :switch_off(kind) => :switched_off(kind)

@@ -89,12 +89,7 @@ pub fn Sequencer.dispatch(edit self) {
 
   claim every trip in old @waiting { @has(trip) }
 
-  // What was due in the past stays so.
-  claim every second in 0..old @now {
-    every action: Action? {
-      if is_due(action, old @runs, second) { is_due(action, @runs, second) }
-    }
-  }
+  claim keeps_the_past(self, old self)
 
   if most_urgent(@waiting) is some(next) and @may_start(@waiting[next].alarm) {
     trip = @waiting.remove(next)
@@ -107,6 +102,15 @@ pub fn Sequencer.dispatch(edit self) {
   }
 
   @now += 1
+}
+
+// What was due in the past stays so.
+pub spec fn keeps_the_past(after: Sequencer, before: Sequencer) -> Bool {
+  every second in 0..before.now {
+    every action: Action? {
+      if is_due(action, before.runs, second) { is_due(action, after.runs, second) }
+    }
+  }
 }
 
 // What's to be done in the second that has just been dispatched.

@@ -1,0 +1,72 @@
+// What stays true while a flight is under way, and how the flight's rules follow from that.
+part of flight
+
+spec fn is_launch(frame: Frame) -> Bool {
+  frame.craft.readings == Craft().readings
+    and frame.deed is none
+    and every unit: Unit { not frame.is_marked(unit) }
+}
+
+spec fn was_told_the_truth(protection: Protection, frames: [Frame]) -> Bool {
+  every alarm: Alarm {
+    every second, is_bad in protection.monitors[Int(alarm)].readings {
+      second < frames.size and is_bad == frames[second].craft.readings.is_bad(alarm)
+    }
+  }
+}
+
+spec fn was_set_by(script: Script, protection: Protection) -> Bool {
+  opaque
+
+  every alarm: Alarm {
+    monitor = protection.monitors[Int(alarm)]
+    monitor.setting == script.setting_for(protection.sequencer.now, alarm)
+      and every second, setting in monitor.settings { setting == script.setting_for(second, alarm) }
+  }
+}
+
+spec fn obeys(frames: [Frame], runs: [Run]) -> Bool {
+  every second, frame in frames { does_what_is_due(frame, runs, second) }
+}
+
+spec fn is_unbroken(frames: [Frame], script: Script) -> Bool {
+  every second in 1..frames.size {
+    frames[second].craft.has_done_just(frames[second].deed, frames[second - 1].craft)
+      and accounts_for_marks(frames[second], frames[second - 1].pairs, script, second)
+  }
+}
+
+spec fn queues_rightly(frames: [Frame], script: Script) -> Bool {
+  every second, frame in frames {
+    every trip in frame.waiting { is_rightly_queued(trip, script, frames, second) }
+  }
+}
+
+proof fn queue_stays_right(
+  earlier: [Frame],
+  frames: [Frame],
+  protection: Protection,
+  script: Script,
+) {
+  require frames.size == earlier.size + 1 and frames[..earlier.size] == earlier
+  require frames[earlier.size].waiting == protection.sequencer.waiting
+  require earlier.size <= protection.sequencer.now <= frames.size
+  require was_told_the_truth(protection, frames), was_set_by(script, protection)
+  require queues_rightly(earlier, script)
+  claim queues_rightly(frames, script)
+}
+
+proof fn runs_are_warranted(frames: [Frame], protection: Protection, script: Script) {
+  require frames.size > 0 and is_launch(frames[0])
+  require was_told_the_truth(protection, frames), was_set_by(script, protection)
+  claim every run in protection.sequencer.runs {
+    run.trip.wait <= run.trip.at
+      and run.trip.wait == script.setting_for(run.trip.at, run.trip.alarm).wait
+      and (every second in run.trip.at - run.trip.wait + 1..=run.trip.at {
+        0 <= second < frames.size and frames[second].craft.readings.is_bad(run.trip.alarm)
+      })
+      and every second in run.trip.at - run.trip.wait + 1..=run.start {
+        script.setting_for(second, run.trip.alarm).is_enabled
+      }
+  }
+}
