@@ -1,9 +1,11 @@
 // What the board wants to know of a flight.
+import ./alarms { Action, action_at }
 import ./craft { Fault }
 import ./cycles { Cycle, find_cycles }
 import ./equipment { Unit }
 import ./flight { Flight }
-import ./sequencer { Trip }
+import ./protection { Deed }
+import ./sequencer { Run, Trip }
 
 // The run after `victim` is the one that took over.
 pub data Interruption { victim: Size, at: Int }
@@ -11,12 +13,34 @@ pub data Interruption { victim: Size, at: Int }
 pub fn Interruption.by(self) -> Size { @victim + 1 }
 
 pub fn interruptions(flight: Flight) -> List<Interruption> {
+  // Each one names a recovery that was cut short, and the higher priority that took over just then.
+  claim every cut in result {
+    cut.by() < flight.runs.size
+      and is_takeover(flight.runs[cut.victim], flight.runs[cut.by()], cut.at)
+  }
+
+  // Every recovery that didn't get its full length is listed, once and in order.
+  claim every victim, run in flight.runs {
+    if run.end - run.start != run.trip.alarm.length {
+      any cut in result { cut.victim == victim }
+    }
+  }
+
+  claim every i in 1..result.size { result[i - 1].victim < result[i].victim }
+
   var found = List<Interruption>()
   for victim, run in flight.runs {
     if run.was_interrupted() { found.push(Interruption { victim, at: run.end }) }
   }
 
   found
+}
+
+spec fn is_takeover(victim: Run, winner: Run, at: Int) -> Bool {
+  victim.start < at < victim.start + victim.trip.alarm.length
+    and victim.end == at
+    and winner.start == at
+    and winner.trip.alarm.priority > victim.trip.alarm.priority
 }
 
 // A trip that sat in the queue until `until`, when the flight ended or its monitor was disabled.
@@ -44,6 +68,32 @@ pub data Retirement { unit: Unit, at: Int, run: Size, fault: Fault?, restored_at
 pub fn Retirement.was_healthy(self) -> Bool { @fault is none or @fault == Fault.glitch }
 
 pub fn retirements(flight: Flight) -> List<Retirement> {
+  claim never panics
+
+  // Each one is a unit that was marked then, by the recovery that it names.
+  claim every retirement in result { was_marked(retirement, flight) }
+
+  // Its mark stayed until the reviewer's command that it names, or else to the end.
+  claim every retirement in result { stayed_marked(retirement, flight) }
+
+  // Every marking is listed, once and in order.
+  claim every at, frame in flight.frames {
+    if frame.deed is some(:marked(unit)) {
+      any it in result { it.unit == unit and it.at == at }
+    }
+  }
+
+  claim every i in 1..result.size { result[i - 1].at < result[i].at }
+
+  // No unit is ever shown as marked failed without an entry that accounts for it.
+  claim every second, frame in flight.frames {
+    every unit: Unit {
+      if frame.is_marked(unit) {
+        any it in result { it.covers(unit, second) }
+      }
+    }
+  }
+
   var found = List<Retirement>()
   for at, frame in flight.frames {
     if frame.deed is not some(:marked(unit)) { continue }
@@ -58,7 +108,41 @@ pub fn retirements(flight: Flight) -> List<Retirement> {
     })
   }
 
+  prove every second in 0..flight.frames.size {
+    every unit: Unit {
+      if flight.frames[second].is_marked(unit) {
+        any it in found { it.covers(unit, second) }
+      }
+    }
+  }
+
   found
+}
+
+spec fn Retirement.covers(self, unit: Unit, second: Int) -> Bool {
+  @unit == unit and @at <= second < (@restored_at else second + 1)
+}
+
+spec fn was_marked(retirement: Retirement, flight: Flight) -> Bool {
+  (unit, at) = (retirement.unit, retirement.at)
+  run = flight.runs.get(retirement.run) else return false
+  0 < at < flight.frames.size
+    and not flight.frames[at - 1].is_marked(unit)
+    and flight.frames[at].deed == Deed.marked(unit)
+    and run.start <= at < run.end
+    and action_at(run.trip.alarm, at - run.start) == Action.retire(unit.kind)
+}
+
+spec fn stayed_marked(retirement: Retirement, flight: Flight) -> Bool {
+  (unit, at) = (retirement.unit, retirement.at)
+  until = retirement.restored_at else flight.frames.size
+  0 <= at <= until <= flight.frames.size
+    and (every second in at..until { flight.frames[second].is_marked(unit) })
+    and if retirement.restored_at is some(second) {
+      second < flight.frames.size
+        and flight.script.restores(unit, second)
+        and not flight.frames[second].is_marked(unit)
+    }
 }
 
 // How long a probe's readings must have been good at the end, for it to count as settled.
