@@ -57,7 +57,15 @@ pub type Craft {
   sweep_left: Int = 0,
 }
 
-pub fn Craft.new() -> Craft { Craft {} }
+pub fn Craft.new() -> Craft {
+  claim every unit: Unit { result.lasting_fault(unit) is none }
+
+  Craft {}
+}
+
+pub spec fn Craft.lasting_fault(self, unit: Unit) -> Fault? {
+  @conditions[Int(unit.kind)][Int(unit.side)].lasting
+}
 
 pub fn Craft.is_powered(self, unit: Unit) -> Bool { @powered[Int(unit.kind)] == unit.side }
 
@@ -130,6 +138,7 @@ pub fn Craft.obey(edit self, deed: Deed) {
 // Lets one second pass.
 pub fn Craft.advance(edit self) {
   claim @has_done_just(none, old self)
+  claim every unit: Unit { @lasting_fault(unit) == (old self).lasting_fault(unit) }
 
   pointing = Gauge.pointing.bounded(@next_pointing())
   @readings = Readings {

@@ -1,5 +1,5 @@
 // What the board wants to know of a flight.
-import ./alarms { Action, action_at }
+import ./alarms { Action, Alarm, action_at }
 import ./craft { Fault }
 import ./cycles { Cycle, find_cycles }
 import ./equipment { Unit }
@@ -72,6 +72,16 @@ pub fn retirements(flight: Flight) -> List<Retirement> {
 
   // Each one is a unit that was marked then, by the recovery that it names.
   claim every retirement in result { was_marked(retirement, flight) }
+
+  // It's called healthy unless the script had killed or shorted it by then, and not repaired it.
+  claim every retirement in result {
+    real = flight.script.lasting_fault(retirement.unit, retirement.at)
+    if real is none {
+      retirement.was_healthy()
+    } else {
+      retirement.fault == real and not retirement.was_healthy()
+    }
+  }
 
   // Its mark stayed until the reviewer's command that it names, or else to the end.
   claim every retirement in result { stayed_marked(retirement, flight) }
@@ -152,6 +162,24 @@ const settling_seconds = 60
 pub type Outcome = shut_down(at: Int) | unsettled | wasteful(healthy_units: Int) | sound
 
 pub fn outcome(flight: Flight) -> Outcome {
+  claim never panics
+  claim (result is :shut_down(_)) == any frame in flight.frames { frame.craft.is_shut_down() }
+
+  // A flight is never said to end well if it gave up a healthy unit, or had a bad reading in its
+  // last minute.
+  claim if result == :sound {
+    every second, frame in flight.frames {
+      if frame.deed is some(:marked(unit)) { flight.script.lasting_fault(unit, second) is not none }
+    }
+  }
+
+  claim if result is not :shut_down(_) {
+    (result == :unsettled)
+      == any second in flight.frames.size - settling_seconds..flight.frames.size {
+        any alarm: Alarm { flight.frames[second].craft.readings.is_bad(alarm) }
+      }
+  }
+
   if flight.ends_in_shutdown() { return :shut_down(flight.last_second()) }
 
   ending = flight.frames[flight.frames.size - settling_seconds..]

@@ -6,8 +6,8 @@ import ./monitor { Setting }
 import ./pair { Pair }
 import ./protection { Deed, Protection, action_of, has_mark, suits }
 import ./script {
-  Command, Script, Second, changed_at, flight_seconds, settings_go_by_seconds,
-  settings_start_as_usual,
+  Command, Script, Second, changed_at, faults_go_by_seconds, flight_seconds, left_at,
+  settings_go_by_seconds, settings_start_as_usual, units_start_sound,
 }
 import ./sequencer { Run, Trip, is_due, keeps_the_past }
 
@@ -97,6 +97,18 @@ pub type Flight {
   claim every second in 1..@frames.size {
     accounts_for_marks(@frames[second], @frames[second - 1].pairs, @script, second)
   }
+  // A unit is dead or shorted just when the script has made it so.
+  claim every second in 0..@frames.size - 1 {
+    has_the_faults(@frames[second].craft, @script, second + 1)
+  }
+
+spec fn has_the_faults(craft: Craft, script: Script, second: Int) -> Bool {
+  opaque
+
+  every unit: Unit {
+    craft.lasting_fault(unit) == script.lasting_fault(unit, second)
+  }
+}
 
 spec fn accounts_for_marks(frame: Frame, before: [Pair; 3], script: Script, second: Int) -> Bool {
   opaque
@@ -129,6 +141,7 @@ pub fn fly(script: Script) -> Flight {
 
   var craft = Craft(), protection = Protection(), frames = List<Frame>()
   proof settings_start_as_usual(script)
+  proof units_start_sound(script)
   for second in 0..=flight_seconds {
     invariant frames.size == second and protection.sequencer.now == second
     invariant was_told_the_truth(protection, frames) and was_set_by(script, protection)
@@ -141,7 +154,8 @@ pub fn fly(script: Script) -> Flight {
     }
 
     invariant obeys(frames, protection.sequencer.runs) and is_unbroken(frames, script)
-    invariant queues_rightly(frames, script)
+    invariant queues_rightly(frames, script) and has_the_faults(craft, script, second)
+    invariant every past, frame in frames { has_the_faults(frame.craft, script, past + 1) }
 
     spec earlier = frames
     frames.push(fly_second(edit craft, edit protection, script, second))
@@ -160,7 +174,9 @@ fn fly_second(
   second: Int,
 ) -> Frame {
   proved require protection.sequencer.now == second and was_set_by(script, protection)
+  proved require has_the_faults(craft, script, second)
   claim result.craft == craft and result.pairs == protection.pairs
+  claim craft.is_shut_down() or has_the_faults(craft, script, second + 1)
   claim result.waiting == protection.sequencer.waiting and was_set_by(script, protection)
   claim accounts_for_marks(result, old protection.pairs, script, second)
   claim does_what_is_due(result, protection.sequencer.runs, second)
@@ -188,14 +204,24 @@ fn fly_second(
   disturb(edit craft, script, second)
   configure(edit protection, script, second)
   proof settings_go_by_seconds(script, second)
+  proof faults_go_by_seconds(script, second)
   frame_of(craft, protection, deed)
 }
 
 // Carries out this second's commands that are about the hardware.
 pub fn disturb(edit craft: Craft, script: Script, second: Int) {
   claim craft.readings == old craft.readings and craft.is_switched_like(old craft)
+  claim every unit: Unit {
+    craft.lasting_fault(unit)
+      == left_at(second, script.entries, (old craft).lasting_fault(unit), unit)
+  }
 
-  for entry in script.entries {
+  for i, entry in script.entries {
+    invariant every unit: Unit {
+      craft.lasting_fault(unit)
+        == left_at(second, script.entries[..i], (old craft).lasting_fault(unit), unit)
+    }
+
     if entry.at != second { continue }
     match entry.command {
       :inject(unit, fault) => craft.inject(unit, fault)

@@ -101,6 +101,28 @@ pub spec fn Script.restores(self, unit: Unit, second: Int) -> Bool {
   }
 }
 
+// The last fault other than a glitch that the unit was given before this second, unless it has been
+// repaired since.
+pub spec fn Script.lasting_fault(self, unit: Unit, second: Int) -> Fault? {
+  last_fault(@entries, second, unit)
+}
+
+spec fn last_fault(entries: [Entry], second: Int, unit: Unit) -> Fault? {
+  claim result != Fault.glitch
+
+  last = try entries.last()
+  earlier = last_fault(entries[..entries.size - 1], second, unit)
+  if last.at < second { left_by(last.command, earlier, unit) } else { earlier }
+}
+
+spec fn left_by(command: Command, fault: Fault?, unit: Unit) -> Fault? {
+  match command {
+    :inject(target, given) if target == unit and given != :glitch => given
+    :repair(target) if target == unit => none
+    else => fault
+  }
+}
+
 // The setting by which a monitor has to judge this second's reading.
 pub spec fn Script.setting_for(self, second: Int, alarm: Alarm) -> Setting {
   last_setting(@entries, second, alarm)

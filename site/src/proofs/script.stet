@@ -1,4 +1,4 @@
-// How a setting changes from one second to the next, and when a command is added.
+// How settings and faults change from one second to the next, and when a command is added.
 part of script
 
 // What one second's commands make of a setting.
@@ -79,5 +79,60 @@ proof fn last_word_wins(entries: [Entry], position: Int, second: Int) {
 
   if position < entries.size - 1 {
     last_word_wins(entries[..entries.size - 1], position, second)
+  }
+}
+
+// What one second's commands leave of a unit's lasting fault.
+pub spec fn left_at(second: Int, entries: [Entry], fault: Fault?, unit: Unit) -> Fault? {
+  last = entries.last() else return fault
+  earlier = left_at(second, entries[..entries.size - 1], fault, unit)
+  if last.at == second { left_by(last.command, earlier, unit) } else { earlier }
+}
+
+pub proof fn units_start_sound(script: Script) {
+  claim every unit: Unit { script.lasting_fault(unit, 0) is none } by {
+    no_fault_is_past(script.entries, unit)
+  }
+}
+
+proof fn no_fault_is_past(entries: [Entry], unit: Unit) {
+  claim last_fault(entries, 0, unit) is none
+
+  if entries.size > 0 { no_fault_is_past(entries[..entries.size - 1], unit) }
+}
+
+pub proof fn faults_go_by_seconds(script: Script, second: Int) {
+  claim every unit: Unit {
+    script.lasting_fault(unit, second + 1)
+      == left_at(second, script.entries, script.lasting_fault(unit, second), unit)
+  } by {
+    fault_goes_by_seconds(script.entries, second, unit)
+  }
+}
+
+proof fn fault_goes_by_seconds(entries: [Entry], second: Int, unit: Unit) {
+  require every later in 0..entries.size {
+    every earlier in 0..later { entries[earlier].at <= entries[later].at }
+  }
+
+  claim last_fault(entries, second + 1, unit)
+    == left_at(second, entries, last_fault(entries, second, unit), unit)
+
+  if entries.last() is some(last) {
+    if last.at < second {
+      all_faults_are_past(entries, second, last_fault(entries, second, unit), unit)
+    } else {
+      fault_goes_by_seconds(entries[..entries.size - 1], second, unit)
+    }
+  }
+}
+
+proof fn all_faults_are_past(entries: [Entry], second: Int, fault: Fault?, unit: Unit) {
+  require every entry in entries { entry.at < second }
+  claim left_at(second, entries, fault, unit) == fault
+  claim last_fault(entries, second + 1, unit) == last_fault(entries, second, unit)
+
+  if entries.size > 0 {
+    all_faults_are_past(entries[..entries.size - 1], second, fault, unit)
   }
 }
