@@ -2,11 +2,18 @@
 // protection stopped dead just before a recovery, and with the same faults.
 import ./flight { Flight, disturb }
 import ./gauges { Readings }
+import ./script { flight_seconds }
 import ./sequencer { Run, Trip }
 
 // The readings for each second since launch, had neither this run nor any later one happened. They
 // end early if the probe would have shut down.
 pub fn readings_without(run: Run, flight: Flight) -> List<Readings> {
+  require 0 < run.start < flight.frames.size
+  claim never panics
+  claim run.start < result.size <= flight.frames.size
+  claim result.size == flight.frames.size or result[result.size - 1].battery == 0
+  claim every second in 0..=run.start { result[second] == flight.frames[second].craft.readings }
+
   var readings = flight.frames[..run.start].map(frame => frame.craft.readings)
   var craft = flight.frames[run.start - 1].craft
   for second in run.start..flight.frames.size {
@@ -22,24 +29,59 @@ pub fn readings_without(run: Run, flight: Flight) -> List<Readings> {
 // For each run, the position of the run that set it off. That's the latest one such that stopping
 // before it would have avoided the trip. It's none if the faults alone were enough.
 pub fn find_causes(flight: Flight) -> List<Size?> {
+  claim never panics
   claim result.size == flight.runs.size
   claim every i, cause in result {
     if cause is some(earlier) { earlier < i }
   }
 
+  // A recovery is blamed exactly if it's the latest one that the trip depended on.
+  claim every i, cause in result { is_the_cause(cause, i, flight) }
+
+  // Nothing is blamed for a trip that had already happened when it started.
+  claim every i, cause in result {
+    if cause is some(earlier) { flight.runs[earlier].start < flight.runs[i].trip.at }
+  }
+
   alternatives = flight.runs.map(run => readings_without(run, flight))
   var causes = List<Size?>()
   for i, run in flight.runs {
+    invariant causes.size == i and every done, cause in causes { is_the_cause(cause, done, flight) }
+
     causes.push(alternatives[..i].find_last_where(readings => avoids(readings, run.trip)))
   }
 
   causes
 }
 
+spec fn is_the_cause(cause: Size?, position: Int, flight: Flight) -> Bool {
+  run = flight.runs.get(position) else return false
+  every earlier in 0..position {
+    if earlier >= (cause else 0) {
+      depends_on(run.trip, flight.runs[earlier], flight) == (cause == earlier)
+    }
+  }
+}
+
+spec fn depends_on(trip: Trip, run: Run, flight: Flight) -> Bool {
+  0 < run.start < flight.frames.size and is_broken(readings_without(run, flight), trip)
+}
+
+spec fn is_broken(readings: [Readings], trip: Trip) -> Bool {
+  last = readings.last() else return false
+  any second in trip.at - trip.wait + 1..=trip.at {
+    not (readings.get(second) else last).is_bad(trip.alarm)
+  }
+}
+
 // Whether one of the readings that the monitor counted would have been good. A probe that would
 // have shut down by then is judged by its last readings. Shedding loads may be all that keeps it
 // alive, and still be what sets off the next alarm.
 fn avoids(readings: [Readings], trip: Trip) -> Bool {
+  proved require readings.size > 0 and trip.wait <= trip.at <= flight_seconds
+  claim never panics
+  claim result == is_broken(readings, trip)
+
   for second in trip.at - trip.wait + 1..=trip.at {
     if not readings[min(second, readings.size - 1)].is_bad(trip.alarm) { return true }
   }

@@ -41,7 +41,7 @@ table load_of(kind: Kind) -> Int {
   :sensor => 1
 }
 
-data Condition { lasting: Fault? = none, glitch_left: Int = 0 }
+data Condition { lasting: Fault? = none, glitch_left: Size = 0 }
 
 pub type Craft {
   pub readonly readings: Readings = Readings {
@@ -53,8 +53,16 @@ pub type Craft {
   // Which unit of each kind has power, if either.
   powered: [Side?; 3] = [some(Side.a); 3],
   conditions: [[Condition; 2]; 3] = [[Condition {}; 2]; 3],
-  hazards_left: [Int; 2] = [0; 2],
-  sweep_left: Int = 0,
+  hazards_left: [Size; 2] = [0; 2],
+  sweep_left: Size = 0,
+}
+  claim is_on_scale(@readings)
+
+spec fn is_on_scale(readings: Readings) -> Bool {
+  Gauge.battery.low <= readings.battery <= Gauge.battery.high
+    and Gauge.temperature.low <= readings.temperature <= Gauge.temperature.high
+    and Gauge.pointing.low <= readings.pointing <= Gauge.pointing.high
+    and Gauge.signal.low <= readings.signal <= Gauge.signal.high
 }
 
 pub fn Craft.new() -> Craft {
@@ -137,17 +145,10 @@ pub fn Craft.obey(edit self, deed: Deed) {
 
 // Lets one second pass.
 pub fn Craft.advance(edit self) {
-  claim @has_done_just(none, old self)
+  claim @has_done_just(none, old self) and @reads_as_due_after(old self)
   claim every unit: Unit { @lasting_fault(unit) == (old self).lasting_fault(unit) }
 
-  pointing = Gauge.pointing.bounded(@next_pointing())
-  @readings = Readings {
-    battery: Gauge.battery.bounded(@readings.battery + @sunlight() - @load()),
-    temperature: Gauge.temperature.bounded(@next_temperature()),
-    pointing,
-    signal: Gauge.signal.bounded(@signal_at(pointing)),
-  }
-
+  @readings = @next_readings()
   count_down(edit @sweep_left)
   for edit left in @hazards_left { count_down(edit left) }
   for edit pair in @conditions {
@@ -155,7 +156,24 @@ pub fn Craft.advance(edit self) {
   }
 }
 
-fn count_down(edit seconds: Int) { seconds = max(seconds - 1, 0) }
+pub spec fn Craft.reads_as_due_after(self, before: Craft) -> Bool {
+  @readings == before.next_readings()
+}
+
+fn Craft.next_readings(self) -> Readings {
+  claim never panics
+  claim is_on_scale(result)
+
+  pointing = Gauge.pointing.bounded(@next_pointing())
+  Readings {
+    battery: Gauge.battery.bounded(@readings.battery + @sunlight() - @load()),
+    temperature: Gauge.temperature.bounded(@next_temperature()),
+    pointing,
+    signal: Gauge.signal.bounded(@signal_at(pointing)),
+  }
+}
+
+fn count_down(edit seconds: Size) { seconds = max(seconds - 1, 0) }
 
 // The wings catch less light the further the probe is off target.
 fn Craft.sunlight(self) -> Int {

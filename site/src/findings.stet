@@ -5,7 +5,10 @@ import ./cycles { Cycle, find_cycles }
 import ./equipment { Unit }
 import ./flight { Flight }
 import ./protection { Deed }
+import ./script { Script }
 import ./sequencer { Run, Trip }
+
+part proofs/findings
 
 // The run after `victim` is the one that took over.
 pub data Interruption { victim: Size, at: Int }
@@ -74,14 +77,7 @@ pub fn retirements(flight: Flight) -> List<Retirement> {
   claim every retirement in result { was_marked(retirement, flight) }
 
   // It's called healthy unless the script had killed or shorted it by then, and not repaired it.
-  claim every retirement in result {
-    real = flight.script.lasting_fault(retirement.unit, retirement.at)
-    if real is none {
-      retirement.was_healthy()
-    } else {
-      retirement.fault == real and not retirement.was_healthy()
-    }
-  }
+  claim every retirement in result { is_judged_fairly(retirement, flight.script) }
 
   // Its mark stayed until the reviewer's command that it names, or else to the end.
   claim every retirement in result { stayed_marked(retirement, flight) }
@@ -106,27 +102,43 @@ pub fn retirements(flight: Flight) -> List<Retirement> {
 
   var found = List<Retirement>()
   for at, frame in flight.frames {
-    if frame.deed is not some(:marked(unit)) { continue }
-    marked_for = flight.frames[at..].find_where(later => not later.is_marked(unit))
-    found.push(Retirement {
-      unit,
-      at,
-      run: flight.running_at(at) else panic("only a recovery marks a unit"),
-      // This second's frame also has faults that were injected after the marking.
-      fault: flight.frames[at - 1].craft.fault_of(unit),
-      restored_at: marked_for.map(seconds => at + seconds),
-    })
-  }
-
-  prove every second in 0..flight.frames.size {
-    every unit: Unit {
-      if flight.frames[second].is_marked(unit) {
-        any it in found { it.covers(unit, second) }
+    invariant every it in found { it.at < at and is_true_of(it, flight) }
+    invariant every second in 0..at {
+      every unit: Unit {
+        if flight.frames[second].is_marked(unit) {
+          any it in found { it.covers(unit, second) }
+        }
       }
     }
+
+    if frame.deed is some(:marked(unit)) { found.push(retirement_of(unit, at, flight)) }
+    proof marks_stay_covered(found, flight, at)
   }
 
   found
+}
+
+fn retirement_of(unit: Unit, at: Size, flight: Flight) -> Retirement {
+  proved require at < flight.frames.size and flight.frames[at].deed == Deed.marked(unit)
+  claim never panics
+  claim result.unit == unit and result.at == at and is_true_of(result, flight)
+
+  marked_for = flight.frames[at..].find_where(later => not later.is_marked(unit))
+  Retirement {
+    unit,
+    at,
+    run: flight.running_at(at) else panic("only a recovery marks a unit"),
+    // This second's frame also has faults that were injected after the marking.
+    fault: flight.frames[at - 1].craft.fault_of(unit),
+    restored_at: marked_for.map(seconds => at + seconds),
+  }
+}
+
+spec fn is_judged_fairly(retirement: Retirement, script: Script) -> Bool {
+  match script.lasting_fault(retirement.unit, retirement.at) {
+    none => retirement.was_healthy()
+    some(fault) => retirement.fault == fault and not retirement.was_healthy()
+  }
 }
 
 spec fn Retirement.covers(self, unit: Unit, second: Int) -> Bool {

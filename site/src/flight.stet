@@ -92,6 +92,11 @@ pub type Flight {
   claim every second in 1..@frames.size {
     @frames[second].craft.has_done_just(@frames[second].deed, @frames[second - 1].craft)
   }
+  // A second's readings follow from the second before, so its own deed and commands can't alter
+  // them.
+  claim every second in 1..@frames.size {
+    @frames[second].craft.reads_as_due_after(@frames[second - 1].craft)
+  }
   // A failed mark appears only by that second's deed, and goes only by a reviewer's command.
   claim @frames[0].deed is none and every unit: Unit { not @frames[0].is_marked(unit) }
   claim every second in 1..@frames.size {
@@ -137,6 +142,7 @@ spec fn does_what_is_due(frame: Frame, runs: [Run], second: Int) -> Bool {
 }
 
 pub fn fly(script: Script) -> Flight {
+  claim never panics
   claim result.script == script
 
   var craft = Craft(), protection = Protection(), frames = List<Frame>()
@@ -184,7 +190,7 @@ fn fly_second(
   claim if second == 0 {
     craft.readings == old craft.readings
   } else {
-    craft.has_done_just(result.deed, old craft)
+    craft.has_done_just(result.deed, old craft) and craft.reads_as_due_after(old craft)
   }
 
   claim if craft.is_shut_down() {

@@ -32,6 +32,7 @@ spec fn obeys(frames: [Frame], runs: [Run]) -> Bool {
 spec fn is_unbroken(frames: [Frame], script: Script) -> Bool {
   every second in 1..frames.size {
     frames[second].craft.has_done_just(frames[second].deed, frames[second - 1].craft)
+      and frames[second].craft.reads_as_due_after(frames[second - 1].craft)
       and accounts_for_marks(frames[second], frames[second - 1].pairs, script, second)
   }
 }
