@@ -1,7 +1,8 @@
 import ./cases
 import ./equipment { Unit }
 import ./flight { fly }
-import ./script { Script }
+import ./helpers { busy_script, replay }
+import ./script { Command, Script, Second }
 
 fn causes_of(script: Script) -> List<Size?> { find_causes(fly(script)) }
 
@@ -27,4 +28,24 @@ test "without its first recovery, the lost probe is back on target in three seco
   readings = readings_without(flight.runs[0], flight)
   expect readings[19..24].map(it => it.pointing) == [68, 75, 45, 15, 5]
   expect readings.size == flight.frames.size and readings[30..].all(it => it.bad().is_empty())
+}
+
+test "the experiments, and so the causes, match a replay from launch with fewer recoveries" (
+  case: cases.Case,
+  commands: List<(Second, Command)>,
+) {
+  flight = fly(busy_script(case, commands))
+  var expected = List<Size?>.filled(flight.runs.size, none)
+  for suspect, run in flight.runs {
+    readings = replay(flight.script, flight.runs[..suspect]).map(craft => craft.readings)
+    expect readings_without(run, flight) == readings[..min(readings.size, flight.frames.size)]
+
+    for later in suspect + 1..flight.runs.size {
+      trip = flight.runs[later].trip
+      counted = List.filled_by(trip.wait, back => readings[min(trip.at - back, readings.size - 1)])
+      if counted.any(it => not it.is_bad(trip.alarm)) { expected[later] = suspect }
+    }
+  }
+
+  expect find_causes(flight) == expected
 }

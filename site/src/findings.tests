@@ -1,6 +1,9 @@
 import ./cases { script_of }
+import ./equipment { Side }
 import ./flight { fly }
-import ./script { Script }
+import ./helpers { busy_script }
+import ./monitor { Wait }
+import ./script { Command, Second }
 
 const radio_a = Unit { kind: :radio, side: :a }
 
@@ -67,5 +70,90 @@ test "a probe has settled only if its whole last minute is good" {
     script.add(0, :set_enabled(:no_signal, false))
     script.add(start, :enter(:noise))
     expect outcome(fly(script)) == expected
+  }
+}
+
+// Reads the script backward from the marking, and never looks at the flight.
+fn fault_in(script: Script, unit: Unit, second: Int) -> Fault? {
+  var glitch: Fault? = none
+  for _, entry in reverse script.entries {
+    if entry.at >= second { continue }
+    match entry.command {
+      :repair(target) if target == unit => break
+      :inject(target, :glitch) if target == unit => if second - entry.at <= 10 { glitch = :glitch }
+      :inject(target, fault) if target == unit => return fault
+      else => {}
+    }
+  }
+
+  glitch
+}
+
+test "each verdict is what the script had done to that unit, and the ending counts the healthy" (
+  case: cases.Case,
+  commands: List<(Second, Command)>,
+) {
+  script = busy_script(case, commands)
+  flight = fly(script)
+  var healthy = Set<Unit>()
+  for retirement in retirements(flight) {
+    fault = fault_in(script, retirement.unit, retirement.at)
+    expect retirement.fault == fault
+    if fault is none | some(:glitch) { _ = healthy.add(retirement.unit) }
+  }
+
+  match outcome(flight) {
+    :sound => expect healthy.size == 0
+    :wasteful(units) => expect units == healthy.size and units > 0
+    :shut_down(at) => expect flight.frames[at].craft.readings.battery == 0
+    :unsettled => expect flight.frames[181..].any(it => it.craft.readings.bad().size > 0)
+  }
+}
+
+test "a glitch counts in a verdict up to the last reading that it spoils" {
+  // The radio is marked three seconds after its monitor trips.
+  for (wait, at, fault) in [(7, 20, some(Fault.glitch)), (8, 21, none)] {
+    var script = Script()
+    script.add(0, :set_wait(:no_signal, Wait(wait)))
+    script.add(10, :inject(radio_a, :glitch))
+    expect retirements(fly(script)).map(it => (it.at, it.fault)) == [(at, fault)]
+  }
+}
+
+test "a mark that's cleared in the second that it's made is still listed" {
+  var script = script_of(:last_radio)
+  script.add(24, :restore(radio_a))
+  first = retirements(fly(script))[0]
+  expect first.unit == radio_a and first.at == 24 and first.restored_at == 24
+}
+
+test "a unit that's abandoned twice is listed twice, and counts once in the ending" {
+  var script = Script()
+  for (at, side) in [(10, Side.a), (50, Side.b), (90, Side.a)] {
+    unit = Unit { kind: :radio, side }
+    script.add(Second(at), :inject(unit, :glitch))
+    script.add(Second(at + 30), :restore(unit))
+  }
+
+  expect verdicts(script) == [("Radio A", 19, true), ("Radio B", 59, true), ("Radio A", 99, true)]
+  expect outcome(fly(script)) == :wasteful(2)
+}
+
+test "every trip that was queued either runs or is listed as unanswered" (
+  case: cases.Case,
+  commands: List<(Second, Command)>,
+) {
+  flight = fly(busy_script(case, commands))
+  unanswered = unanswered_trips(flight)
+  for frame in flight.frames {
+    for trip in frame.waiting {
+      expect flight.runs.count(it => it.trip == trip) + unanswered.count(it => it.trip == trip) == 1
+    }
+  }
+
+  for left in unanswered {
+    expect flight.frames[left.trip.at..left.until].all(frame => frame.waiting.has(left.trip))
+    expect left.until == flight.last_second()
+      or not flight.frames[left.until].waiting.has(left.trip)
   }
 }

@@ -1,5 +1,7 @@
 import ./cases
 import ./equipment { Kind }
+import ./helpers { busy_script, replay }
+import ./script { Entry }
 
 fn runs_of(flight: Flight) -> List<Text> {
   flight.runs.map(run => "{run.trip.alarm.name} {run.start}-{run.end}")
@@ -28,13 +30,6 @@ test "the shutdown starts from one glitch, and doesn't happen with the protectio
 
   for alarm in Alarm.all { script.add(0, :set_enabled(alarm, false)) }
   expect not fly(script).ends_in_shutdown()
-}
-
-// Every generated flight starts from one of the cases, so that there's plenty going on in it.
-fn busy_script(case: cases.Case, commands: [(Second, Command)]) -> Script {
-  var script = cases.script_of(case)
-  for (at, command) in commands { script.add(at, command) }
-  script
 }
 
 test "a command never changes the past" (
@@ -104,6 +99,36 @@ test "a unit that's marked failed never has power" (
       for unit in [Unit { kind, side: :a }, Unit { kind, side: :b }] {
         expect not (frame.is_marked(unit) and frame.craft.is_powered(unit))
       }
+    }
+  }
+}
+
+test "the script and the list of recoveries account for all that happens to the hardware" (
+  case: cases.Case,
+  commands: List<(Second, Command)>,
+) {
+  flight = fly(busy_script(case, commands))
+  expect flight.frames.map(frame => frame.craft) == replay(flight.script, flight.runs)
+}
+
+test "a trip is queued only behind its equal or better, and until it starts or is disabled" (
+  case: cases.Case,
+  commands: List<(Second, Command)>,
+) {
+  flight = fly(busy_script(case, commands))
+  for second in 0..flight.last_second() {
+    for trip in flight.frames[second].waiting {
+      running = flight.running_at(second) else panic("a trip is queued while the probe is idle")
+      expect flight.runs[running].trip.alarm.priority >= trip.alarm.priority
+
+      next = flight.frames[second + 1]
+      starts = flight.runs.any(run => run.trip == trip and run.start == second + 1)
+      is_disabled = not next.craft.is_shut_down() and flight.script.entries.has(Entry {
+        at: second + 1,
+        command: :set_enabled(trip.alarm, false),
+      })
+
+      expect next.waiting.has(trip) == not (starts or is_disabled)
     }
   }
 }

@@ -1,4 +1,10 @@
 import test_tabs { BrowserTab, css }
+import ./alarms { steps_of }
+import ./cases { Case, script_of }
+import ./craft { Craft }
+import ./equipment { Side, Unit, other_than }
+import ./script { Command, Script, Second, flight_seconds }
+import ./sequencer { Run }
 
 pub fn time_shown(tab: BrowserTab) -> Text { tab.texts(css(".clock"))[0] }
 
@@ -22,4 +28,53 @@ pub fn script_lines(tab: BrowserTab) -> List<Text> {
     .filter(cell => not cell.is_empty())
     .chunks(2)
     .map(row => row.join(" "))
+}
+
+// Every generated flight starts from one of the cases, so that there's plenty going on in it.
+pub fn busy_script(case: Case, commands: [(Second, Command)]) -> Script {
+  var script = script_of(case)
+  for (at, command) in commands { script.add(at, command) }
+  script
+}
+
+// The hardware at each second, had just these recoveries run. This is a plain model to check
+// flights against, so it uses neither the protection nor the code that flies them.
+pub fn replay(script: Script, runs: [Run]) -> List<Craft> {
+  var craft = Craft(), history = List<Craft>()
+  var in_use = [Side.a; 3], marked = Set<Unit>()
+  for second in 0..=flight_seconds {
+    if second > 0 { craft.advance() }
+    if craft.readings.battery == 0 { return history + [craft] }
+
+    for run in runs {
+      for step in steps_of(run.trip.alarm) {
+        if run.start + step.at != second or second >= run.end { continue }
+        match step.action {
+          :switch_off(kind) => craft.obey(:switched_off(kind))
+          :switch_on(kind) => craft.obey(:switched_on(Unit { kind, side: in_use[Int(kind)] }))
+          :sweep => craft.obey(:swept)
+          :retire(kind) => {
+            side = in_use[Int(kind)]
+            if marked.has(Unit { kind, side: other_than(side) }) { continue }
+            _ = marked.add(Unit { kind, side })
+            in_use[Int(kind)] = other_than(side)
+          }
+        }
+      }
+    }
+
+    for entry in script.entries.filter(it => it.at == second) {
+      match entry.command {
+        :inject(unit, fault) => craft.inject(unit, fault)
+        :repair(unit) => craft.repair(unit)
+        :enter(hazard) => craft.enter(hazard)
+        :restore(unit) => _ = marked.swap_remove(unit)
+        :set_wait(_, _) | :set_enabled(_, _) => {}
+      }
+    }
+
+    history.push(craft)
+  }
+
+  history
 }
