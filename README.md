@@ -35,7 +35,7 @@ The rest is only tested: the physics and the limits that make a reading bad, tha
 - **A monitor doesn't count** while its own recovery is queued or running. Disabling it clears its count and drops its queued trip, but doesn't stop a recovery that has started. A new waiting time keeps the count.
 - **A new setting holds from the playhead on,** and replaces any later change to that setting.
 - **One recovery set off another** if stopping the protection just before it would have avoided the other's trip, and it's the latest of which that's true. The console flies the flight again to find out. If the probe would have shut down first, it's judged by its last readings, and the console says so.
-- **A cycle** is several recoveries that run in the same order twice over, or one that runs three times outside such a pattern. That goes by repetition alone, so three separate faults on one pair can be flagged too.
+- **A cycle** is several recoveries that run in the same order twice over, or one that runs three times outside such a pattern. Cycles may overlap, but a repeat that's wholly inside one isn't another. That goes by repetition alone, so three separate faults on one pair can be flagged too.
 - **A unit was wrongly abandoned** if, when it was marked, it had no fault or only a passing glitch.
 
 ## The code

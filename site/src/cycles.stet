@@ -23,24 +23,34 @@ pub fn find_cycles(launched: [Alarm]) -> List<Cycle> {
   // What's flagged really does repeat, and often enough.
   claim every cycle in result { repeats(cycle, launched) }
 
-  var cycles = List<Cycle>()
-  var from: Size = 0
-  while from < launched.size {
-    invariant every cycle in cycles { repeats(cycle, launched) }
-
-    if cycle_from(from, launched) is some(cycle) {
-      // The next cycle may begin with this one's last run.
-      from += cycle.members.size - 1
-      cycles.push(cycle)
-    } else {
-      from += 1
+  // Wherever several recoveries run in the same order twice over, one cycle takes in both laps.
+  claim every from in 0..launched.size {
+    every period in 2..launched.size {
+      if runs_twice(launched, from, period) {
+        any cycle in result { cycle.spans(from, from + 2 * period) }
+      }
     }
+  }
+
+  var cycles = List<Cycle>()
+  for from in 0..launched.size {
+    invariant every cycle in cycles {
+      repeats(cycle, launched) and cycle.pattern.size > 1 and cycle.members[0] < from
+    }
+
+    invariant flags_all_before(from, cycles, launched)
+
+    // Cycles may overlap, but a repeat that's wholly inside one isn't another.
+    cycle = cycle_from(from, launched) else continue
+    if cycles.last() is some(previous) and cycle.last() <= previous.last() { continue }
+    cycles.push(cycle)
   }
 
   // A recovery can also keep coming back by itself, with others scattered between its runs.
   taken = cycles.flat_map(cycle => cycle.members)
   for alarm in Alarm.all {
     invariant every cycle in cycles { repeats(cycle, launched) }
+    invariant flags_all_before(launched.size, cycles, launched)
 
     var members = List<Size>()
     for i, other in launched {
@@ -70,20 +80,68 @@ spec fn repeats(cycle: Cycle, launched: [Alarm]) -> Bool {
     }
 }
 
-// The shortest pattern of several recoveries that starts here and repeats, as far as it goes.
+spec fn runs_twice(launched: [Alarm], from: Int, period: Int) -> Bool {
+  0 <= from
+    and 2 <= period
+    and from + 2 * period <= launched.size
+    and (every i in from + period..from + 2 * period { launched[i] == launched[i - period] })
+    and any i in from..from + period { launched[i] != launched[from] }
+}
+
+spec fn Cycle.spans(self, from: Int, to: Int) -> Bool {
+  @pattern.size > 1
+    and @members.size > 0
+    and @members[0] <= from
+    and to <= @members[@members.size - 1] + 1
+}
+
+spec fn flags_all_before(limit: Int, cycles: [Cycle], launched: [Alarm]) -> Bool {
+  every from in 0..limit {
+    every period in 2..launched.size {
+      if runs_twice(launched, from, period) {
+        any cycle in cycles { cycle.spans(from, from + 2 * period) }
+      }
+    }
+  }
+}
+
+// The pattern of several recoveries that starts here and goes on repeating for longest. Of two that
+// go equally far, it's the shorter.
 fn cycle_from(from: Size, launched: [Alarm]) -> Cycle? {
-  claim if result is some(cycle) { repeats(cycle, launched) }
+  claim if result is some(cycle) {
+    repeats(cycle, launched) and cycle.pattern.size > 1 and cycle.members[0] == from
+  }
+
+  claim every period in 2..launched.size {
+    if runs_twice(launched, from, period) {
+      result is some(cycle) and cycle.spans(from, from + 2 * period)
+    }
+  }
 
   rest = launched[from..]
-  for period in 2..=rest.size / fewest_laps {
+  var longest: Cycle? = none
+  for period in 2..rest.size / fewest_laps + 1 {
+    invariant if longest is some(cycle) {
+      repeats(cycle, launched)
+        and cycle.pattern.size > 1
+        and cycle.members[0] == from
+        and cycle.last() + 1 == from + cycle.members.size
+    }
+
+    invariant every shorter in 2..period {
+      if runs_twice(launched, from, shorter) {
+        longest is some(cycle) and cycle.spans(from, from + 2 * shorter)
+      }
+    }
+
     pattern = rest[..period]
     if pattern.all(alarm => alarm == pattern[0]) { continue }
     var length = period
     while length < rest.size and rest[length] == rest[length - period] { length += 1 }
-    if length >= period * fewest_laps {
-      return Cycle { pattern, members: List.filled_by(length, i => from + i) }
+    if length >= period * fewest_laps and length > (longest?.members.size else 0) {
+      longest = Cycle { pattern, members: List.filled_by(length, i => from + i) }
     }
   }
 
-  none
+  longest
 }

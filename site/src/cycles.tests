@@ -1,3 +1,8 @@
+import ./cases { Case }
+import ./flight { fly }
+import ./helpers { busy_script }
+import ./script { Command, Second }
+
 // Each letter is a run: b for the battery, h hot, c cold, t off target and s for the signal.
 const letters = "bhcts"
 
@@ -39,6 +44,15 @@ test "a repeat within the last lap of a longer cycle isn't a second cycle" {
   expect cycles_in("tththtthth") == ["tthth x2 at 0,1,2,3,4,5,6,7,8,9"]
 }
 
+test "a cycle is flagged though it starts in the middle of the one before" {
+  expect cycles_in("stcsstcstcsbcbcb")
+    == ["stcs x2 at 0,1,2,3,4,5,6,7", "stc x2 at 4,5,6,7,8,9,10", "bc x2 at 11,12,13,14,15"]
+}
+
+test "a long pattern is flagged though it starts with a short one" {
+  expect cycles_in("bcbctbcbct") == ["bcbct x2 at 0,1,2,3,4,5,6,7,8,9"]
+}
+
 test "every cycle really repeats, and no recovery runs three times unflagged" (
   launched: List<Alarm>,
 ) {
@@ -55,5 +69,39 @@ test "every cycle really repeats, and no recovery runs three times unflagged" (
     if launched.count(other => other == alarm) >= 3 {
       expect cycles.any(cycle => cycle.pattern.has(alarm))
     }
+
+    var unflagged = 0
+    for i, other in launched {
+      if other == alarm and not cycles.any(cycle => cycle.members.has(i)) { unflagged += 1 }
+    }
+
+    expect unflagged < 3
   }
+}
+
+// Tries every stretch of the runs, and finds one that repeats without being flagged in full.
+fn missed_repeat(launched: [Alarm]) -> List<Alarm>? {
+  flagged = find_cycles(launched).flat_map(cycle => cycle.members)
+  for from in 0..launched.size {
+    for period in 2..=(launched.size - from) / 2 {
+      lap = launched[from..from + period]
+      if lap != launched[from + period..from + 2 * period] or lap.all(it => it == lap[0]) {
+        continue
+      }
+
+      for i in from..from + 2 * period {
+        if not flagged.has(i) { return lap }
+      }
+    }
+  }
+
+  none
+}
+
+test "whenever several recoveries run in the same order twice over, they're flagged" (
+  case: Case,
+  commands: List<(Second, Command)>,
+) {
+  launched = fly(busy_script(case, commands)).runs.map(run => run.trip.alarm)
+  expect missed_repeat(launched) is none
 }
