@@ -1,7 +1,7 @@
 // Flies a script from launch to the end, and keeps a frame of every second.
 import ./alarms { Alarm }
 import ./craft { Craft }
-import ./equipment { Unit }
+import ./equipment { Kind, Unit }
 import ./monitor { Setting }
 import ./pair { Pair }
 import ./protection { Deed, Protection, action_of, has_mark, suits }
@@ -96,6 +96,12 @@ pub type Flight {
   // them.
   claim every second in 1..@frames.size {
     @frames[second].craft.reads_as_due_after(@frames[second - 1].craft)
+  }
+  // Each pair always has an available unit, which is the one that it uses.
+  claim every frame in @frames {
+    every kind: Kind {
+      not frame.is_marked(Unit { kind, side: frame.pairs[Int(kind)].active })
+    }
   }
   // A failed mark appears only by that second's deed, and goes only by a reviewer's command.
   claim @frames[0].deed is none and every unit: Unit { not @frames[0].is_marked(unit) }

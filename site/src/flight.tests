@@ -1,5 +1,4 @@
 import ./cases
-import ./equipment { Kind }
 import ./helpers { busy_script, replay }
 import ./script { Entry }
 

@@ -32,6 +32,31 @@ test "a setting replaces its own later changes, and no others" {
   ]
 }
 
+test "adding a command drops only later changes to the same setting" (
+  entries: List<Entry>,
+  added: Entry,
+) {
+  var script = Script.of(entries)
+  kept = script.entries.filter(
+    entry => entry.at < added.at
+      or setting_in(entry.command) is none
+      or setting_in(entry.command) != setting_in(added.command)
+  )
+  script.add(added.at, added.command)
+
+  (before, after) = (kept.filter(it => it.at <= added.at), kept.filter(it => it.at > added.at))
+  is_needless = setting_in(added.command) is not none or before.last() == added
+  expect script.entries == before + [added] + after or (is_needless and script.entries == kept)
+}
+
+fn setting_in(command: Command) -> Text? {
+  match command {
+    :set_wait(alarm, _) => "{alarm.name} wait"
+    :set_enabled(alarm, _) => "{alarm.name} switch"
+    else => none
+  }
+}
+
 test "switching a monitor off and on again in one second leaves nothing behind" {
   var script = Script()
   script.add(10, :set_enabled(:too_cold, false))

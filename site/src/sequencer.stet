@@ -64,7 +64,12 @@ pub fn Sequencer.request(edit self, alarm: Alarm, wait: Wait) {
 }
 
 // Drops a trip that's waiting. A recovery that has started carries on.
-pub fn Sequencer.withdraw(edit self, alarm: Alarm) { @waiting.retain(trip => trip.alarm != alarm) }
+pub fn Sequencer.withdraw(edit self, alarm: Alarm) {
+  claim @waiting == old @waiting.filter(trip => trip.alarm != alarm)
+  claim @runs == old @runs and @now == old @now
+
+  @waiting.retain(trip => trip.alarm != alarm)
+}
 
 // Gives this second to the recovery that deserves it, and moves on to the next second.
 pub fn Sequencer.dispatch(edit self) {

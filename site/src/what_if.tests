@@ -1,4 +1,6 @@
-import ./cases { script_of }
+import ./cases { Case, script_of }
+import ./helpers { busy_script }
+import ./script { Command, flight_seconds }
 
 test "a sensor monitor that outwaits the glitch saves the probe" {
   // The pointing is out of limits from 16 to 21, which is six readings.
@@ -15,4 +17,24 @@ test "a trial overrides what was done to that monitor in flight" {
   script.add(9, :set_wait(:off_target, 20))
   expect with_setting(script, :off_target, 4) == script_of(:shutdown)
   expect not trials(script, :off_target).any(trial => is_current(script, :off_target, trial.choice))
+}
+
+test "a trial sets its monitor for the whole flight, and leaves the others as they were" (
+  case: Case,
+  commands: List<(Second, Command)>,
+  alarm: Alarm,
+  choice: Wait?,
+) {
+  script = busy_script(case, commands)
+  tried = with_setting(script, alarm, choice)
+  expect is_current(tried, alarm, choice)
+  for second in 0..=flight_seconds {
+    setting = tried.setting_at(second, alarm)
+    expect setting.is_enabled == (choice is not none) and setting.wait == (choice else setting.wait)
+    for other in Alarm.all {
+      if other != alarm {
+        expect tried.setting_at(second, other) == script.setting_at(second, other)
+      }
+    }
+  }
 }
