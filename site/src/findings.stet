@@ -6,7 +6,7 @@ import ./equipment { Unit }
 import ./flight { Flight }
 import ./protection { Deed }
 import ./script { Script }
-import ./sequencer { Run, Trip }
+import ./sequencer { Run, Trip, is_due }
 
 part proofs/findings
 
@@ -121,8 +121,12 @@ pub fn retirements(flight: Flight) -> List<Retirement> {
 fn retirement_of(unit: Unit, at: Size, flight: Flight) -> Retirement {
   proved require at < flight.frames.size and flight.frames[at].deed == Deed.marked(unit)
   claim never panics
-  claim result.unit == unit and result.at == at and is_true_of(result, flight)
+  claim result.unit == unit and result.at == at
+  claim was_marked(result, flight)
+  claim is_judged_fairly(result, flight.script)
+  claim stayed_marked(result, flight)
 
+  proof marking_is_a_step(unit, at, flight)
   marked_for = flight.frames[at..].find_where(later => not later.is_marked(unit))
   Retirement {
     unit,

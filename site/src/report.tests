@@ -55,6 +55,16 @@ test "healthy units are listed apart from those that really failed" {
   expect tallies_at(tab, 240) == "0 interruptions, 1 cycle, 1 wrongly abandoned"
 }
 
+test "a glitch is told apart from a short, and only the short justifies giving a unit up" {
+  tab = open_tab("/?flight=blank")
+  go_to(tab, 10)
+  pick(tab, "Radio A", "Glitch it for 10 s")
+  expect tab.texts(css(".wrongly small")) == ["It had only a glitch, which was about to pass."]
+  pick(tab, "Radio A", "Short it, to drain power")
+  expect tab.texts(css(".rightly small"))[0] == "It had a short."
+  expect not tab.texts(css(".wrongly b")).has("Radio A")
+}
+
 test "a quiet flight says that it has nothing to report" {
   tab = open_tab("/")
   expect tab.count(css(".report p")) == 0

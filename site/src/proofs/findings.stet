@@ -29,3 +29,11 @@ proof fn marks_stay_covered(found: [Retirement], flight: Flight, at: Int) {
     }
   }
 }
+
+// Gathers what the flight's claims say about one marking, which spares the prover a long search.
+proof fn marking_is_a_step(unit: Unit, at: Int, flight: Flight) {
+  require 0 <= at < flight.frames.size and flight.frames[at].deed == Deed.marked(unit)
+  claim at > 0 and not flight.frames[at - 1].is_marked(unit)
+  claim is_due(Action.retire(unit.kind), flight.runs, at)
+  claim flight.frames[at - 1].craft.lasting_fault(unit) == flight.script.lasting_fault(unit, at)
+}
