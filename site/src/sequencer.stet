@@ -8,7 +8,7 @@ pub data Trip { alarm: Alarm, at: Int, wait: Wait }
 
 // A run has the probe from `start` up to, but not including, `end`. Until it's interrupted, `end`
 // is when it's due to finish.
-pub data Run { trip: Trip, start: Int, end: Int }
+pub data Run { trip: Trip, start: Size, end: Int }
 
 pub fn Run.priority(self) -> Int { @trip.alarm.priority }
 
@@ -25,7 +25,7 @@ pub spec fn is_due(action: Action?, runs: [Run], second: Int) -> Bool {
 }
 
 pub type Sequencer {
-  pub readonly now: Int = 0,
+  pub readonly now: Size = 0,
   pub readonly runs: List<Run> = [],
   // Trips that haven't had their turn, oldest first.
   pub readonly waiting: List<Trip> = [],
