@@ -46,8 +46,6 @@ pub fn find_causes(flight: Flight) -> List<Size?> {
   alternatives = flight.runs.map(run => readings_without(run, flight))
   var causes = List<Size?>()
   for i, run in flight.runs {
-    invariant causes.size == i and every done, cause in causes { is_the_cause(cause, done, flight) }
-
     causes.push(alternatives[..i].find_last_where(readings => avoids(readings, run.trip)))
   }
 
@@ -64,10 +62,11 @@ spec fn is_the_cause(cause: Size?, position: Int, flight: Flight) -> Bool {
 }
 
 spec fn depends_on(trip: Trip, run: Run, flight: Flight) -> Bool {
-  0 < run.start < flight.frames.size and is_broken(readings_without(run, flight), trip)
+  0 < run.start < flight.frames.size and has_a_good_one(readings_without(run, flight), trip)
 }
 
-spec fn is_broken(readings: [Readings], trip: Trip) -> Bool {
+// Whether these readings have a good one among the seconds that the trip counted.
+spec fn has_a_good_one(readings: [Readings], trip: Trip) -> Bool {
   last = readings.last() else return false
   any second in trip.at - trip.wait + 1..=trip.at {
     not (readings.get(second) else last).is_bad(trip.alarm)
@@ -80,7 +79,7 @@ spec fn is_broken(readings: [Readings], trip: Trip) -> Bool {
 fn avoids(readings: [Readings], trip: Trip) -> Bool {
   proved require readings.size > 0 and trip.wait <= trip.at <= flight_seconds
   claim never panics
-  claim result == is_broken(readings, trip)
+  claim result == has_a_good_one(readings, trip)
 
   for second in trip.at - trip.wait + 1..=trip.at {
     if not readings[min(second, readings.size - 1)].is_bad(trip.alarm) { return true }

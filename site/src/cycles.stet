@@ -24,13 +24,7 @@ pub fn find_cycles(launched: [Alarm]) -> List<Cycle> {
   claim every cycle in result { repeats(cycle, launched) }
 
   // Wherever several recoveries run in the same order twice over, one cycle takes in both laps.
-  claim every from in 0..launched.size {
-    every period in 2..launched.size {
-      if runs_twice(launched, from, period) {
-        any cycle in result { cycle.spans(from, from + 2 * period) }
-      }
-    }
-  }
+  claim flags_all_before(launched.size, result, launched)
 
   var cycles = List<Cycle>()
   for from in 0..launched.size {
@@ -50,7 +44,6 @@ pub fn find_cycles(launched: [Alarm]) -> List<Cycle> {
   taken = cycles.flat_map(cycle => cycle.members)
   for alarm in Alarm.all {
     invariant every cycle in cycles { repeats(cycle, launched) }
-    invariant flags_all_before(launched.size, cycles, launched)
 
     var members = List<Size>()
     for i, other in launched {
@@ -95,6 +88,7 @@ spec fn Cycle.spans(self, from: Int, to: Int) -> Bool {
     and to <= @members[@members.size - 1] + 1
 }
 
+// Whether each repeat that starts before `limit` is inside one of the cycles.
 spec fn flags_all_before(limit: Int, cycles: [Cycle], launched: [Alarm]) -> Bool {
   every from in 0..limit {
     every period in 2..launched.size {

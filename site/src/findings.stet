@@ -103,6 +103,8 @@ pub fn retirements(flight: Flight) -> List<Retirement> {
   var found = List<Retirement>()
   for at, frame in flight.frames {
     invariant every it in found { it.at < at and is_true_of(it, flight) }
+
+    // The entries so far account for every mark so far.
     invariant every second in 0..at {
       every unit: Unit {
         if flight.frames[second].is_marked(unit) {

@@ -53,7 +53,7 @@ pub type Flight {
   claim 1 <= @frames.size <= flight_seconds + 1
   claim @frames.size == flight_seconds + 1 or @frames[@frames.size - 1].craft.is_shut_down()
   claim every second in 0..@frames.size - 1 { not @frames[second].craft.is_shut_down() }
-  // Every recovery follows a full run of bad readings, and nothing is bad at launch.
+  // Every recovery follows a full run of bad readings, which began after the launch.
   claim every run in @runs { run.trip.wait <= run.trip.at <= run.start < @frames.size }
   claim every run in @runs {
     every second in run.trip.at - run.trip.wait + 1..=run.trip.at {
@@ -179,6 +179,7 @@ pub fn fly(script: Script) -> Flight {
   Flight { script, frames, runs: protection.sequencer.runs }
 }
 
+// The readings come first, then what the protection does about them, and last the commands.
 fn fly_second(
   edit craft: Craft,
   edit protection: Protection,
@@ -228,12 +229,7 @@ pub fn disturb(edit craft: Craft, script: Script, second: Int) {
       == left_at(second, script.entries, (old craft).lasting_fault(unit), unit)
   }
 
-  for i, entry in script.entries {
-    invariant every unit: Unit {
-      craft.lasting_fault(unit)
-        == left_at(second, script.entries[..i], (old craft).lasting_fault(unit), unit)
-    }
-
+  for entry in script.entries {
     if entry.at != second { continue }
     match entry.command {
       :inject(unit, fault) => craft.inject(unit, fault)

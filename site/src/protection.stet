@@ -121,6 +121,7 @@ pub fn Protection.tick(edit self, bad: [Alarm]) -> Deed? {
       and not @pairs[Int(unit.kind)].is_marked(other_than(unit.side))
   }
 
+  // What's done is the step that's due, and no mark changes but the one that it reports.
   claim suits(result, old @pairs) and marks_just(result, old @pairs, @pairs)
   claim is_due(action_of(result), @sequencer.runs, old @sequencer.now)
   claim keeps_the_past(@sequencer, old @sequencer)
@@ -168,6 +169,7 @@ spec fn has_observed(is_bad: Bool, before: Monitor, after: Monitor) -> Bool {
     and after.setting == before.setting
 }
 
+// A trip that the monitor's latest reading has rightly set off.
 spec fn is_fresh(trip: Trip, monitor: Monitor) -> Bool {
   trip.at == monitor.readings.size - 1
     and monitor.setting == Setting { wait: trip.wait, is_enabled: true }

@@ -81,9 +81,7 @@ pub fn Script.setting_at(self, second: Second, alarm: Alarm) -> Setting {
   claim result == @setting_for(second + 1, alarm)
 
   var setting = Setting { wait: alarm.usual_wait }
-  for i, entry in @entries {
-    invariant setting == last_setting(@entries[..i], second + 1, alarm)
-
+  for entry in @entries {
     if entry.at > second { continue }
     match entry.command {
       :set_wait(target, wait) if target == alarm => setting.wait = wait

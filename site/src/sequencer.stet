@@ -81,8 +81,10 @@ pub fn Sequencer.dispatch(edit self) {
   // No trip is lost or answered twice.
   claim is_permutation(@trips(), (old self).trips())
 
-  // A recovery starts only from a trip that was waiting, and no trip is made up.
-  claim @now == old @now + 1
+  claim @now == old @now + 1 and keeps_the_past(self, old self)
+
+  // A waiting trip either starts or goes on waiting, and no other trip does.
+  claim every trip in old @waiting { @has(trip) }
   claim every trip in @waiting { (old @waiting).has(trip) }
   claim every i, run in @runs {
     if i < old @runs.size {
@@ -91,10 +93,6 @@ pub fn Sequencer.dispatch(edit self) {
       run.start == old @now and (old @waiting).has(run.trip)
     }
   }
-
-  claim every trip in old @waiting { @has(trip) }
-
-  claim keeps_the_past(self, old self)
 
   if most_urgent(@waiting) is some(next) and @may_start(@waiting[next].alarm) {
     trip = @waiting.remove(next)
@@ -126,6 +124,7 @@ pub fn Sequencer.action(self) -> Action? {
   action_at(run.trip.alarm, @now - 1 - run.start)
 }
 
+// Whether the trip is waiting, or is the latest to have started.
 pub spec fn Sequencer.has(self, trip: Trip) -> Bool {
   @waiting.has(trip) or @runs.last()?.trip == trip
 }

@@ -90,15 +90,7 @@ pub spec fn left_at(second: Int, entries: [Entry], fault: Fault?, unit: Unit) ->
 }
 
 pub proof fn units_start_sound(script: Script) {
-  claim every unit: Unit { script.lasting_fault(unit, 0) is none } by {
-    no_fault_is_past(script.entries, unit)
-  }
-}
-
-proof fn no_fault_is_past(entries: [Entry], unit: Unit) {
-  claim last_fault(entries, 0, unit) is none
-
-  if entries.size > 0 { no_fault_is_past(entries[..entries.size - 1], unit) }
+  claim every unit: Unit { script.lasting_fault(unit, 0) is none }
 }
 
 pub proof fn faults_go_by_seconds(script: Script, second: Int) {
@@ -118,21 +110,7 @@ proof fn fault_goes_by_seconds(entries: [Entry], second: Int, unit: Unit) {
   claim last_fault(entries, second + 1, unit)
     == left_at(second, entries, last_fault(entries, second, unit), unit)
 
-  if entries.last() is some(last) {
-    if last.at < second {
-      all_faults_are_past(entries, second, last_fault(entries, second, unit), unit)
-    } else {
-      fault_goes_by_seconds(entries[..entries.size - 1], second, unit)
-    }
-  }
-}
-
-proof fn all_faults_are_past(entries: [Entry], second: Int, fault: Fault?, unit: Unit) {
-  require every entry in entries { entry.at < second }
-  claim left_at(second, entries, fault, unit) == fault
-  claim last_fault(entries, second + 1, unit) == last_fault(entries, second, unit)
-
-  if entries.size > 0 {
-    all_faults_are_past(entries[..entries.size - 1], second, fault, unit)
+  if entries.last() is some(last) and last.at >= second {
+    fault_goes_by_seconds(entries[..entries.size - 1], second, unit)
   }
 }
