@@ -60,6 +60,9 @@ pub spec fn Monitor.was_enabled(self, first: Int, last: Int) -> Bool {
 
 // A monitor that's switched off forgets what it had counted. A new wait keeps the count.
 pub fn Monitor.set_enabled(edit self, is_enabled: Bool) {
+  claim @count == if is_enabled { old @count } else { 0 }
+  claim @setting == Setting { wait: old @setting.wait, is_enabled }
+
   @setting.is_enabled = is_enabled
   if not is_enabled { @count = 0 }
 }
