@@ -16,27 +16,43 @@ It's a web page with no server, written in Stet. Stet's pages are experimental, 
 - The address holds the whole script, so a reload or **Copy link** brings the same flight back. **How it works** lists the recoveries and the keys.
 
 ## The rules that it keeps
-These are proved, for every script.
+These are proved for every script, of the very frames and runs that the console draws. The claims are under `type Flight` in flight.stet, and rest on those in the other files named.
 
 | Rule | What's proved | Where, in site/src |
 |-|-|-|
-| A monitor trips only after its required run of consecutive bad readings. | A monitor trips exactly when its count reaches its waiting time. A good reading clears the count, and a disabled monitor never trips. Every recovery in a flight follows a full run of bad readings in that flight's record. | monitor, protection, flight |
-| Only one recovery runs at a time. | No two recoveries in a flight overlap. | sequencer, flight |
-| Only a higher priority can interrupt it. | Until the flight ends, a recovery is cut short only by one of strictly higher priority, which starts that very second. A trip is never left waiting while the probe is idle or running something lower, and choosing what runs next never loses a trip or answers one twice. | sequencer, flight |
-| The last available unit of a pair is never automatically marked failed. | The unit that a pair is using is never marked, so one is always left. When a recovery asks to give a unit up, that happens exactly if its partner is unmarked. | pair, protection |
+| A monitor trips only after its required run of consecutive bad readings. | Every recovery and every queued trip follows an unbroken run of bad readings, as long as the wait that the reviewers had set for that second. They had the monitor enabled from the first of those readings until the recovery started. | script, monitor, protection |
+| Only one recovery runs at a time. | No two recoveries overlap. What's done in a second is exactly the step that's due from the one that has the probe, so an interrupted or queued one does nothing. The switches and thrusters do that step, and nothing else works them. | alarms, sequencer, craft |
+| Only a higher priority can interrupt it. | Until the flight ends, a recovery is cut short only by one of strictly higher priority, which starts that very second. | sequencer |
+| The last available unit of a pair is never automatically marked failed. | The unit that a pair is using is never marked, so one is always left. When a recovery asks to give a unit up, that happens exactly if its partner is unmarked. A mark appears only by that reported step, and goes only when a reviewer clears it. | pair, protection |
 
-It's also proved that a recovery is only ever blamed on an earlier one.
+A flight also lasts its four minutes unless the battery runs out, and no script makes it panic. A setting that's added to a script is the one in force for the rest of the flight.
 
-The rest is only tested: the physics and the limits that make a reading bad, that a reviewer's commands take effect at the right second, that only the running recovery's steps reach the hardware, the causes, the cycles, the verdicts on units, the map, the links, and all that the page draws. Generated flights are checked against a separate account of when each monitor should trip, and page tests read back the figures, lists and lines.
+That the protection acts when it should is proved a second at a time, and only tested over a whole flight. A monitor trips exactly when its count reaches its waiting time, and a good reading or switching it off clears the count. Choosing what runs next never loses a trip, answers one twice, or leaves one waiting while the probe is idle or running something lower.
+
+### The board's findings
+| Finding | What's proved | What's only tested |
+|-|-|-|
+| Interruptions | Every recovery that was cut short before the flight ended is listed once, with the second and the higher priority that took over. Nothing else is listed. | The list of trips that never got their turn. |
+| Abandoned units | Every marking is listed once, with the recovery that made it and when a reviewer cleared it, if one did. No unit is ever marked without an entry. It's called healthy exactly if the script hadn't left it dead or shorted by then, and otherwise that fault is named. | Whether a healthy unit had a glitch or nothing wrong. |
+| Causes | The recovery that's blamed is the latest whose experiment has a good reading among those that the trip counted, and none is blamed if there's no such one. It started before the trip. An experiment matches the flight until its recovery starts. | What an experiment reads after that. |
+| Cycles | Every cycle really repeats, twice over, or three times for a single recovery. Wherever several recoveries run in the same order twice over, one cycle takes in both laps. | That a single recovery's three runs are always flagged, that no cycle is inside another, and that the search is given the flight's runs. |
+| The ending | It's a shutdown exactly if the battery ran out, and otherwise unsettled exactly if the last minute has a bad reading. A flight never ends well if it gave up a healthy unit. | The second of the shutdown, and the count of healthy units. |
+
+### Where the proofs stop
+The proofs take the tables as they are: each recovery's steps, length and priority, and the limits that make a reading bad. Those are only tested. So are the physics, how long glitches and hazards last, the order of the queue, that a marked unit never has power, that a command never changes the past, the map, the links, and all that the page says and draws, which includes turning a click into a command.
+
+Generated flights are checked against three plain models: an account of when each monitor should trip, a replay of the hardware from launch, and a reading of each unit's fault from the script. The replay also checks every experiment and cause, though it shares the real physics. Page tests read back the figures, lists and lines.
+
+Nothing above depends on a check at run time. Outside the flight, an index or a sum that isn't proved safe is checked as it runs.
 
 ## What was decided where the brief is silent
 - **Available** means not marked failed. The probe can't see real faults, so it will keep a dead last unit while a healthy one sits abandoned. It switches the last unit off and on again instead of marking it.
 - **An interrupted recovery isn't resumed,** and leaves the switches as they are. A trip of lower or equal priority is queued, by priority and then by age, and runs even if its reading has recovered.
 - **A monitor doesn't count** while its own recovery is queued or running. Disabling it clears its count and drops its queued trip, but doesn't stop a recovery that has started. A new waiting time keeps the count.
 - **A new setting holds from the playhead on,** and replaces any later change to that setting.
-- **One recovery set off another** if stopping the protection just before it would have avoided the other's trip, and it's the latest of which that's true. The console flies the flight again to find out. If the probe would have shut down first, it's judged by its last readings, and the console says so.
+- **One recovery set off another** if stopping the protection just before it would have avoided the other's trip, and it's the latest of which that's true. The console flies the flight again to find out. If the probe would have shut down first, it's judged by its last readings, and the console says so when it blames that recovery.
 - **A cycle** is several recoveries that run in the same order twice over, or one that runs three times outside such a pattern. Cycles may overlap, but a repeat that's wholly inside one isn't another. That goes by repetition alone, so three separate faults on one pair can be flagged too.
-- **A unit was wrongly abandoned** if, when it was marked, it had no fault or only a passing glitch.
+- **A unit was wrongly abandoned** if, when it was marked, it had no fault or only a passing glitch. The list and its tally have an entry for each marking, while the ending counts each unit once.
 
 ## The code
 Everything is in site/src. A flight is a pure function of its script, so the page's state is little more than a script and a playhead.
@@ -46,6 +62,7 @@ Everything is in site/src. A flight is a pure function of its script, so the pag
 | The protection | monitor, sequencer, pair, alarms, protection |
 | The probe and its flight | equipment, gauges, craft, script, flight, cases, review |
 | The analysis | causes, cycles, findings, what_if |
+| Lemmas, which a reader can skip | proofs/ |
 | Words and geometry | wording, story, plot |
 | The state | console, address |
 | The views | app, and the other files that have a style sheet beside them |
