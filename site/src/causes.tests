@@ -23,6 +23,14 @@ test "a later fault isn't blamed on the recovery that brought its unit in" {
   expect causes_of(script) == [none, none]
 }
 
+test "a radio that dies isn't blamed on a rescue that saved the battery two minutes before" {
+  var script = Script()
+  script.add(10, :inject(Unit { kind: :heater, side: :a }, :short))
+  script.add(150, :inject(Unit { kind: :radio, side: :a }, :dead))
+  expect fly(script).runs.map(run => run.trip.alarm) == [:too_hot, :no_signal]
+  expect causes_of(script) == [none, none]
+}
+
 test "without its first recovery, the lost probe is back on target in three seconds" {
   flight = fly(cases.script_of(:shutdown))
   readings = readings_without(flight.runs[0], flight)
