@@ -1,8 +1,10 @@
 // Works out which recovery set off which, by experiment: the flight is flown again with the
 // protection stopped dead just before a recovery, and with the same faults.
+import ./craft { Fault }
+import ./equipment { Side, Unit }
 import ./flight { Flight, disturb }
 import ./gauges { Readings }
-import ./script { flight_seconds }
+import ./script { Script, flight_seconds }
 import ./sequencer { Run, Trip }
 
 // The readings for each second since launch, had neither this run nor any later one happened. They
@@ -10,8 +12,7 @@ import ./sequencer { Run, Trip }
 pub fn readings_without(run: Run, flight: Flight) -> List<Readings> {
   require 0 < run.start < flight.frames.size
   claim never panics
-  claim run.start < result.size <= flight.frames.size
-  claim result.size == flight.frames.size or result[result.size - 1].battery == 0
+  claim result.size == flight.frames.size
   claim every second in 0..=run.start { result[second] == flight.frames[second].craft.readings }
 
   var readings = flight.frames[..run.start].map(frame => frame.craft.readings)
@@ -43,6 +44,11 @@ pub fn find_causes(flight: Flight) -> List<Size?> {
     if cause is some(earlier) { flight.runs[earlier].start < flight.runs[i].trip.at }
   }
 
+  // Nothing is blamed for a silence that the reviewers made certain, by killing both radios.
+  claim every i, cause in result {
+    if is_bound_to_be_silent(flight.runs[i].trip, flight.script) { cause is none }
+  }
+
   alternatives = flight.runs.map(run => readings_without(run, flight))
   var causes = List<Size?>()
   for i, run in flight.runs {
@@ -50,6 +56,17 @@ pub fn find_causes(flight: Flight) -> List<Size?> {
   }
 
   causes
+}
+
+spec fn is_bound_to_be_silent(trip: Trip, script: Script) -> Bool {
+  trip.alarm == :no_signal
+    and every second in trip.at - trip.wait + 1..=trip.at { has_no_radio(script, second) }
+}
+
+spec fn has_no_radio(script: Script, second: Int) -> Bool {
+  every side: Side {
+    script.lasting_fault(Unit { kind: :radio, side }, second) == Fault.dead
+  }
 }
 
 spec fn is_the_cause(cause: Size?, position: Int, flight: Flight) -> Bool {

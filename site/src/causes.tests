@@ -1,5 +1,7 @@
+import ./alarms { Alarm }
 import ./cases
-import ./equipment { Unit }
+import ./craft { Fault }
+import ./equipment { Kind, Side, Unit }
 import ./flight { fly }
 import ./helpers { busy_script, replay }
 import ./script { Command, Script, Second }
@@ -56,4 +58,37 @@ test "the experiments, and so the causes, match a replay from launch with fewer 
   }
 
   expect find_causes(flight) == expected
+}
+
+// The alarm that losing both units of a pair is bound to raise, and the most seconds that it takes.
+table doom_of(kind: Kind) -> (Alarm, Int) {
+  :radio  => (:no_signal, 1)
+  :sensor => (:off_target, 6)
+  :heater => (:too_cold, 43)
+}
+
+test "whatever came before, no recovery is blamed for a trip that two dead units made certain" (
+  first: Unit,
+  fault: Fault,
+  commands: List<(Second, Command)>,
+  lost: Kind,
+  lost_at: Second,
+) {
+  var script = Script()
+  script.add(0, :inject(first, fault))
+  for (at, command) in commands {
+    if at < lost_at { script.add(at, command) }
+  }
+
+  for side in Side.all {
+    script.add(lost_at, :inject(Unit { kind: lost, side }, :dead))
+  }
+
+  (alarm, delay) = doom_of(lost)
+  flight = fly(script)
+  for i, cause in find_causes(flight) {
+    trip = flight.runs[i].trip
+    is_certain = trip.alarm == alarm and trip.at - trip.wait + 1 >= lost_at + delay
+    expect not is_certain or cause is none
+  }
 }
