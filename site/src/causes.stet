@@ -1,31 +1,74 @@
 // Works out which recovery set off which, by experiment: the flight is flown again with the
 // protection stopped dead just before a recovery, and with the same faults.
-import ./craft { Fault }
+import ./craft { Craft, Fault }
 import ./equipment { Side, Unit }
-import ./flight { Flight, disturb }
+import ./flight { Flight, disturb, has_the_faults }
 import ./gauges { Readings }
-import ./script { Script, flight_seconds }
+import ./script { Script, faults_go_by_seconds }
 import ./sequencer { Run, Trip }
 
-// The readings for each second since launch, had neither this run nor any later one happened. They
-// end early if the probe would have shut down.
+part proofs/causes
+
+// The hardware at each second of the flight, had neither this run nor any later one happened. It
+// carries on past a flat battery. Shedding loads may be all that keeps the probe alive, and still
+// be what sets off the next alarm, while a fault that comes later is no rescue's doing.
+fn hardware_without(run: Run, flight: Flight) -> List<Craft> {
+  require 0 < run.start < flight.frames.size
+  claim never panics
+  claim result.size == flight.frames.size
+  claim every second in 0..run.start { result[second] == flight.frames[second].craft }
+  claim every second in run.start..result.size {
+    is_left_alone(result[second], result[second - 1], flight.script, second)
+  }
+
+  var history = flight.frames[..run.start].map(frame => frame.craft)
+  var craft = history[run.start - 1]
+  for second in run.start..flight.frames.size {
+    invariant history.size == second and craft == history[second - 1]
+    invariant has_the_faults(craft, flight.script, second)
+    invariant every past in 0..run.start { history[past] == flight.frames[past].craft }
+    invariant every past in run.start..second {
+      is_left_alone(history[past], history[past - 1], flight.script, past)
+    }
+
+    craft.advance()
+    disturb(edit craft, flight.script, second)
+    proof faults_go_by_seconds(flight.script, second)
+    history.push(craft)
+  }
+
+  history
+}
+
+// A second has passed in which nothing was switched, and the units have the script's faults.
+spec fn is_left_alone(craft: Craft, before: Craft, script: Script, second: Int) -> Bool {
+  craft.has_done_just(none, before)
+    and craft.reads_as_due_after(before)
+    and has_the_faults(craft, script, second + 1)
+}
+
+// What the gauges would have read in that experiment.
 pub fn readings_without(run: Run, flight: Flight) -> List<Readings> {
   require 0 < run.start < flight.frames.size
   claim never panics
   claim result.size == flight.frames.size
   claim every second in 0..=run.start { result[second] == flight.frames[second].craft.readings }
-
-  var readings = flight.frames[..run.start].map(frame => frame.craft.readings)
-  var craft = flight.frames[run.start - 1].craft
-  for second in run.start..flight.frames.size {
-    craft.advance()
-    readings.push(craft.readings)
-    if craft.is_shut_down() { break }
-    disturb(edit craft, flight.script, second)
+  claim every second in run.start..result.size {
+    if has_no_radio(flight.script, second) { result[second].is_bad(:no_signal) }
   }
 
-  readings
+  hardware = hardware_without(run, flight)
+  prove every second in run.start..hardware.size {
+    if has_no_radio(flight.script, second) { hardware[second].readings.is_bad(:no_signal) }
+  } by {
+    dead_radios_are_silent(hardware[second], hardware[second - 1], flight.script, second)
+  }
+
+  hardware.map(craft => craft.readings)
 }
+
+// The second at which the battery runs out, if it does.
+pub fn shutdown_in(readings: [Readings]) -> Size? { readings.find_where(it => it.battery == 0) }
 
 // For each run, the position of the run that set it off. That's the latest one such that stopping
 // before it would have avoided the trip. It's none if the faults alone were enough.
@@ -84,22 +127,18 @@ spec fn depends_on(trip: Trip, run: Run, flight: Flight) -> Bool {
 
 // Whether these readings have a good one among the seconds that the trip counted.
 spec fn has_a_good_one(readings: [Readings], trip: Trip) -> Bool {
-  last = readings.last() else return false
   any second in trip.at - trip.wait + 1..=trip.at {
-    not (readings.get(second) else last).is_bad(trip.alarm)
+    readings.get(second) is some(reading) and not reading.is_bad(trip.alarm)
   }
 }
 
-// Whether one of the readings that the monitor counted would have been good. A probe that would
-// have shut down by then is judged by its last readings. Shedding loads may be all that keeps it
-// alive, and still be what sets off the next alarm.
 fn avoids(readings: [Readings], trip: Trip) -> Bool {
-  proved require readings.size > 0 and trip.wait <= trip.at <= flight_seconds
+  proved require trip.wait <= trip.at < readings.size
   claim never panics
   claim result == has_a_good_one(readings, trip)
 
   for second in trip.at - trip.wait + 1..=trip.at {
-    if not readings[min(second, readings.size - 1)].is_bad(trip.alarm) { return true }
+    if not readings[second].is_bad(trip.alarm) { return true }
   }
 
   false

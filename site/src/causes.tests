@@ -33,6 +33,13 @@ test "a radio that dies isn't blamed on a rescue that saved the battery two minu
   expect causes_of(script) == [none, none]
 }
 
+test "shedding loads is still blamed for the cold, though the probe would have died without it" {
+  // Run 6 sheds loads at 109, and the cold trips at 121.
+  flight = fly(cases.script_of(:shutdown))
+  expect shutdown_in(readings_without(flight.runs[6], flight)) == 120
+  expect flight.runs[7].trip.at == 121 and find_causes(flight)[7] == 6
+}
+
 test "without its first recovery, the lost probe is back on target in three seconds" {
   flight = fly(cases.script_of(:shutdown))
   readings = readings_without(flight.runs[0], flight)
@@ -47,12 +54,13 @@ test "the experiments, and so the causes, match a replay from launch with fewer 
   flight = fly(busy_script(case, commands))
   var expected = List<Size?>.filled(flight.runs.size, none)
   for suspect, run in flight.runs {
-    readings = replay(flight.script, flight.runs[..suspect]).map(craft => craft.readings)
-    expect readings_without(run, flight) == readings[..min(readings.size, flight.frames.size)]
+    hardware = replay(flight.script, flight.runs[..suspect], stops_at_shutdown: false)
+    readings = hardware.map(craft => craft.readings)
+    expect readings_without(run, flight) == readings[..flight.frames.size]
 
     for later in suspect + 1..flight.runs.size {
       trip = flight.runs[later].trip
-      counted = List.filled_by(trip.wait, back => readings[min(trip.at - back, readings.size - 1)])
+      counted = List.filled_by(trip.wait, back => readings[trip.at - back])
       if counted.any(it => not it.is_bad(trip.alarm)) { expected[later] = suspect }
     }
   }

@@ -166,7 +166,7 @@ fn Craft.next_readings(self) -> Readings {
 
   pointing = Gauge.pointing.bounded(@next_pointing())
   Readings {
-    battery: Gauge.battery.bounded(@readings.battery + @sunlight() - @load()),
+    battery: Gauge.battery.bounded(@next_battery()),
     temperature: Gauge.temperature.bounded(@next_temperature()),
     pointing,
     signal: Gauge.signal.bounded(@signal_at(pointing)),
@@ -174,6 +174,11 @@ fn Craft.next_readings(self) -> Readings {
 }
 
 fn count_down(edit seconds: Size) { seconds = max(seconds - 1, 0) }
+
+// A battery that has run out never charges again.
+fn Craft.next_battery(self) -> Int {
+  if @is_shut_down() { 0 } else { @readings.battery + @sunlight() - @load() }
+}
 
 // The wings catch less light the further the probe is off target.
 fn Craft.sunlight(self) -> Int {

@@ -59,3 +59,9 @@ test "an eclipse stops the charging, and noise drowns a healthy radio" {
   expect after(craft, 15).readings.signal == 275 and after(craft, 16).readings.signal == 975
   expect after(craft, 60).readings.battery == 60 and after(craft, 61).readings.battery == 63
 }
+
+test "a battery that has run out stays flat, even once the short is gone" {
+  var craft = after(with_fault(:radio, :short), 30)
+  craft.repair(unit_a(:radio))
+  expect craft.is_shut_down() and after(craft, 60).is_shut_down()
+}

@@ -113,7 +113,7 @@ pub type Flight {
     has_the_faults(@frames[second].craft, @script, second + 1)
   }
 
-spec fn has_the_faults(craft: Craft, script: Script, second: Int) -> Bool {
+pub spec fn has_the_faults(craft: Craft, script: Script, second: Int) -> Bool {
   opaque
 
   every unit: Unit {

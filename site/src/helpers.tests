@@ -39,12 +39,12 @@ pub fn busy_script(case: Case, commands: [(Second, Command)]) -> Script {
 
 // The hardware at each second, had just these recoveries run. This is a plain model to check
 // flights against, so it uses neither the protection nor the code that flies them.
-pub fn replay(script: Script, runs: [Run]) -> List<Craft> {
+pub fn replay(script: Script, runs: [Run], stops_at_shutdown: Bool = true) -> List<Craft> {
   var craft = Craft(), history = List<Craft>()
   var in_use = [Side.a; 3], marked = Set<Unit>()
   for second in 0..=flight_seconds {
     if second > 0 { craft.advance() }
-    if craft.readings.battery == 0 { return history + [craft] }
+    if stops_at_shutdown and craft.readings.battery == 0 { return history + [craft] }
 
     for run in runs {
       for step in steps_of(run.trip.alarm) {

@@ -65,3 +65,10 @@ test "pausing on a recovery draws the flight without it" {
   tab.click("Fly")
   expect tab.count(css(".alternative")) == 0
 }
+
+test "the flight without a recovery is drawn only until its battery runs out" {
+  tab = open_tab("/")
+  go_to(tab, 109)
+  line = tab.attribute(css(".lane.alarm-low_battery .alternative"), "d") else ""
+  expect line.starts_with("M109 ") and line.ends_with("L120 64.0")
+}

@@ -1,6 +1,6 @@
 // Tells one recovery's story in sentences.
 import ./alarms { Action, Step, steps_of }
-import ./causes { readings_without }
+import ./causes { readings_without, shutdown_in }
 import ./flight { Flight }
 import ./protection { Deed, action_of }
 import ./sequencer { Run }
@@ -24,10 +24,8 @@ pub fn cause(culprit: Size?, flight: Flight) -> Text {
   earlier = flight.runs[position]
   blame = "Set off by {wording.of_run(position, earlier)}: had the protection stopped before that, "
     + "this trip wouldn't have happened"
-  readings = readings_without(earlier, flight)
-  last = readings.size - 1
-  if readings[last].battery > 0 { return "{blame}." }
-  "{blame}, though the battery would have run out at {clock(last)}."
+  shutdown = shutdown_in(readings_without(earlier, flight)) else return "{blame}."
+  "{blame}, though the battery would have run out at {clock(shutdown)}."
 }
 
 pub fn ending(position: Size, flight: Flight) -> Text {

@@ -1,6 +1,6 @@
 // The whole flight at a glance, with a lane for each monitor. What's still to come is veiled.
 import ./alarms { Alarm }
-import ./causes { readings_without }
+import ./causes { readings_without, shutdown_in }
 import ./console
 import ./cycles { Cycle }
 import ./findings
@@ -18,7 +18,9 @@ live questioned = if console.is_flying { none } else { console.running }
 
 live alternative = @questioned.map(position => {
   run = console.flight.runs[position]
-  (run.start, readings_without(run, console.flight))
+  var unprotected = readings_without(run, console.flight)
+  if shutdown_in(unprotected) is some(second) { unprotected.truncate(second + 1) }
+  (run.start, unprotected)
 })
 
 pub view Timeline() {
