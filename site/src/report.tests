@@ -1,5 +1,5 @@
 import test_tabs { BrowserTab, css, open_tab }
-import ./helpers { go_to, open_quiet_cruise, pick, time_shown }
+import ./helpers { go_to, open_quiet_cruise, outcome, pick, time_shown }
 
 with test_tabs
 
@@ -53,6 +53,20 @@ test "healthy units are listed apart from those that really failed" {
   expect tab.texts(css(".rightly b")) == ["Radio B", "#3 Swap radio"]
   expect tab.texts(css(".rightly small")) == ["It was dead."]
   expect tallies_at(tab, 240) == "0 interruptions, 1 cycle, 1 wrongly abandoned"
+}
+
+test "a unit that's abandoned twice is one unit in the tally, as it is in the ending" {
+  tab = open_tab("/?flight=blank")
+  for (at, unit) in [(10, "Radio A"), (50, "Radio B"), (90, "Radio A")] {
+    go_to(tab, at)
+    pick(tab, unit, "Glitch it for 10 s")
+    go_to(tab, at + 30)
+    pick(tab, unit, "Clear its failed mark")
+  }
+
+  expect tab.texts(css(".wrongly b:first-child")) == ["Radio A", "Radio B", "Radio A"]
+  expect outcome(tab) == "Recovers, but abandons 2 healthy units"
+  expect tallies_at(tab, 240).ends_with(", 2 wrongly abandoned")
 }
 
 test "a glitch is told apart from a short, and only the short justifies giving a unit up" {
