@@ -173,6 +173,20 @@ spec fn stayed_marked(retirement: Retirement, flight: Flight) -> Bool {
     }
 }
 
+// The healthy units that have been given up by this second, even if a mark has since been cleared.
+pub fn wasted_by(second: Int, retirements: [Retirement]) -> List<Unit> {
+  claim every unit: Unit {
+    result.has(unit)
+      == any it in retirements { it.unit == unit and it.at <= second and it.was_healthy() }
+  }
+
+  claim every later in 0..result.size {
+    every earlier in 0..later { result[earlier] != result[later] }
+  }
+
+  retirements.filter(it => it.at <= second and it.was_healthy()).map(it => it.unit)
+}
+
 // How long a probe's readings must have been good at the end, for it to count as settled.
 const settling_seconds = 60
 

@@ -1,7 +1,7 @@
 // The board's three questions, answered for the whole flight. What's still to come is faded.
 import ./console
 import ./cycles { Cycle }
-import ./findings { Retirement }
+import ./findings { Retirement, wasted_by }
 import ./wording { clock }
 
 live wrongly_abandoned = console.retirements.filter(it => it.was_healthy())
@@ -13,7 +13,7 @@ fn start_of(position: Size) -> Int { console.flight.runs[position].start }
 pub view Tallies() {
   live cuts = console.interruptions.count(it => it.at <= console.now)
   live cycles = console.cycles.count(it => start_of(it.confirmed_by()) <= console.now)
-  live units = @wrongly_abandoned.count(it => it.at <= console.now)
+  live units = wasted_by(console.now, console.retirements).size
 
   <ul class="tallies" aria-label="Findings so far">
     <li class="cuts" class.any={@cuts > 0}>{@cuts.with_noun("interruption", "interruptions")}</li>
