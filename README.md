@@ -33,7 +33,7 @@ That the protection acts when it should is proved a second at a time, and only t
 | Finding | What's proved | What's only tested |
 |-|-|-|
 | Interruptions | Every recovery that was cut short before the flight ended is listed once, with the second and the higher priority that took over. Nothing else is listed. | The list of trips that never got their turn. |
-| Abandoned units | Every marking is listed once, with the recovery that made it and when a reviewer cleared it, if one did. No unit is ever marked without an entry. It's called healthy exactly if the script hadn't left it dead or shorted by then, and otherwise that fault is named. | Whether a healthy unit had a glitch or nothing wrong. |
+| Abandoned units | Every marking is listed once, with the recovery that made it and when a reviewer cleared it, if one did. No unit is ever marked without an entry. It's called healthy exactly if the script hadn't left it dead or shorted by then, and otherwise that fault is named. The tally is of just the healthy units in that list, up to the playhead. | Whether a healthy unit had a glitch or nothing wrong. |
 | Causes | The recovery that's blamed is the latest whose experiment has a good reading among those that the trip counted, and none is blamed if there's no such one. It started before the trip. An experiment matches the flight until its recovery starts. From then to the flight's last second nothing is switched, and its units are dead or shorted just as the script says. So nothing is blamed for a silence that began with both radios dead. | That an experiment gets the script's glitches and hazards, and that nothing is blamed once both heaters or both sensors have long been dead. |
 | Cycles | Every cycle really repeats, twice over, or three times for a single recovery. Wherever several recoveries run in the same order twice over, one cycle takes in both laps. | That a single recovery's three runs are always flagged, that no cycle is inside another, and that the search is given the flight's runs. |
 | The ending | It's a shutdown exactly if the battery ran out, and otherwise unsettled exactly if the last minute has a bad reading. A flight never ends well if it gave up a healthy unit. | The second of the shutdown, and the count of healthy units. |
@@ -52,7 +52,7 @@ Nothing above depends on a check at run time. Outside the flight, an index or a 
 - **A new setting holds from the playhead on,** and replaces any later change to that setting.
 - **One recovery set off another** if stopping the protection just before it would have avoided the other's trip, and it's the latest of which that's true. The console flies the flight again to find out. If the battery would have run out, it stays flat and the rest of the hardware carries on, so that later faults still count. The console says so when it blames that recovery.
 - **A cycle** is several recoveries that run in the same order twice over, or one that runs three times outside such a pattern. Cycles may overlap, but a repeat that's wholly inside one isn't another. That goes by repetition alone, so three separate faults on one pair can be flagged too.
-- **A unit was wrongly abandoned** if, when it was marked, it had no fault or only a passing glitch. The list and its tally have an entry for each marking, while the ending counts each unit once.
+- **A unit was wrongly abandoned** if, when it was marked, it had no fault or only a passing glitch. The list has an entry for each marking. The tally and the ending count each unit once, even if a reviewer has since cleared its mark.
 
 ## The code
 Everything is in site/src. A flight is a pure function of its script, so the page's state is little more than a script and a playhead.

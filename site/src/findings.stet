@@ -174,17 +174,13 @@ spec fn stayed_marked(retirement: Retirement, flight: Flight) -> Bool {
 }
 
 // The healthy units that have been given up by this second, even if a mark has since been cleared.
-pub fn wasted_by(second: Int, retirements: [Retirement]) -> List<Unit> {
+pub fn wasted_by(second: Int, retirements: [Retirement]) -> Set<Unit> {
   claim every unit: Unit {
     result.has(unit)
       == any it in retirements { it.unit == unit and it.at <= second and it.was_healthy() }
   }
 
-  claim every later in 0..result.size {
-    every earlier in 0..later { result[earlier] != result[later] }
-  }
-
-  retirements.filter(it => it.at <= second and it.was_healthy()).map(it => it.unit)
+  Set.of(retirements.filter(it => it.at <= second and it.was_healthy()).map(it => it.unit))
 }
 
 // How long a probe's readings must have been good at the end, for it to count as settled.
@@ -217,6 +213,6 @@ pub fn outcome(flight: Flight) -> Outcome {
   ending = flight.frames[flight.frames.size - settling_seconds..]
   if ending.any(frame => not frame.craft.readings.bad().is_empty()) { return :unsettled }
 
-  wasted = Set.of(retirements(flight).filter(it => it.was_healthy()).map(it => it.unit))
+  wasted = wasted_by(flight.last_second(), retirements(flight))
   if wasted.size > 0 { :wasteful(wasted.size) } else { :sound }
 }
