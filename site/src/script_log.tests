@@ -68,6 +68,21 @@ test "a command that the probe doesn't live to see says so" {
   expect script_lines(tab).last() == "1:40 Solar noise for 15 s (after the shutdown)"
 }
 
+test "a command in the very second of the shutdown comes too late as well" {
+  tab = open_tab("/")
+  tab.click("Remove 0:00 Heater B gets a short")
+  for second in [224, 225] {
+    go_to(tab, second)
+    tab.click("Solar noise")
+  }
+
+  go_to(tab, 0)
+  pick(tab, "Heater B", "Short it, to drain power")
+  expect outcome(tab) == "Shuts down at 3:45"
+  expect script_lines(tab)[2..]
+    == ["3:44 Solar noise for 15 s", "3:45 Solar noise for 15 s (after the shutdown)"]
+}
+
 test "Undo passes over a drag that ended where it began" {
   tab = open_tab("/")
   tab.resize(1440, 900)
