@@ -303,6 +303,13 @@ pub fn Flight.last_second(self) -> Second { @frames.size - 1 }
 
 pub fn Flight.ends_in_shutdown(self) -> Bool { @frames[@last_second()].craft.is_shut_down() }
 
+// Whether the probe is alive to carry out this second's commands.
+pub fn Flight.has_power_at(self, second: Second) -> Bool {
+  claim result == (second < @frames.size and not @frames[second].craft.is_shut_down())
+
+  second <= @last_second()
+}
+
 // The position in `runs` of the recovery that has the probe at this second.
 pub fn Flight.running_at(self, second: Int) -> Size? {
   @runs.find_where(run => run.start <= second < run.end)

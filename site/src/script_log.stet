@@ -12,7 +12,7 @@ Line is fields.Fields
 
 live lines = List.filled_by(console.script.entries.size, position => {
   entry = console.script.entries[position]
-  note = if entry.at > console.flight.last_second() { " (after the shutdown)" } else { "" }
+  note = if console.flight.has_power_at(entry.at) { "" } else { " (after the shutdown)" }
   Line { position, time: clock(entry.at), event: wording.of_command(entry.command) + note }
 })
 
