@@ -307,7 +307,7 @@ pub fn Flight.ends_in_shutdown(self) -> Bool { @frames[@last_second()].craft.is_
 pub fn Flight.has_power_at(self, second: Second) -> Bool {
   claim result == (second < @frames.size and not @frames[second].craft.is_shut_down())
 
-  second <= @last_second()
+  second < @last_second() or not @ends_in_shutdown()
 }
 
 // The position in `runs` of the recovery that has the probe at this second.
