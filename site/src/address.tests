@@ -13,6 +13,17 @@ test "a reload brings back the flight as it was changed" {
   expect tab.value("Case") == "textbook" and tab.is_disabled("Undo")
 }
 
+test "a reload right after a change keeps it" {
+  tab = open_tab("/?flight=blank")
+  for second in [10, 20] {
+    go_to(tab, second)
+    tab.click("Solar noise")
+  }
+
+  tab.reload()
+  expect script_lines(tab) == ["0:10 Solar noise for 15 s", "0:20 Solar noise for 15 s"]
+}
+
 test "a link that's copied right after a change has that change" {
   tab = open_tab("/")
   tab.click("Off target monitor")
