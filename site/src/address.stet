@@ -14,21 +14,16 @@ task read_address {
   }
 }
 
-// Browsers limit how often the address can change, so this waits for a slider to settle.
 task follow_review {
   restart on console.review
 
-  await sleep(300ms)
-  write_address()
+  router.replace("?flight={console.review.to_link()}")
 }
-
-fn write_address() { router.replace("?flight={console.review.to_link()}") }
 
 pub action copy_link() {
   skip if running
 
-  write_address()
-  if await Clipboard.write(window.location.href) {
+  if await Clipboard.write(window.origin + router.url) {
     toasts.show("Copied a link to this flight.", kind: :success)
   } else {
     toasts.show("This browser wouldn't copy it. The address bar has the same link.", kind: :warning)
