@@ -1,4 +1,4 @@
-import test_tabs { open_tab, wait }
+import test_tabs { css, open_tab, wait }
 import ./helpers { go_to, outcome, pick, script_lines }
 
 with test_tabs
@@ -38,4 +38,21 @@ test "a damaged link says so, and opens the first case" {
   tab = open_tab("/?flight=eyJjYXNl")
   expect tab.is_visible("That link is damaged, so this is the first case instead.")
   expect outcome(tab) == "Shuts down at 3:45"
+}
+
+// The part of an address that the browser sends to the host.
+fn request_in(address: Str) -> Text { address.cut('#').0 }
+
+test "a long script can be reloaded, though many hosts refuse a request of over 8 KB" {
+  // A slider that's dragged in flight leaves a command in every second.
+  var long = review.Review(:blank)
+  for second in 0..150 {
+    long.script.add(second, :set_wait(:too_hot, 10 + second % 2))
+  }
+
+  tab = open_tab("/?flight={long.to_link()}")
+  tab.click("Solar noise")
+  expect request_in(tab.address()).size < 8000
+  tab.reload()
+  expect tab.count(css(".mark")) == 150 and outcome(tab) == "Recovers, but abandons 1 healthy unit"
 }
