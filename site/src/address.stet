@@ -3,7 +3,7 @@ import browser
 import router
 import widgets/toasts
 import ./console
-import ./review
+import ./review { Review }
 
 task read_address {
   text = router.query("flight") else return
@@ -17,8 +17,10 @@ task read_address {
 task follow_review {
   restart on console.review
 
-  router.replace("?flight={console.review.to_link()}")
+  router.replace(address_of(console.review))
 }
+
+fn address_of(shown: Review) -> Href { "?flight={shown.to_link()}" }
 
 pub action copy_link() {
   skip if running

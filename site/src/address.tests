@@ -1,5 +1,7 @@
 import test_tabs { css, open_tab, wait }
-import ./helpers { go_to, outcome, pick, script_lines }
+import ./cases { Case }
+import ./helpers { busy_script, go_to, outcome, pick, script_lines }
+import ./script { Command, Second }
 
 with test_tabs
 
@@ -45,7 +47,7 @@ fn request_in(address: Str) -> Text { address.cut('#').0 }
 
 test "a long script can be reloaded, though many hosts refuse a request of over 8 KB" {
   // A slider that's dragged in flight leaves a command in every second.
-  var long = review.Review(:blank)
+  var long = Review(:blank)
   for second in 0..150 {
     long.script.add(second, :set_wait(:too_hot, 10 + second % 2))
   }
@@ -55,4 +57,12 @@ test "a long script can be reloaded, though many hosts refuse a request of over 
   expect request_in(tab.address()).size < 8000
   tab.reload()
   expect tab.count(css(".mark")) == 150 and outcome(tab) == "Recovers, but abandons 1 healthy unit"
+}
+
+test "nothing that reviewers do makes the request to the host any longer" (
+  case: Case,
+  commands: List<(Second, Command)>,
+) {
+  changed = Review { case, script: busy_script(case, commands) }
+  expect request_in(address_of(changed)).size <= request_in(address_of(Review(case))).size
 }
