@@ -13,7 +13,7 @@ It's a web page with no server, written in Stet. Stet's pages are experimental, 
 - Pick a unit to inject a fault, repair it or clear its failed mark. Move a monitor's slider to change its waiting time, or switch it off. Each of these happens at the playhead, and the rest of the flight is redrawn at once. What's still to come is faded.
 - Pick a bar to see why that recovery ran, and which of its steps it got to take. Dashed lines show the flight had the protection stopped before it.
 - Under the timeline are the interruptions, the cycles and the units wrongly abandoned. Then comes a map of how the flight would end for every setting of each monitor, the tree of causes, and the script, from which any event can be removed.
-- The address holds the whole script, so a reload or **Copy link** brings the same flight back. **How it works** lists the recoveries and the keys.
+- The address holds the whole script, after its `#`, so a reload or **Copy link** brings the same flight back. **How it works** lists the recoveries and the keys.
 
 ## The rules that it keeps
 These are proved for every script, of the very frames and runs that the console draws. The claims are under `type Flight` in flight.stet, and rest on those in the other files named.

@@ -5,11 +5,17 @@ import widgets/toasts
 import ./console
 import ./review { Review }
 
+// A link that differs only after its `#` arrives without a reload.
 task read_address {
-  text = router.query("flight") else return
+  restart on router.url
+
+  if router.arrival == :replaced { return }
+  fragment = router.fragment()
+  text = (if fragment.is_empty() { router.query("flight") } else { some(fragment) }) else return
   if review.from_link(text) is some(linked) {
     console.load(linked)
   } else {
+    console.load(Review(:shutdown))
     toasts.show("That link is damaged, so this is the first case instead.", kind: :warning)
   }
 }
@@ -20,7 +26,12 @@ task follow_review {
   router.replace(address_of(console.review))
 }
 
-fn address_of(shown: Review) -> Href { "?flight={shown.to_link()}" }
+// Hosts refuse a long request, so a changed script goes after the `#`, which they're never sent.
+// Earlier links have it in the query, and those are still read.
+fn address_of(shown: Review) -> Href {
+  if not shown.is_changed() { return "?flight={shown.to_link()}" }
+  "?flight={shown.case.name}#{shown.to_link()}"
+}
 
 pub action copy_link() {
   skip if running

@@ -36,6 +36,27 @@ test "a link that's copied right after a change has that change" {
   expect link.starts_with("http") and outcome(other) == "Ends well, with no healthy unit abandoned"
 }
 
+test "a link that's pasted over another of the same case is opened, and Back returns" {
+  tab = open_tab("/?flight=blank")
+  tab.click("Eclipse")
+  pasted = tab.address()
+  tab.click("Undo")
+  go_to(tab, 20)
+  tab.click("Solar noise")
+  tab.visit(pasted)
+  expect script_lines(tab) == ["0:00 Eclipse for 60 s"] and tab.is_disabled("Undo")
+  tab.back()
+  expect script_lines(tab) == ["0:20 Solar noise for 15 s"]
+  tab.click("Reset case")
+  expect tab.address() == "/?flight=blank"
+}
+
+test "a link that's cut short isn't taken for the unchanged case" {
+  tab = open_tab("/?flight=textbook#eyJjYXNl")
+  expect tab.is_visible("That link is damaged, so this is the first case instead.")
+  expect outcome(tab) == "Shuts down at 3:45"
+}
+
 test "a damaged link says so, and opens the first case" {
   tab = open_tab("/?flight=eyJjYXNl")
   expect tab.is_visible("That link is damaged, so this is the first case instead.")

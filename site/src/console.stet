@@ -90,7 +90,12 @@ pub fn open_case(case: Case) {
 }
 
 // Starts from a review that came in a link, with nothing to undo.
-pub fn load(take linked: Review) { @review = linked }
+pub fn load(take linked: Review) {
+  @review = linked
+  @dragged = none
+  @history.clear()
+  go_to(0)
+}
 
 // Gives a command at the playhead.
 pub fn send(command: Command) {
