@@ -96,3 +96,21 @@ test "Undo passes over a drag that ended where it began" {
   tab.click("Undo")
   expect tab.value("Too hot waiting time") == "4" and script_lines(tab).size == 3
 }
+
+test "a drag in flight that ends where it began is a step of its own" {
+  tab = open_tab("/?flight=blank")
+  tab.resize(1440, 900)
+  tab.type("Too hot waiting time", "1")
+  tab.click("Fly")
+  tab.point_at("Too hot waiting time", 80.0, 8.0)
+  tab.pointer_down()
+  wait(1s)
+  tab.point_at("Too hot waiting time", 1.0, 8.0)
+  tab.pointer_up()
+  dragged = script_lines(tab)
+  wait(1s)
+  tab.click("Too hot waiting time")
+  expect dragged.size == 2 and script_lines(tab).size == 3
+  tab.click("Undo")
+  expect script_lines(tab) == dragged
+}
