@@ -114,3 +114,37 @@ test "a drag in flight that ends where it began is a step of its own" {
   tab.click("Undo")
   expect script_lines(tab) == dragged
 }
+
+type DragEnd = let_go_elsewhere | let_go_at_start | held_until_the_end
+
+test "however a drag ends, Undo takes back just the change that's made after it" {
+  set_time_limit(2m)
+  ending = each(DragEnd.let_go_elsewhere, DragEnd.let_go_at_start, DragEnd.held_until_the_end)
+  is_by_key = each(false, true)
+  tab = open_tab("/?flight=blank")
+  tab.resize(1440, 900)
+  tab.type("Too hot waiting time", "1")
+  go_to(tab, 230)
+  tab.click("Fly")
+  tab.point_at("Too hot waiting time", 80.0, 8.0)
+  tab.pointer_down()
+  wait(1s)
+  match ending {
+    :let_go_elsewhere => tab.point_at("Too hot waiting time", 100.0, 8.0)
+    :let_go_at_start => tab.point_at("Too hot waiting time", 1.0, 8.0)
+    :held_until_the_end => wait(2s)
+  }
+
+  tab.pointer_up()
+  dragged = script_lines(tab)
+  go_to(tab, 20)
+  if is_by_key {
+    tab.press_in("Too hot waiting time", "right")
+  } else {
+    tab.click("Too hot waiting time")
+  }
+
+  expect script_lines(tab) != dragged
+  tab.click("Undo")
+  expect script_lines(tab) == dragged
+}
