@@ -113,6 +113,8 @@ pub fn drag_wait(alarm: Alarm, wait: Wait) {
   @review.script.add(@now, :set_wait(alarm, wait))
 }
 
+// A browser doesn't report the end of a drag that's let go where it began, so the next press on a
+// slider has to call this too.
 pub fn end_drag() { @dragged = none }
 
 pub fn remove_entry(position: Size) {

@@ -40,6 +40,8 @@ view MonitorControls(alarm: Alarm) {
         min="1"
         max={longest_wait}
         value={@state.setting.wait}
+        on.pointerdown={console.end_drag()}
+        on.keydown={console.end_drag()}
         on.input={console.drag_wait(alarm, value)}
         on.change={console.end_drag()}
       />
