@@ -28,6 +28,22 @@ test "removing the hidden short saves the probe, and Undo brings it back" {
   expect tab.is_disabled("Undo")
 }
 
+test "what Undo takes back isn't lost, until something else is changed" {
+  tab = open_tab("/?flight=blank")
+  tab.click("Eclipse")
+  tab.type("Too hot waiting time", "9")
+  made = script_lines(tab)
+  for _ in 0..3 { tab.press("ctrl+z") }
+  expect made.size == 2 and script_lines(tab).is_empty()
+  tab.press("ctrl+shift+z")
+  expect script_lines(tab) == made[..1]
+  tab.click("Redo")
+  expect script_lines(tab) == made and tab.is_disabled("Redo")
+  tab.click("Undo")
+  tab.click("Solar noise")
+  expect tab.is_disabled("Redo")
+}
+
 test "a reset or a change of case can be undone" {
   tab = open_tab("/")
   pick(tab, "Radio A", "Kill it")
