@@ -63,6 +63,10 @@ view Masthead() {
         <Icon name={icons.undo_2}/>
         "Undo"
       </button>
+      <button class="ghost" disabled={not console.can_redo} on.click={console.redo_change()}>
+        <Icon name={icons.redo_2}/>
+        "Redo"
+      </button>
       <button
         class="ghost"
         disabled={not console.review.is_changed()}

@@ -21,9 +21,13 @@ pub var speed = Speed.brisk
 pub var is_flying = false
 var playhead: Second = 0
 var history = undo.History<Review>.new()
-var dragged: Alarm? = none
 
-pub live can_undo = @history.can_undo()
+// A drag joins the history when it ends, and only if it has changed something.
+var before_drag: Review? = none
+live has_dragged = @before_drag is some(before) and before != @review
+
+pub live can_undo = @has_dragged or @history.can_undo()
+pub live can_redo = not @has_dragged and @history.can_redo()
 pub live script = @review.script
 pub live flight = fly(@script)
 pub live causes = find_causes(@flight)
@@ -70,18 +74,20 @@ pub fn set_speed(chosen: Speed) { @speed = chosen }
 
 // Each change can be undone, unless it changed nothing.
 fn change_to(take changed: Review) {
-  @dragged = none
+  end_drag()
   if changed != @review { @history.record(replace(edit @review, changed)) }
 }
 
 fn change_script(take changed: Script) { change_to(Review { case: @review.case, script: changed }) }
 
 pub fn undo_change() {
-  @dragged = none
+  end_drag()
+  @history.undo(edit @review)
+}
 
-  // A slider that was dragged back to where it began leaves a step that changes nothing.
-  before = copy @review
-  while @review == before and @history.can_undo() { @history.undo(edit @review) }
+pub fn redo_change() {
+  end_drag()
+  @history.redo(edit @review)
 }
 
 pub fn open_case(case: Case) {
@@ -92,7 +98,7 @@ pub fn open_case(case: Case) {
 // Starts from a review that came in a link, with nothing to undo.
 pub fn load(take linked: Review) {
   @review = linked
-  @dragged = none
+  @before_drag = none
   @history.clear()
   go_to(0)
 }
@@ -108,14 +114,15 @@ pub fn send(command: Command) {
 // A slider sends many values in one drag, and Undo takes them back together.
 pub fn drag_wait(alarm: Alarm, wait: Wait) {
   if @has_ended { return }
-  if @dragged != alarm { @history.record(@review) }
-  @dragged = alarm
+  if @before_drag is none { @before_drag = @review }
   @review.script.add(@now, :set_wait(alarm, wait))
 }
 
 // A browser doesn't report the end of a drag that's let go where it began, so the next press on a
 // slider has to call this too.
-pub fn end_drag() { @dragged = none }
+pub fn end_drag() {
+  if @before_drag.take() is some(before) and before != @review { @history.record(before) }
+}
 
 pub fn remove_entry(position: Size) {
   var changed = @script

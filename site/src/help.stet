@@ -6,7 +6,7 @@ import ./console
 import ./gauges { limit_of }
 import ./story
 
-pub type Shortcut = fly | back | forward | previous_run | next_run | launch | undo | help
+pub type Shortcut = fly | back | forward | previous_run | next_run | launch | undo | redo | help
 
 pub var is_open = false
 
@@ -18,6 +18,7 @@ pub live commands = [
   Command { id: Shortcut.next_run, label: "Next recovery", keys: "n" },
   Command { id: Shortcut.launch, label: "Back to launch", keys: "r" },
   Command { id: Shortcut.undo, label: "Undo", keys: "mod+z" },
+  Command { id: Shortcut.redo, label: "Redo", keys: "mod+shift+z" },
   Command { id: Shortcut.help, label: "How it works", keys: "?" },
 ]
 
@@ -33,6 +34,7 @@ pub fn perform(shortcut: Shortcut) {
     :next_run => console.go_to(starts.first_where(start => start > console.now) else console.now)
     :launch => console.go_to(0)
     :undo => console.undo_change()
+    :redo => console.redo_change()
     :help => open()
   }
 }

@@ -164,3 +164,20 @@ test "however a drag ends, Undo takes back just the change that's made after it"
   tab.click("Undo")
   expect script_lines(tab) == dragged
 }
+
+test "a drag that changes nothing leaves nothing to undo, and keeps what there is to redo" {
+  tab = open_tab("/?flight=blank")
+  tab.resize(1440, 900)
+  tab.type("Too hot waiting time", "1")
+  tab.reload()
+  tab.click("Eclipse")
+  tab.click("Undo")
+  tab.point_at("Too hot waiting time", 80.0, 8.0)
+  tab.pointer_down()
+  expect not tab.is_disabled("Undo") and tab.is_disabled("Redo")
+  tab.point_at("Too hot waiting time", 1.0, 8.0)
+  tab.pointer_up()
+  expect tab.is_disabled("Undo")
+  tab.click("Redo")
+  expect script_lines(tab) == ["0:00 “Too hot” waits 1 s", "0:00 Eclipse for 60 s"]
+}
