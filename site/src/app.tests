@@ -63,6 +63,15 @@ test "the page fits a phone, and the clock stays in reach" {
   expect button.x + button.width <= 390.0 and button.y + button.height <= 800.0
 }
 
+test "every tooltip is on something that takes the focus" {
+  tab = open_tab("/")
+  wait(1s)
+
+  // "Priority 4" only spells out "P4", and the help lists the priorities too.
+  expect tab.count(css("[data-tip]")) > 155
+  expect tab.count(css("[data-tip]:not(button):not(input):not(.priority)")) == 0
+}
+
 test "nothing that someone does at random makes the page panic" {
   set_time_limit(4m)
   open_tab("/").run_random_steps(150)
