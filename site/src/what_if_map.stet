@@ -59,11 +59,12 @@ view Square(alarm: Alarm, trial: Trial) {
   live setting = if trial.choice is some(wait) { "waits {wait} s" } else { "is off" }
   live summary = "{alarm.label} {@setting}: {wording.of_outcome(trial.outcome)}"
 
-  <label class="square {wording.tone_of(trial.outcome)}" data-tip={@summary}>
+  <label class="square {wording.tone_of(trial.outcome)}">
     <input
       type="radio"
       name="what-if-{alarm.name}"
       aria-label={@summary}
+      data-tip={@summary}
       checked={what_if.is_current(console.script, alarm, trial.choice)}
       on.change={console.try_setting(alarm, trial.choice)}
     />
