@@ -32,6 +32,7 @@ pub fn find_cycles(launched: [Alarm]) -> List<Cycle> {
       repeats(cycle, launched) and cycle.pattern.size > 1 and cycle.members[0] < from
     }
 
+    // No repeat that starts before here has been missed.
     invariant flags_all_before(from, cycles, launched)
 
     // Cycles may overlap, but a repeat that's wholly inside one isn't another.
@@ -43,6 +44,7 @@ pub fn find_cycles(launched: [Alarm]) -> List<Cycle> {
   // A recovery can also keep coming back by itself, with others scattered between its runs.
   taken = cycles.flat_map(cycle => cycle.members)
   for alarm in Alarm.all {
+    // The cycles of one recovery repeat too.
     invariant every cycle in cycles { repeats(cycle, launched) }
 
     var members = List<Size>()

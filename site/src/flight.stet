@@ -260,6 +260,7 @@ fn configure(edit protection: Protection, script: Script, second: Int) {
   }
 
   for i, entry in script.entries {
+    // The marks that have gone are those that the commands so far have cleared.
     invariant every unit: Unit {
       has_mark(protection.pairs, unit)
         == (has_mark(old protection.pairs, unit) and not any done in script.entries[..i] {

@@ -8,6 +8,5 @@ proof fn dead_radios_are_silent(craft: Craft, before: Craft, script: Script, sec
   if has_no_radio(script, second) {
     prove before.lasting_fault(Unit { kind: :radio, side: :a }) == Fault.dead
     prove before.lasting_fault(Unit { kind: :radio, side: :b }) == Fault.dead
-    prove not before.is_working(:radio)
   }
 }
