@@ -47,6 +47,15 @@ test "without its first recovery, the lost probe is back on target in three seco
   expect readings.size == flight.frames.size and readings[30..].all(it => it.bad().is_empty())
 }
 
+test "a sweep runs its ten seconds in the experiment that leaves out its interrupter" {
+  flight = fly(cases.script_of(:long_night))
+  readings = readings_without(flight.runs[7], flight)
+  expect flight.runs[7].start == 130 and readings[135].pointing == 397
+
+  // The sweep began at 129, and the thrusters draw 6 a second.
+  expect [139, 140].map(at => readings[at - 1].battery - readings[at].battery) == [12, 6]
+}
+
 test "the experiments, and so the causes, match a replay from launch with fewer recoveries" (
   case: cases.Case,
   commands: List<(Second, Command)>,

@@ -31,6 +31,14 @@ test "the shutdown starts from one glitch, and doesn't happen with the protectio
   expect not fly(script).ends_in_shutdown()
 }
 
+test "an interruption stops a sweep that has only one second left" {
+  flight = fly(cases.script_of(:too_patient))
+  expect runs_of(flight)[5] == "off_target 115-129"
+  expect flight.frames[128].craft.is_sweeping() and not flight.frames[129].craft.is_sweeping()
+  expect flight.frames[130].craft.readings.battery == 263
+  expect flight.ends_in_shutdown() and flight.last_second() == 186
+}
+
 test "a command never changes the past" (
   case: cases.Case,
   commands: List<(Second, Command)>,

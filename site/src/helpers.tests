@@ -3,6 +3,7 @@ import ./alarms { steps_of }
 import ./cases { Case, script_of }
 import ./craft { Craft }
 import ./equipment { Side, Unit, other_than }
+import ./gauges { Gauge }
 import ./script { Command, Script, Second, flight_seconds }
 import ./sequencer { Run }
 
@@ -15,6 +16,12 @@ pub fn step_forward(tab: BrowserTab, seconds: Int) {
 }
 
 pub fn go_to(tab: BrowserTab, second: Int) { tab.type("Flight time", "{second}") }
+
+// What the timeline reads out for a gauge, with the playhead at this second.
+pub fn reading_at(tab: BrowserTab, second: Int, gauge: Gauge) -> Text {
+  go_to(tab, second)
+  tab.texts(css(".readout")).filter_map(it => it.strip_prefix("{gauge.label} "))[0]
+}
 
 pub fn pick(tab: BrowserTab, unit: Str, choice: Str) {
   tab.click(unit)

@@ -72,3 +72,14 @@ test "the flight without a recovery is drawn only until its battery runs out" {
   line = tab.attribute(css(".lane.alarm-low_battery .alternative"), "d") else ""
   expect line.starts_with("M109 ") and line.ends_with("L120 64.0")
 }
+
+test "without the recovery that interrupted it, a sweep goes on" {
+  tab = open_tab("/?flight=long_night")
+  tab.click("#8 Swap heater at 2:10")
+
+  // A pointing error of 39.7° is drawn at a height of 8.4, and one of 18.7° at 37.8.
+  expect (tab.attribute(css(".lane.alarm-off_target .alternative"), "d") else "").contains(
+    "L135 8.4L"
+  )
+  expect (tab.attribute(css(".lane.alarm-off_target .trace"), "d") else "").contains("L135 37.8L")
+}

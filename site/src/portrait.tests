@@ -31,3 +31,11 @@ test "the probe turns by its pointing error, and shows only the beams of units t
   expect tab.count(css(".radio-waves")) == 0 and tab.count(css(".star-view")) == 1
   expect tab.count(css(".lamp.marked")) == 3 and tab.count(css(".lamp.in_use")) == 1
 }
+
+test "the probe isn't shown sweeping from the second that Swap sensor is interrupted" {
+  tab = open_tab("/?flight=long_night")
+  expect caption_at(tab, 129) == "Sweeping the sky for stars" and tab.count(css(".puffs")) == 1
+  for second in [130, 135] {
+    expect caption_at(tab, second) == "Out of touch with Earth" and tab.count(css(".puffs")) == 0
+  }
+}

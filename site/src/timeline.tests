@@ -1,5 +1,5 @@
 import test_tabs { BrowserTab, css, open_tab, wait }
-import ./helpers { time_shown }
+import ./helpers { outcome, reading_at, time_shown }
 
 with test_tabs
 
@@ -20,6 +20,14 @@ test "the readouts are those of the second under the playhead, and the bad ones 
     "Signal 66.0%",
   ]
   expect tab.texts(css(".out-of-limits")) == ["Pointing error 6.8°"]
+}
+
+test "an interrupted sweep costs no more power or pointing, and the long night is survived" {
+  tab = open_tab("/?flight=long_night")
+  expect [130, 131, 135].map(at => reading_at(tab, at, :battery)) == ["29.4%", "29.0%", "29.0%"]
+  expect [130, 131, 135].map(at => reading_at(tab, at, :pointing)) == ["33.7°", "30.7°", "18.7°"]
+  expect tab.count(css(".bar")) == 17
+  expect outcome(tab) == "Survives, but has bad readings in its last minute"
 }
 
 test "each lane traces its own reading" {
