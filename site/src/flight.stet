@@ -92,6 +92,15 @@ pub type Flight {
   claim every second in 1..@frames.size {
     @frames[second].craft.has_done_just(@frames[second].deed, @frames[second - 1].craft)
   }
+  // Once a recovery is interrupted, the thrusters do nothing more for it. If they fire again, it's
+  // for a sweep that was begun since.
+  claim every run in @runs {
+    every second in run.end..@frames.size {
+      if run.was_interrupted() and @frames[second].craft.is_sweeping() {
+        any begun in run.end..=second { @frames[begun].deed == Deed.swept }
+      }
+    }
+  }
   // A second's readings follow from the second before, so its own deed and commands can't alter
   // them.
   claim every second in 1..@frames.size {

@@ -1,3 +1,4 @@
+import ./alarms { steps_of }
 import ./cases
 import ./helpers { busy_script, replay }
 import ./script { Entry }
@@ -116,6 +117,21 @@ test "the script and the list of recoveries account for all that happens to the 
 ) {
   flight = fly(busy_script(case, commands))
   expect flight.frames.map(frame => frame.craft) == replay(flight.script, flight.runs)
+}
+
+test "the thrusters fire for a sweep's ten seconds, but only while its recovery has the probe" (
+  case: cases.Case,
+  commands: List<(Second, Command)>,
+) {
+  flight = fly(busy_script(case, commands))
+  for second in 0..flight.last_second() {
+    is_wanted = flight.runs.any(
+      run => second < run.end
+        and steps_of(run.trip.alarm)
+          .any(step => step.action == :sweep and 0 <= second - run.start - step.at < 10)
+    )
+    expect flight.frames[second].craft.is_sweeping() == is_wanted
+  }
 }
 
 test "a trip is queued only behind its equal or better, and until it starts or is disabled" (
