@@ -10,11 +10,10 @@ It's a web page with no server, written in Stet. Stet's pages are experimental, 
 
 ## Open questions for the owner
 The brief doesn't settle these. Each says what the console does today, and what it could do instead.
-1. **Should an interruption stop the thrusters?** A sweep lasts ten seconds once it's begun. In The long night, Swap sensor is interrupted at 2:10, and its sweep goes on until 2:19, through the next two recoveries. Stopping it would be a stricter reading of "only one recovery at a time", and would change that case, Too patient and some saved links.
-2. **Is a dead spare "available"?** It is here, since the probe can't see real faults. So in The last radio, the only radio that works is marked failed. The probe could instead test a spare before it gives a unit up.
-3. **Are unrelated faults a cycle?** Three radio glitches, a minute and a half apart and each followed by a full recovery, are flagged as one. A cycle could instead end at each new fault, though that would split a real one that a reviewer disturbs.
-4. **Does a recovery set off a trip that it only brings forward?** It does here. In The long night, #9 is put down to #6, and would have come eight seconds later without it. The console could instead blame a recovery only if the trip wouldn't have come soon anyway.
-5. **Should shorting a dead unit bring it back?** It does, since a unit has one lasting fault, which is the latest. It could instead stay dead until it's repaired.
+1. **Is a dead spare "available"?** It is here, since the probe can't see real faults. So in The last radio, the only radio that works is marked failed. The probe could instead test a spare before it gives a unit up.
+2. **Are unrelated faults a cycle?** Three radio glitches, a minute and a half apart and each followed by a full recovery, are flagged as one. A cycle could instead end at each new fault, though that would split a real one that a reviewer disturbs.
+3. **Does a recovery set off a trip that it only brings forward?** It does here. In The long night, #9 is put down to #6, and would have come eight seconds later without it. The console could instead blame a recovery only if the trip wouldn't have come soon anyway.
+4. **Should shorting a dead unit bring it back?** It does, since a unit has one lasting fault, which is the latest. It could instead stay dead until it's repaired.
 
 ## Using it
 - Choose one of six cases and press **Fly**. A flight lasts four minutes, unless the battery runs out. Drag along the timeline to go to any second.
@@ -30,7 +29,7 @@ These are proved for every script, of the very frames and runs that the console 
 | Rule | What's proved | Where, in site/src |
 |-|-|-|
 | A monitor trips only after its required run of consecutive bad readings. | Every recovery and every queued trip follows an unbroken run of bad readings, as long as the wait that the reviewers had set for that second. They had the monitor enabled from the first of those readings until the recovery started. | script, monitor, protection |
-| Only one recovery runs at a time. | No two recoveries overlap. What's done in a second is exactly the step that's due from the one that has the probe, so an interrupted or queued one takes no step. The switches and thrusters do that step, and nothing else works them. A sweep that has begun runs its ten seconds, even if its recovery is interrupted. | alarms, sequencer, craft |
+| Only one recovery runs at a time. | No two recoveries overlap. What's done in a second is exactly the step that's due from the one that has the probe, so an interrupted or queued one takes no step. The switches and thrusters do that step. A sweep runs its ten seconds unless there's an interruption, which stops it that very second, and nothing else works a switch or the thrusters. After an interruption they fire only for a sweep that was begun since. | alarms, sequencer, craft |
 | Only a higher priority can interrupt it. | Until the flight ends, a recovery is cut short only by one of strictly higher priority, which starts that very second. | sequencer |
 | The last available unit of a pair is never automatically marked failed. | The unit that a pair is using is never marked, so one is always left. When a recovery asks to give a unit up, that happens exactly if its partner is unmarked. A mark appears only by that reported step, and goes only when a reviewer clears it. | pair, protection |
 
@@ -43,7 +42,7 @@ That the protection acts when it should is proved a second at a time, and only t
 |-|-|-|
 | Interruptions | Every recovery that was cut short before the flight ended is listed once, with the second and the higher priority that took over. Nothing else is listed. | The list of trips that never got their turn. |
 | Abandoned units | Every marking is listed once, with the recovery that made it and when a reviewer cleared it, if one did. No unit is ever marked without an entry. It's called healthy exactly if the script hadn't left it dead or shorted by then, and otherwise that fault is named. The tally is of just the healthy units in that list, up to a given second. | Whether a healthy unit had a glitch or nothing wrong. |
-| Causes | The recovery that's blamed is the latest whose experiment has a good reading among those that the trip counted, and none is blamed if there's no such one. It started before the trip. An experiment matches the flight until its recovery starts. From then to the flight's last second nothing is switched, and its units are dead or shorted just as the script says. Nothing is blamed for a “No signal” whose readings all came with both radios dead. | That an experiment gets the script's glitches and hazards, and that nothing is blamed once both heaters or both sensors have long been dead. |
+| Causes | The recovery that's blamed is the latest whose experiment has a good reading among those that the trip counted, and none is blamed if there's no such one. It started before the trip. An experiment matches the flight until its recovery starts. From then to the flight's last second nothing is switched, a sweep that's under way runs its full time, and its units are dead or shorted just as the script says. Nothing is blamed for a “No signal” whose readings all came with both radios dead. | That an experiment gets the script's glitches and hazards, and that nothing is blamed once both heaters or both sensors have long been dead. |
 | Cycles | Every cycle really repeats, twice over, or three times for a single recovery. Wherever several recoveries run in the same order twice over, one cycle takes in both laps. | That a single recovery's three runs are always flagged, that no cycle is inside another, and that the search is given the flight's runs. |
 | The ending | It's a shutdown exactly if the battery ran out, and otherwise unsettled exactly if the last minute has a bad reading. A flight never ends well if it gave up a healthy unit. | The second of the shutdown, and the count of healthy units. |
 
@@ -56,7 +55,8 @@ Nothing above depends on a check at run time. Outside the flight, an index or a 
 
 ## What was decided where the brief is silent
 - **Available** means not marked failed. The probe can't see real faults, so it will keep a dead last unit while a healthy one sits abandoned. It switches the last unit off and on again instead of marking it.
-- **An interrupted recovery isn't resumed,** and leaves the switches as they are. A trip of lower or equal priority is queued, by priority and then by age, and runs even if its reading has recovered.
+- **An interrupted recovery isn't resumed.** Its thrusters stop, and the switches are left as they are. That second's readings have already been taken, and no later one has the sweep's drift or power draw. In an experiment that stops the protection before the interrupter, the sweep runs its ten seconds.
+- **A trip of lower or equal priority is queued,** by priority and then by age, and runs even if its reading has recovered.
 - **A monitor doesn't count** while its own recovery is queued or running. Disabling it clears its count and drops its queued trip, but doesn't stop a recovery that has started. A new waiting time keeps the count, so a monitor that's already past it trips on its next bad reading.
 - **A new setting holds from the playhead on,** and replaces any later change to that setting.
 - **One recovery set off another** if stopping the protection just before it would have avoided the other's trip, and it's the latest of which that's true. The console flies the flight again to find out. If the battery would have run out, it stays flat and the rest of the hardware carries on, so that later faults still count. The console says so when it blames that recovery.

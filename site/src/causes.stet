@@ -40,9 +40,10 @@ fn hardware_without(run: Run, flight: Flight) -> List<Craft> {
   history
 }
 
-// A second has passed in which nothing was switched, and the units have the script's faults.
+// A second has passed in which nothing was switched or interrupted, so a sweep runs on, and the
+// units have the script's faults.
 spec fn is_left_alone(craft: Craft, before: Craft, script: Script, second: Int) -> Bool {
-  craft.has_done_just(none, before)
+  craft.has_done_just(none, false, before)
     and craft.reads_as_due_after(before)
     and has_the_faults(craft, script, second + 1)
 }

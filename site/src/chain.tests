@@ -10,7 +10,7 @@ test "each recovery is listed under its cause, and leads to its start" {
   expect tab.texts(css(`.chain [aria-level="2"] b`)) == ["#3 Swap heater", "#4 Swap sensor"]
   expect tab.texts(css(`.chain [aria-level="1"] small`))
     == ["0:41 · Ran to its end", "0:53 · Interrupted by #3 Swap heater"]
-  expect tab.count(css(".chain b")) == 10
+  expect tab.count(css(".chain b")) == 11
   tab.click(css(".chain b", text: "#4 Swap sensor"))
   expect time_shown(tab) == "T+1:24"
   open_quiet_cruise(tab)

@@ -114,11 +114,13 @@ pub fn Craft.repair(edit self, unit: Unit) {
 
 pub fn Craft.enter(edit self, hazard: Hazard) { @hazards_left[Int(hazard)] = hazard.seconds }
 
-// Whether the switches and thrusters are as this deed leaves them, a second after `before`.
-pub spec fn Craft.has_done_just(self, deed: Deed?, before: Craft) -> Bool {
+// Whether the switches and thrusters are as this deed leaves them, a second after `before`. An
+// interruption in that second ends a sweep, and leaves the switches alone.
+pub spec fn Craft.has_done_just(self, deed: Deed?, is_interrupted: Bool, before: Craft) -> Bool {
   opaque
 
-  @sweep_left == (if deed is some(:swept) { sweep_seconds } else { max(before.sweep_left - 1, 0) })
+  still_to_sweep = if is_interrupted { 0 } else { max(before.sweep_left - 1, 0) }
+  @sweep_left == (if deed is some(:swept) { sweep_seconds } else { still_to_sweep })
     and every kind: Kind {
       @powered[Int(kind)] == match deed {
         some(:switched_off(target)) if target == kind => none
@@ -143,9 +145,11 @@ pub fn Craft.obey(edit self, deed: Deed) {
   }
 }
 
+pub fn Craft.stop_sweep(edit self) { @sweep_left = 0 }
+
 // Lets one second pass.
 pub fn Craft.advance(edit self) {
-  claim @has_done_just(none, old self) and @reads_as_due_after(old self)
+  claim @has_done_just(none, false, old self) and @reads_as_due_after(old self)
   claim every unit: Unit { @lasting_fault(unit) == (old self).lasting_fault(unit) }
 
   @readings = @next_readings()

@@ -50,7 +50,7 @@ test "a restored unit stays on the list, and frees the probe to give up the dead
 
 test "each case ends as its briefing says" {
   expect cases.Case.all.map(case => outcome(fly(script_of(case))))
-    == [:shut_down(225), :sound, :unsettled, :shut_down(185), :shut_down(185), :sound]
+    == [:shut_down(225), :sound, :unsettled, :unsettled, :shut_down(186), :sound]
 }
 
 test "a trip that never gets its turn is found, with how long it was queued" {

@@ -9,7 +9,7 @@ import ./script {
   Command, Script, Second, changed_at, faults_go_by_seconds, flight_seconds, left_at,
   settings_go_by_seconds, settings_start_as_usual, units_start_sound,
 }
-import ./sequencer { Run, Trip, is_due, keeps_the_past }
+import ./sequencer { Run, Sequencer, Trip, has_interruption, is_due, keeps_the_past }
 
 part proofs/flight
 
@@ -88,18 +88,20 @@ pub type Flight {
   }
   // Each second's deed is the step that's due from the recovery that has the probe.
   claim every second, frame in @frames { does_what_is_due(frame, @runs, second) }
-  // The hardware does that deed, and nothing else works a switch or the thrusters.
+  // The hardware does that deed, and an interruption stops a sweep. Nothing else works a switch or
+  // the thrusters.
   claim every second in 1..@frames.size {
-    @frames[second].craft.has_done_just(@frames[second].deed, @frames[second - 1].craft)
+    is_interrupted = has_interruption(@runs, second)
+    @frames[second].craft.has_done_just(
+      @frames[second].deed,
+      is_interrupted,
+      @frames[second - 1].craft,
+    )
   }
   // Once a recovery is interrupted, the thrusters do nothing more for it. If they fire again, it's
   // for a sweep that was begun since.
   claim every run in @runs {
-    every second in run.end..@frames.size {
-      if run.was_interrupted() and @frames[second].craft.is_sweeping() {
-        any begun in run.end..=second { @frames[begun].deed == Deed.swept }
-      }
-    }
+    if run.was_interrupted() { sweeps_only_afresh(@frames, run.end) }
   }
   // A second's readings follow from the second before, so its own deed and commands can't alter
   // them.
@@ -127,6 +129,16 @@ pub spec fn has_the_faults(craft: Craft, script: Script, second: Int) -> Bool {
 
   every unit: Unit {
     craft.lasting_fault(unit) == script.lasting_fault(unit, second)
+  }
+}
+
+spec fn sweeps_only_afresh(frames: [Frame], from: Int) -> Bool {
+  opaque
+
+  every second in from..frames.size {
+    if frames[second].craft.is_sweeping() {
+      any begun in from..=second { frames[begun].deed == Deed.swept }
+    }
   }
 }
 
@@ -174,7 +186,8 @@ pub fn fly(script: Script) -> Flight {
         and every unit: Unit { not has_mark(protection.pairs, unit) }
     }
 
-    invariant obeys(frames, protection.sequencer.runs) and is_unbroken(frames, script)
+    invariant obeys(frames, protection.sequencer.runs)
+    invariant is_unbroken(frames, protection.sequencer.runs, script)
     invariant queues_rightly(frames, script) and has_the_faults(craft, script, second)
     invariant every past, frame in frames { has_the_faults(frame.craft, script, past + 1) }
 
@@ -185,6 +198,7 @@ pub fn fly(script: Script) -> Flight {
   }
 
   proof runs_are_warranted(frames, protection, script)
+  proof interruptions_stop_sweeps(frames, protection.sequencer, script)
   Flight { script, frames, runs: protection.sequencer.runs }
 }
 
@@ -206,7 +220,8 @@ fn fly_second(
   claim if second == 0 {
     craft.readings == old craft.readings
   } else {
-    craft.has_done_just(result.deed, old craft) and craft.reads_as_due_after(old craft)
+    craft.has_done_just(result.deed, has_interruption(protection.sequencer.runs, second), old craft)
+      and craft.reads_as_due_after(old craft)
   }
 
   claim if craft.is_shut_down() {
@@ -222,6 +237,7 @@ fn fly_second(
   if craft.is_shut_down() { return frame_of(craft, protection, none) }
 
   deed = protection.tick(craft.readings.bad())
+  if has_interruption(protection.sequencer.runs, second) { craft.stop_sweep() }
   if deed is some(done) { craft.obey(done) }
   disturb(edit craft, script, second)
   configure(edit protection, script, second)

@@ -56,7 +56,7 @@ pub view Help() {
         "A monitor reads its gauge every second, and trips only after its waiting time's worth of bad readings in a row."
       </li>
       <li>
-        "Only one recovery runs at a time. A higher priority interrupts it for good, and leaves the switches as they are. Any other trip is queued, and runs even if the trouble has passed."
+        "Only one recovery runs at a time. A higher priority interrupts it for good: its thrusters stop, and the switches are left as they are. Any other trip is queued, and runs even if the trouble has passed."
       </li>
       <li>
         "The last available unit of a pair is never marked failed. It's only switched off and on again."

@@ -22,6 +22,12 @@ test "the keys still work after a click on a switch" {
   expect tab.is_checked("Off target monitor")
 }
 
+test "the help says what an interruption does to the thrusters and the switches" {
+  tab = open_tab("/")
+  tab.click("How it works")
+  expect tab.has_text(css(".help"), "its thrusters stop, and the switches are left as they are")
+}
+
 test "the help lists each recovery's steps, and Escape closes it" {
   tab = open_tab("/")
   tab.click("How it works")

@@ -53,6 +53,12 @@ pub fn replay(script: Script, runs: [Run], stops_at_shutdown: Bool = true) -> Li
     if second > 0 { craft.advance() }
     if stops_at_shutdown and craft.readings.battery == 0 { return history + [craft] }
 
+    // A recovery is interrupted here only if the one that took over is among those that run.
+    for i in 1..runs.size {
+      due_to_end = runs[i - 1].start + runs[i - 1].trip.alarm.length
+      if runs[i].start == second and second < due_to_end { craft.stop_sweep() }
+    }
+
     for run in runs {
       for step in steps_of(run.trip.alarm) {
         if run.start + step.at != second or second >= run.end { continue }

@@ -14,6 +14,10 @@ pub fn Run.priority(self) -> Int { @trip.alarm.priority }
 
 pub fn Run.was_interrupted(self) -> Bool { @end < @start + @trip.alarm.length }
 
+pub fn has_interruption(runs: [Run], second: Int) -> Bool {
+  runs.any(run => run.end == second and run.was_interrupted())
+}
+
 // Whether this is the action that's due at this second. That's the step of the recovery that has
 // the probe, and nothing if none has it. So an interrupted or queued recovery does nothing.
 pub spec fn is_due(action: Action?, runs: [Run], second: Int) -> Bool {
@@ -107,12 +111,13 @@ pub fn Sequencer.dispatch(edit self) {
   @now += 1
 }
 
-// What was due in the past stays so.
+// What was due in the past stays so, and no interruption there comes or goes.
 pub spec fn keeps_the_past(after: Sequencer, before: Sequencer) -> Bool {
   every second in 0..before.now {
-    every action: Action? {
-      if is_due(action, before.runs, second) { is_due(action, after.runs, second) }
-    }
+    has_interruption(after.runs, second) == has_interruption(before.runs, second)
+      and every action: Action? {
+        if is_due(action, before.runs, second) { is_due(action, after.runs, second) }
+      }
   }
 }
 

@@ -29,9 +29,14 @@ spec fn obeys(frames: [Frame], runs: [Run]) -> Bool {
   every second, frame in frames { does_what_is_due(frame, runs, second) }
 }
 
-spec fn is_unbroken(frames: [Frame], script: Script) -> Bool {
+spec fn is_unbroken(frames: [Frame], runs: [Run], script: Script) -> Bool {
   every second in 1..frames.size {
-    frames[second].craft.has_done_just(frames[second].deed, frames[second - 1].craft)
+    is_interrupted = has_interruption(runs, second)
+    frames[second].craft.has_done_just(
+      frames[second].deed,
+      is_interrupted,
+      frames[second - 1].craft,
+    )
       and frames[second].craft.reads_as_due_after(frames[second - 1].craft)
       and accounts_for_marks(frames[second], frames[second - 1].pairs, script, second)
   }
@@ -70,4 +75,32 @@ proof fn runs_are_warranted(frames: [Frame], protection: Protection, script: Scr
         script.setting_for(second, run.trip.alarm).is_enabled
       }
   }
+}
+
+proof fn interruptions_stop_sweeps(frames: [Frame], sequencer: Sequencer, script: Script) {
+  require is_unbroken(frames, sequencer.runs, script)
+  claim every run in sequencer.runs {
+    if run.was_interrupted() { sweeps_only_afresh(frames, run.end) }
+  } by {
+    if run.was_interrupted() {
+      prove every second in run.end..frames.size {
+        if frames[second].craft.is_sweeping() {
+          any begun in run.end..=second { frames[begun].deed == Deed.swept }
+        }
+      } by {
+        sweep_was_begun(frames, sequencer.runs, script, run.end, second)
+      }
+    }
+  }
+}
+
+// A sweep was either begun this second or under way a second ago, and none outlasts `from`.
+proof fn sweep_was_begun(frames: [Frame], runs: [Run], script: Script, from: Int, second: Int) {
+  require is_unbroken(frames, runs, script), has_interruption(runs, from)
+  require 0 < from <= second < frames.size
+  claim if frames[second].craft.is_sweeping() {
+    any begun in from..=second { frames[begun].deed == Deed.swept }
+  }
+
+  if second > from { sweep_was_begun(frames, runs, script, from, second - 1) }
 }
