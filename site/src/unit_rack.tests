@@ -1,5 +1,5 @@
 import test_tabs { BrowserTab, css, open_tab, wait }
-import ./helpers { go_to, open_quiet_cruise, outcome, pick }
+import ./helpers { go_to, open_quiet_cruise, outcome, pick, reading_at, script_lines }
 
 with test_tabs
 
@@ -68,4 +68,68 @@ test "noise from outside costs a healthy radio" {
   tab.click("Solar noise")
   expect tab.texts(css(".under-way")) == ["Solar noise"]
   expect outcome(tab) == "Recovers, but abandons 1 healthy unit"
+}
+
+// The short has to be added first, while Radio B's menu still offers it.
+fn short_a_dead_spare() -> BrowserTab {
+  tab = open_tab("/?flight=textbook")
+  go_to(tab, 100)
+  pick(tab, "Radio B", "Short it, to drain power")
+  go_to(tab, 40)
+  pick(tab, "Radio B", "Kill it")
+  tab
+}
+
+test "a dead radio that's shorted stays dead" {
+  tab = short_a_dead_spare()
+  expect reading_at(tab, 112, :signal) == "0.0%" and reading_at(tab, 112, :battery) == "99.6%"
+  expect healths(tab)[1] == "Dead"
+  expect tab.texts(css(".bar .name")) == List<Text>.filled(12, "Swap radio")
+}
+
+test "a dead unit's menu offers a repair, and no fault" {
+  tab = short_a_dead_spare()
+  for second in [40, 112] {
+    go_to(tab, second)
+    tab.click("Radio B")
+    expect tab.is_disabled("Glitch it for 10 s") and tab.is_disabled("Kill it")
+    expect tab.is_disabled("Short it, to drain power") and not tab.is_disabled("Repair it")
+    tab.press("escape")
+  }
+}
+
+test "a short that was given to a dead unit doesn't come back after its repair" {
+  tab = short_a_dead_spare()
+  go_to(tab, 140)
+  pick(tab, "Radio B", "Repair it")
+  expect reading_at(tab, 141, :signal) == "97.5%" and reading_at(tab, 141, :battery) == "100.0%"
+  expect healths(tab)[1] == "Healthy" and tab.count(css(".bar")) == 6
+  expect outcome(tab) == "Ends well, with no healthy unit abandoned"
+}
+
+test "a unit that's killed and then shorted is abandoned as dead, and without the kill is short" {
+  tab = open_tab("/?flight=blank")
+  go_to(tab, 12)
+  pick(tab, "Radio A", "Short it, to drain power")
+  go_to(tab, 10)
+  pick(tab, "Radio A", "Kill it")
+  expect tab.is_visible("#1 Swap radio at 0:16")
+  expect tab.texts(css(".rightly time")) == ["0:19"]
+    and tab.texts(css(".rightly b"))[0] == "Radio A"
+  expect tab.texts(css(".rightly small")) == ["It was dead."]
+  expect outcome(tab) == "Ends well, with no healthy unit abandoned"
+  tab.click("Remove 0:10 Radio A dies")
+  go_to(tab, 13)
+  expect script_lines(tab) == ["0:12 Radio A gets a short"] and healths(tab)[0] == "Short"
+}
+
+test "killing a shorted unit makes it dead, and ends its drain" {
+  tab = open_tab("/?flight=blank")
+  go_to(tab, 10)
+  pick(tab, "Radio A", "Short it, to drain power")
+  go_to(tab, 15)
+  pick(tab, "Radio A", "Kill it")
+  expect script_lines(tab) == ["0:10 Radio A gets a short", "0:15 Radio A dies"]
+  expect reading_at(tab, 15, :battery) == "51.5%" and reading_at(tab, 16, :battery) == "51.8%"
+  expect healths(tab)[0] == "Dead" and tab.is_visible("#1 Swap radio at 0:21")
 }
