@@ -92,6 +92,12 @@ pub fn Craft.fault_of(self, unit: Unit) -> Fault? {
 }
 
 pub fn Craft.is_working(self, kind: Kind) -> Bool {
+  // A dead unit never works.
+  claim every side: Side {
+    unit = Unit { kind, side }
+    if @is_powered(unit) and @lasting_fault(unit) == Fault.dead { not result }
+  }
+
   side = @powered[Int(kind)] else return false
   condition = @conditions[Int(kind)][Int(side)]
   is_frozen = kind == :sensor and @is_sensor_frozen()

@@ -1,9 +1,10 @@
 import ./cases { script_of }
+import ./causes { find_causes }
 import ./equipment { Side }
 import ./flight { fly }
 import ./helpers { busy_script }
 import ./monitor { Wait }
-import ./script { Command, Second }
+import ./script { Command, Entry, Second }
 
 const radio_a = Unit { kind: :radio, side: :a }
 
@@ -75,18 +76,20 @@ test "a probe has settled only if its whole last minute is good" {
 
 // Reads the script backward from the marking, and never looks at the flight.
 fn fault_in(script: Script, unit: Unit, second: Int) -> Fault? {
-  var glitch: Fault? = none
+  var found: Fault? = none
   for _, entry in reverse script.entries {
     if entry.at >= second { continue }
     match entry.command {
       :repair(target) if target == unit => break
-      :inject(target, :glitch) if target == unit => if second - entry.at <= 10 { glitch = :glitch }
-      :inject(target, fault) if target == unit => return fault
+      :inject(target, :dead) if target == unit => return :dead
+      :inject(target, :short) if target == unit => found = :short
+      :inject(target, :glitch) if target == unit and second - entry.at <= 10 =>
+        found = found else :glitch
       else => {}
     }
   }
 
-  glitch
+  found
 }
 
 test "each verdict is what the script had done to that unit, and the ending counts the healthy" (
@@ -108,6 +111,27 @@ test "each verdict is what the script had done to that unit, and the ending coun
     :shut_down(at) => expect flight.frames[at].craft.readings.battery == 0
     :unsettled => expect flight.frames[181..].any(it => it.craft.readings.bad().size > 0)
   }
+}
+
+test "faults that are given to a dead unit change nothing, before its repair or after" (
+  case: cases.Case,
+  commands: List<(Second, Command)>,
+  unit: Unit,
+  killed_at: Second,
+  repaired_at: Second,
+  faults: List<(Second, Fault)>,
+) {
+  (from, until) = (min(killed_at, repaired_at), max(killed_at, repaired_at))
+  others = busy_script(case, commands).entries.filter(it => it.command != Command.repair(unit))
+  kill = Entry { at: from, command: :inject(unit, :dead) }
+  repair = Entry { at: until, command: :repair(unit) }
+  meanwhile =
+    faults.map(((at, fault)) => Entry { at: at.clamp(from, until), command: :inject(unit, fault) })
+
+  plain = fly(Script.of(others + [kill, repair]))
+  pestered = fly(Script.of(others + [kill] + meanwhile + [repair]))
+  expect pestered.frames == plain.frames and pestered.runs == plain.runs
+  expect retirements(pestered) == retirements(plain) and find_causes(pestered) == find_causes(plain)
 }
 
 test "a glitch counts in a verdict up to the last reading that it spoils" {

@@ -108,9 +108,23 @@ pub spec fn Script.lasting_fault(self, unit: Unit, second: Int) -> Fault? {
 spec fn last_fault(entries: [Entry], second: Int, unit: Unit) -> Fault? {
   claim result != Fault.glitch
 
+  // Only a repair makes a dead unit anything else.
+  claim (result == Fault.dead) == is_left_dead(entries, second, unit)
+
   last = try entries.last()
   earlier = last_fault(entries[..entries.size - 1], second, unit)
   if last.at < second { left_by(last.command, earlier, unit) } else { earlier }
+}
+
+// Whether the commands before this second have a kill of the unit with no repair after it.
+spec fn is_left_dead(entries: [Entry], second: Int, unit: Unit) -> Bool {
+  opaque
+
+  any i, kill in entries {
+    kill.at < second and kill.command == Command.inject(unit, :dead) and every later in i + 1..entries.size {
+      entries[later].at >= second or entries[later].command != Command.repair(unit)
+    }
+  }
 }
 
 spec fn left_by(command: Command, fault: Fault?, unit: Unit) -> Fault? {
