@@ -110,7 +110,11 @@ fn Craft.is_shorting(self, kind: Kind) -> Bool {
 }
 
 pub fn Craft.inject(edit self, unit: Unit, fault: Fault) {
+  // A dead unit takes no fault, so there's none to come back after its repair.
+  claim if (old self).lasting_fault(unit) == Fault.dead { self == old self }
+
   edit condition = @conditions[Int(unit.kind)][Int(unit.side)]
+  if condition.lasting == Fault.dead { return }
   if fault == :glitch { condition.glitch_left = glitch_seconds } else { condition.lasting = fault }
 }
 

@@ -99,8 +99,8 @@ pub spec fn Script.restores(self, unit: Unit, second: Int) -> Bool {
   }
 }
 
-// The last fault other than a glitch that the unit was given before this second, unless it has been
-// repaired since.
+// Whether the commands before this second leave the unit dead or shorted. Either lasts until a
+// repair, except that a shorted unit can be killed.
 pub spec fn Script.lasting_fault(self, unit: Unit, second: Int) -> Fault? {
   last_fault(@entries, second, unit)
 }
@@ -129,7 +129,7 @@ spec fn is_left_dead(entries: [Entry], second: Int, unit: Unit) -> Bool {
 
 spec fn left_by(command: Command, fault: Fault?, unit: Unit) -> Fault? {
   match command {
-    :inject(target, given) if target == unit and given != :glitch => given
+    :inject(target, given) if target == unit and given != :glitch and fault != Fault.dead => given
     :repair(target) if target == unit => none
     else => fault
   }

@@ -52,7 +52,7 @@ view UnitMenu(unit: Unit) {
     }
     for choice in Fault.all {
       <menus.MenuItem
-        disabled={console.has_ended or @fault == choice}
+        disabled={console.has_ended or @fault == choice or @fault == Fault.dead}
         on.click={console.send(:inject(unit, choice))}
       >
         {wording.injection(choice)}

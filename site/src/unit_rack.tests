@@ -84,7 +84,7 @@ test "a dead radio that's shorted stays dead" {
   tab = short_a_dead_spare()
   expect reading_at(tab, 112, :signal) == "0.0%" and reading_at(tab, 112, :battery) == "99.6%"
   expect healths(tab)[1] == "Dead"
-  expect tab.texts(css(".bar .name")) == List<Text>.filled(12, "Swap radio")
+  expect tab.count(css(".bar")) == 12 and tab.count(css(`.bar[aria-label*="Swap radio"]`)) == 12
 }
 
 test "a dead unit's menu offers a repair, and no fault" {
