@@ -32,7 +32,7 @@ These are proved for every script, of the very frames and runs that the console 
 | Only a higher priority can interrupt it. | Until the flight ends, a recovery is cut short only by one of strictly higher priority, which starts that very second. | sequencer |
 | The last available unit of a pair is never automatically marked failed. | The unit that a pair is using is never marked, so one is always left. When a recovery asks to give a unit up, that happens exactly if its partner is unmarked. A mark appears only by that reported step, and goes only when a reviewer clears it. | pair, protection |
 
-Only a repair makes a dead unit work again. For every reading, in a flight or an experiment, a unit is dead exactly if the script has killed it and not repaired it since. A dead unit doesn't count as working, and a fault that it's given changes nothing. Those claims are in script.stet and craft.stet.
+Only a repair makes a dead unit work again. For every reading, in a flight or an experiment, a unit is dead exactly if the script has killed it and not repaired it since. A dead unit doesn't count as working, and a fault that it's given changes nothing. The script picks out exactly those faults, for the note on their lines. Those claims are in script.stet and craft.stet.
 
 A flight also lasts its four minutes unless the battery runs out, and no script makes it panic. A setting that's added to a script is the one in force for the rest of the flight.
 
@@ -59,7 +59,7 @@ Nothing above depends on a check at run time. Outside the flight, an index or a 
 - **An interrupted recovery isn't resumed.** Its thrusters stop, and the switches are left as they are. That second's readings have already been taken, and no later one has the sweep's drift or power draw. In an experiment that stops the protection before the interrupter, the sweep runs its ten seconds.
 - **A trip of lower or equal priority is queued,** by priority and then by age, and runs even if its reading has recovered.
 - **A monitor doesn't count** while its own recovery is queued or running. Disabling it clears its count and drops its queued trip, but doesn't stop a recovery that has started. A new waiting time keeps the count, so a monitor that's already past it trips on its next bad reading.
-- **A dead unit stays dead until it's repaired.** A fault that it's given meanwhile does nothing, then or after the repair, and its menu offers none. Killing a shorted unit makes it dead. Commands in one second count in the script's order.
+- **A dead unit stays dead until it's repaired.** A fault that it's given meanwhile does nothing, then or after the repair, and its menu offers none. A link, or a kill that's added earlier, can still leave one in the script. Its line ends “(already dead)”, unless it's after the shutdown. Killing a shorted unit makes it dead. Commands in one second count in the script's order.
 - **A new setting holds from the playhead on,** and replaces any later change to that setting.
 - **One recovery set off another** if stopping the protection just before it would have avoided the other's trip, and it's the latest of which that's true. The console flies the flight again to find out. If the battery would have run out, it stays flat and the rest of the hardware carries on, so that later faults still count. The console says so when it blames that recovery.
 - **A cycle** is several recoveries that run in the same order twice over, or one that runs three times outside such a pattern. Cycles may overlap, but a repeat that's wholly inside one isn't another. That goes by repetition alone, so three separate faults on one pair can be flagged too.

@@ -93,6 +93,20 @@ pub fn Script.setting_at(self, second: Second, alarm: Alarm) -> Setting {
   setting
 }
 
+// Whether this command gives a fault to a unit that the commands before it have left dead.
+pub fn Script.finds_unit_dead(self, position: Size) -> Bool {
+  require position < @entries.size
+  claim result
+    == (@entries[position].command is :inject(unit, _)
+      and last_fault(@entries[..position], @entries[position].at + 1, unit) == Fault.dead)
+
+  :inject(unit, _) = @entries[position].command else return false
+  kill = Command.inject(unit, :dead)
+  latest =
+    @entries[..position].last_where(it => it.command == kill or it.command == Command.repair(unit))
+  latest?.command == kill
+}
+
 pub spec fn Script.restores(self, unit: Unit, second: Int) -> Bool {
   any entry in @entries {
     entry.at == second and entry.command == Command.restore(unit)
@@ -121,9 +135,11 @@ spec fn is_left_dead(entries: [Entry], second: Int, unit: Unit) -> Bool {
   opaque
 
   any i, kill in entries {
-    kill.at < second and kill.command == Command.inject(unit, :dead) and every later in i + 1..entries.size {
-      entries[later].at >= second or entries[later].command != Command.repair(unit)
-    }
+    kill.at < second
+      and kill.command == Command.inject(unit, :dead)
+      and every later in i + 1..entries.size {
+        entries[later].at >= second or entries[later].command != Command.repair(unit)
+      }
   }
 }
 

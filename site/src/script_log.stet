@@ -12,7 +12,14 @@ Line is fields.Fields
 
 live lines = List.filled_by(console.script.entries.size, position => {
   entry = console.script.entries[position]
-  note = if console.flight.has_power_at(entry.at) { "" } else { " (after the shutdown)" }
+  note = if not console.flight.has_power_at(entry.at) {
+    " (after the shutdown)"
+  } else if console.script.finds_unit_dead(position) {
+    " (already dead)"
+  } else {
+    ""
+  }
+
   Line { position, time: clock(entry.at), event: wording.of_command(entry.command) + note }
 })
 

@@ -1,5 +1,8 @@
 import test_tabs { css, open_tab, wait }
+import ./equipment { Unit }
 import ./helpers { go_to, open_quiet_cruise, outcome, pick, script_lines, time_shown }
+import ./review { Review }
+import ./script { Command, Entry, Script }
 
 with test_tabs
 
@@ -97,6 +100,43 @@ test "a command in the very second of the shutdown comes too late as well" {
   expect outcome(tab) == "Shuts down at 3:45"
   expect script_lines(tab)[2..]
     == ["3:44 Solar noise for 15 s", "3:45 Solar noise for 15 s (after the shutdown)"]
+}
+
+test "a link's faults are noted as already dead by the script's order, even within a second" {
+  (a, b) = (Unit { kind: :radio, side: :a }, Unit { kind: :radio, side: :b })
+  commands: List<Command> = [
+    :inject(a, :short), :inject(a, :dead), :inject(a, :glitch), :inject(b, :glitch), :restore(a),
+    :inject(a, :dead), :repair(a), :inject(a, :glitch),
+  ]
+  linked = Review {
+    case: :blank,
+    script: Script.of(commands.map(command => Entry { at: 10, command })),
+  }
+
+  expect script_lines(open_tab("/?flight=blank#{linked.to_link()}")) == [
+    "0:10 Radio A gets a short",
+    "0:10 Radio A dies",
+    "0:10 Radio A glitches for 10 s (already dead)",
+    "0:10 Radio B glitches for 10 s",
+    "0:10 Radio A has its failed mark cleared",
+    "0:10 Radio A dies (already dead)",
+    "0:10 Radio A is repaired",
+    "0:10 Radio A glitches for 10 s",
+  ]
+}
+
+test "a fault for a dead unit says only that it's too late, if it's after the shutdown" {
+  var linked = Review(:shutdown)
+  abandoned = Unit { kind: :sensor, side: :a }
+  linked.script.add(100, :inject(abandoned, :dead))
+  linked.script.add(224, :inject(abandoned, :short))
+  linked.script.add(225, :inject(abandoned, :short))
+  tab = open_tab("/?flight=shutdown#{linked.to_link()}")
+  expect outcome(tab) == "Shuts down at 3:45"
+  expect script_lines(tab)[3..] == [
+    "3:44 Sensor A gets a short (already dead)",
+    "3:45 Sensor A gets a short (after the shutdown)",
+  ]
 }
 
 test "Undo passes over a drag that ended where it began" {

@@ -84,6 +84,7 @@ test "a dead radio that's shorted stays dead" {
   tab = short_a_dead_spare()
   expect reading_at(tab, 112, :signal) == "0.0%" and reading_at(tab, 112, :battery) == "99.6%"
   expect healths(tab)[1] == "Dead"
+  expect script_lines(tab).last() == "1:40 Radio B gets a short (already dead)"
   expect tab.count(css(".bar")) == 12 and tab.count(css(`.bar[aria-label*="Swap radio"]`)) == 12
 }
 
@@ -118,6 +119,7 @@ test "a unit that's killed and then shorted is abandoned as dead, and without th
     and tab.texts(css(".rightly b"))[0] == "Radio A"
   expect tab.texts(css(".rightly small")) == ["It was dead."]
   expect outcome(tab) == "Ends well, with no healthy unit abandoned"
+  expect script_lines(tab) == ["0:10 Radio A dies", "0:12 Radio A gets a short (already dead)"]
   tab.click("Remove 0:10 Radio A dies")
   go_to(tab, 13)
   expect script_lines(tab) == ["0:12 Radio A gets a short"] and healths(tab)[0] == "Short"
