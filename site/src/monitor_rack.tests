@@ -1,5 +1,5 @@
 import test_tabs { BrowserTab, css, open_tab, wait }
-import ./helpers { time_shown, outcome, step_forward }
+import ./helpers { go_to, time_shown, outcome, step_forward }
 
 with test_tabs
 
@@ -21,6 +21,19 @@ test "a monitor counts bad readings, and then its recovery is queued or runs" {
   expect tab.count(css(".alarm-off_target .pips i")) == 4 and tab.count(css(".pips .lit")) == 3
   step_forward(tab, 16)
   expect activities(tab) == ["Watching", "Watching", "3 of 4 bad", "Running", "Queued"]
+}
+
+test "a wait that's cut to the count or below says that the next bad reading trips" {
+  tab = open_tab("/?flight=textbook")
+  go_to(tab, 13)
+  expect activities(tab)[4] == "3 of 6 bad"
+  for shortened in ["1", "3"] {
+    tab.type("No signal waiting time", shortened)
+    expect activities(tab)[4] == "Next bad trips" and tab.is_visible("#1 Swap radio at 0:14")
+  }
+
+  tab.type("No signal waiting time", "4")
+  expect activities(tab)[4] == "3 of 4 bad"
 }
 
 test "a longer wait, set in flight, saves the probe without stopping the clock" {
