@@ -1,4 +1,5 @@
 import test_tabs { BrowserTab, css, open_tab, wait }
+import ./monitor { longest_wait }
 import ./helpers { go_to, time_shown, outcome, step_forward }
 
 with test_tabs
@@ -34,6 +35,32 @@ test "a wait that's cut to the count or below says that the next bad reading tri
 
   tab.type("No signal waiting time", "4")
   expect activities(tab)[4] == "3 of 4 bad"
+}
+
+test "however its wait is changed, a monitor shows a count only while it's below the wait" {
+  set_time_limit(2m)
+  tab = open_tab("/?flight=textbook")
+  tab.type("No signal waiting time", "{longest_wait}")
+
+  // Radio A dies at 10, and every reading after that is bad.
+  for count in [0, 1, 2, 5, longest_wait - 1] {
+    go_to(tab, 10 + count)
+    for new_wait in [1, count - 1, count, count + 1, longest_wait] {
+      if new_wait < 1 { continue }
+      tab.type("No signal waiting time", "{new_wait}")
+      expect activities(tab)[4]
+        == if count == 0 {
+          "Watching"
+        } else if count < new_wait {
+          "{count} of {new_wait} bad"
+        } else {
+          "Next bad trips"
+        }
+
+      trips_at = 10 + max(count + 1, new_wait)
+      expect tab.is_visible("#1 Swap radio at 0:{trips_at}")
+    }
+  }
 }
 
 test "a longer wait, set in flight, saves the probe without stopping the clock" {
