@@ -58,7 +58,7 @@ Nothing above depends on a check at run time. Outside the flight, an index or a 
 - **Available** means not marked failed. The probe can't see real faults, so it will keep a dead last unit while a healthy one sits abandoned. It switches the last unit off and on again instead of marking it.
 - **An interrupted recovery isn't resumed.** Its thrusters stop, and the switches are left as they are. That second's readings have already been taken, and no later one has the sweep's drift or power draw. In an experiment that stops the protection before the interrupter, the sweep runs its ten seconds.
 - **A trip of lower or equal priority is queued,** by priority and then by age, and runs even if its reading has recovered.
-- **A monitor doesn't count** while its own recovery is queued or running. Disabling it clears its count and drops its queued trip, but doesn't stop a recovery that has started. A new waiting time keeps the count, so a monitor that's already past it trips on its next bad reading.
+- **A monitor doesn't count** while its own recovery is queued or running. Disabling it clears its count and drops its queued trip, but doesn't stop a recovery that has started. A new waiting time keeps the count, so a monitor that has already reached it shows “Next bad trips”, and trips on its next bad reading.
 - **A dead unit stays dead until it's repaired.** A fault that it's given meanwhile does nothing, then or after the repair, and its menu offers none. A link, or a kill that's added earlier, can still leave one in the script. Its line ends “(already dead)”, unless it's after the shutdown. Killing a shorted unit makes it dead. Commands in one second count in the script's order.
 - **A new setting holds from the playhead on,** and replaces any later change to that setting.
 - **One recovery set off another** if stopping the protection just before it would have avoided the other's trip, and it's the latest of which that's true. The console flies the flight again to find out. If the battery would have run out, it stays flat and the rest of the hardware carries on, so that later faults still count. The console says so when it blames that recovery.

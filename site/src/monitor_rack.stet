@@ -61,5 +61,6 @@ fn activity(alarm: Alarm) -> Text {
   if console.running is some(i) and console.flight.runs[i].trip.alarm == alarm { return "Running" }
   if console.frame.waiting.any(trip => trip.alarm == alarm) { return "Queued" }
   if not state.setting.is_enabled { return "Disabled" }
+  if state.count >= state.setting.wait { return "Next bad trips" }
   if state.count > 0 { "{state.count} of {state.setting.wait} bad" } else { "Watching" }
 }
