@@ -26,7 +26,7 @@ live lines = List.filled_by(console.script.entries.size, position => {
 pub view ScriptLog() {
   live columns = [
     data_table.column("time", "Time", sortable: false, width: 72),
-    data_table.column("event", "Event", sortable: false),
+    data_table.column("event", "Event", sortable: false, cell_class: "wrap"),
     data_table.actions_column("Remove"),
   ]
   live table = data_table.table(@lines, line => "{line.position}", @columns, is_paged: false)

@@ -139,6 +139,16 @@ test "a fault for a dead unit says only that it's too late, if it's after the sh
   ]
 }
 
+test "a phone shows the whole of a line's note" {
+  var linked = Review(:textbook)
+  linked.script.add(100, :inject(Unit { kind: :radio, side: :a }, :glitch))
+  tab = open_tab("/?flight=textbook#{linked.to_link()}")
+  tab.resize(390, 800)
+  wait(1s)
+  cell = css(".script td", text: "Radio A glitches for 10 s (already dead)")
+  expect not tab.overflows_horizontally(cell)
+}
+
 test "Undo passes over a drag that ended where it began" {
   tab = open_tab("/")
   tab.resize(1440, 900)
