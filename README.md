@@ -8,12 +8,6 @@ It's a web page with no server, written in Stet. Stet's pages are experimental, 
     stet prove --thorough && stet test --thorough --scripts
     stet release        # writes the site to site/dist
 
-## Open questions for the owner
-The brief doesn't settle these. Each says what the console does today, and what it could do instead.
-1. **Is a dead spare "available"?** It is here, since the probe can't see real faults. So in The last radio, the only radio that works is marked failed. The probe could instead test a spare before it gives a unit up.
-2. **Are unrelated faults a cycle?** Three radio glitches, a minute and a half apart and each followed by a full recovery, are flagged as one. A cycle could instead end at each new fault, though that would split a real one that a reviewer disturbs.
-3. **Does a recovery set off a trip that it only brings forward?** It does here. In The long night, #9 is put down to #6, and would have come eight seconds later without it. The console could instead blame a recovery only if the trip wouldn't have come soon anyway.
-
 ## Using it
 - Choose one of six cases and press **Fly**. A flight lasts four minutes, unless the battery runs out. Drag along the timeline to go to any second.
 - Pick a unit to inject a fault, repair it or clear its failed mark. Move a monitor's slider to change its waiting time, or switch it off. Each of these happens at the playhead, and the rest of the flight is redrawn at once. What's still to come is faded.
@@ -32,7 +26,7 @@ These are proved for every script, of the very frames and runs that the console 
 | Only a higher priority can interrupt it. | Until the flight ends, a recovery is cut short only by one of strictly higher priority, which starts that very second. | sequencer |
 | The last available unit of a pair is never automatically marked failed. | The unit that a pair is using is never marked, so one is always left. When a recovery asks to give a unit up, that happens exactly if its partner is unmarked. A mark appears only by that reported step, and goes only when a reviewer clears it. | pair, protection |
 
-Only a repair makes a dead unit work again. For every reading, in a flight or an experiment, a unit is dead exactly if the script has killed it and not repaired it since. A dead unit doesn't count as working, and a fault that it's given changes nothing. The script picks out exactly those faults, for the note on their lines. Those claims are in script.stet and craft.stet.
+Only a repair makes a dead unit work again. For every reading, in a flight or an experiment, a unit is dead exactly if the script has killed it and not repaired it since. A dead unit doesn't count as working, and a fault that it's given changes nothing. Exactly those faults are picked out for the “(already dead)” note. Those claims are in script.stet and craft.stet. Putting the note on the line, and what a unit's menu offers, are only tested.
 
 A flight also lasts its four minutes unless the battery runs out, and no script makes it panic. A setting that's added to a script is the one in force for the rest of the flight.
 
@@ -48,22 +42,25 @@ That the protection acts when it should is proved a second at a time, and only t
 | The ending | It's a shutdown exactly if the battery ran out, and otherwise unsettled exactly if the last minute has a bad reading. A flight never ends well if it gave up a healthy unit. | The second of the shutdown, and the count of healthy units. |
 
 ### Where the proofs stop
-The proofs take the tables as they are: each recovery's steps, length and priority, and the limits that make a reading bad. Those are only tested. So are the physics, how long glitches and hazards last, the order of the queue, that a marked unit never has power, that a command never changes the past, the map, the links, and all that the page says and draws, which includes turning a click into a command.
+The proofs take the tables as they are: each recovery's steps, length and priority, and the limits that make a reading bad. Those are only tested. So are the physics (such as that thrusters cost nothing once they've stopped), how long glitches and hazards last, the order of the queue, that a marked unit never has power, that a command never changes the past, the map, the links, and all that the page says and draws, which includes turning a click into a command.
 
 Generated flights are checked against three plain models: an account of when each monitor should trip, a replay of the hardware from launch, and a reading of each unit's fault from the script. The replay also checks every experiment and cause, though it shares the real physics. Page tests read back the figures, lists and lines.
 
 Nothing above depends on a check at run time. Outside the flight, an index or a sum that isn't proved safe is checked as it runs.
 
 ## What was decided where the brief is silent
-- **Available** means not marked failed. The probe can't see real faults, so it will keep a dead last unit while a healthy one sits abandoned. It switches the last unit off and on again instead of marking it.
+- **Available** means not marked failed. The probe can't see real faults, so a dead spare is still available. It can therefore mark its only working unit failed, as in The last radio, and keep a dead one while the healthy one sits abandoned. It switches the last unit off and on again instead of marking it.
 - **An interrupted recovery isn't resumed.** Its thrusters stop, and the switches are left as they are. That second's readings have already been taken, and no later one has the sweep's drift or power draw. In an experiment that stops the protection before the interrupter, the sweep runs its ten seconds.
 - **A trip of lower or equal priority is queued,** by priority and then by age, and runs even if its reading has recovered.
 - **A monitor doesn't count** while its own recovery is queued or running. Disabling it clears its count and drops its queued trip, but doesn't stop a recovery that has started. A new waiting time keeps the count, so a monitor that has already reached it shows “Next bad trips”, and trips on its next bad reading.
 - **A dead unit stays dead until it's repaired.** A fault that it's given meanwhile does nothing, then or after the repair, and its menu offers none. A link, or a kill that's added earlier, can still leave one in the script. Its line ends “(already dead)”, unless it's after the shutdown. Killing a shorted unit makes it dead. Commands in one second count in the script's order.
 - **A new setting holds from the playhead on,** and replaces any later change to that setting.
 - **One recovery set off another** if stopping the protection just before it would have avoided the other's trip, and it's the latest of which that's true. The console flies the flight again to find out. If the battery would have run out, it stays flat and the rest of the hardware carries on, so that later faults still count. The console says so when it blames that recovery.
-- **A cycle** is several recoveries that run in the same order twice over, or one that runs three times outside such a pattern. Cycles may overlap, but a repeat that's wholly inside one isn't another. That goes by repetition alone, so three separate faults on one pair can be flagged too.
-- **A unit was wrongly abandoned** if, when it was marked, it had no fault or only a passing glitch. The list has an entry for each marking. The tally and the ending count each unit once, even if a reviewer has since cleared its mark.
+- **A recovery is blamed for a trip that it only brought forward.** So the console can name a culprit for trouble that was coming anyway. In The long night, #9 is put down to #6, and would have come eight seconds later without it.
+- **A cycle** is several recoveries that run in the same order twice over, or one that runs three times outside such a pattern. Cycles may overlap, but a repeat that's wholly inside one isn't another.
+- **Cycles go by repetition alone.** So unrelated faults can be flagged as one, such as three radio glitches that are a minute and a half apart and each followed by a full recovery.
+- **A unit was wrongly abandoned** if, when it was marked, it had no fault or only a passing glitch.
+- **The tally and the ending count each abandoned unit once,** even if a reviewer has since cleared its mark. So they understate how often the probe was wrong when it abandons one unit twice, and they can count a unit that's back in use. The list has an entry for each marking.
 
 ## The code
 Everything is in site/src. A flight is a pure function of its script, so the page's state is little more than a script and a playhead.
