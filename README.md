@@ -13,8 +13,25 @@ It's a web page with no server, written in Stet. Stet's pages are experimental, 
 - Pick a unit to inject a fault, repair it or clear its failed mark. Move a monitor's slider to change its waiting time, or switch it off. Each of these happens at the playhead, and the rest of the flight is redrawn at once. What's still to come is faded.
 - Pick a bar to see why that recovery ran, and which of its steps it got to take. Dashed lines show the flight had the protection stopped before it.
 - Under the timeline are the interruptions, the cycles and the units wrongly abandoned. Then comes a map of how the flight would end for every setting of each monitor, the tree of causes, and the script, from which any event can be removed.
-- **Undo** and **Redo** cover every change to the script, and a change of case. A drag of a slider is one step. A reload or a new link forgets those steps.
+- Each cycle has a number in its list, and its frames on the timeline carry that number.
+- **Undo** and **Redo** cover every change to the script or the strike time, and a change of case. A drag of a slider is one step. A reload or a new link forgets those steps.
 - The address holds the whole script, after its `#`, so a reload or **Copy link** brings the same flight back. **How it works** lists the recoveries and the keys.
+
+### Does the fix hold?
+The map judges a setting on one flight. This panel, under the map, judges the whole fix on 77.
+- **The fix** is each monitor's wait and switch as the script finally leaves them, even by a change after the shutdown.
+- **A trial** has the fix and its column's hidden fault from 0:00, its row's trouble at the strike time, and nothing else. The rows are a glitch, death and a short of each A unit, an eclipse and solar noise. The columns are nothing, and death and a short of each B unit.
+- **Better and worse** compare a trial with the same one under the usual settings. From worst to best, a flight shuts down, is unsettled, abandons healthy units (more is worse) or ends well. Any two shutdowns are equal.
+- **The strike time** is any second from 0:00 to 2:00. Changing it leaves the flight and the playhead alone. The link, Undo and Redo keep it. An older link has 0:10, and choosing or resetting a case puts that back.
+- **Picking a square** opens A quiet cruise at launch with that trial as its script, and keeps the strike time. The arrow keys move among the squares, and only Enter or Space picks one.
+- **Find a safe change** tries each of the map's 155 settings on top of the fix. One is safe if no trial ends worse than under the present fix. It offers the safe one that betters the most trials. Ties go to the monitor higher in the rack, then to the shorter wait, with Off last. **Apply** picks that square of the map. A change to the fix or the strike time stops the search and withdraws its answer, and no other change does.
+
+**“Safe” covers only these 77 trials, at this strike time.** A safe change can still lose the probe to the same fault at another second, or to other faults, such as those of the flight that's in the console.
+
+Three things must always hold:
+- Applying an offered change never makes any trial end worse.
+- A square's ending is the one that the console gives when it's picked. Results for another fix or strike time are never shown as current.
+- Neither the panel nor the strike time changes how a script or an older link flies.
 
 ## The rules that it keeps
 These are proved for every script, of the very frames and runs that the console draws. The claims are under `type Flight` in flight.stet, and rest on those in the other files named.
