@@ -1,6 +1,7 @@
 // Where things go on the timeline. Across, a unit is one second. Down, a lane is 100 units high,
 // with its trace at the top and its recoveries along the bottom.
 import ./alarms { Alarm }
+import ./cycles { Cycle }
 import ./gauges { Gauge, Readings, limit_of }
 import ./script { flight_seconds }
 import ./sequencer { Run }
@@ -67,6 +68,27 @@ pub fn link(cause: Run, effect: Run) -> Text {
   // Within one lane it has to arch, or it would hide behind the bars.
   if y1 == y2 { return "M{x1} {y1}C{x1} {y1 - 45} {x2} {y2 - 45} {x2} {y2}" }
   "M{x1} {y1}C{x1} {y2} {x1} {y2} {x2} {y2}"
+}
+
+// A frame round those of a cycle's runs that are in one lane. `cycle` is its position in the list.
+// Each tier stands taller than the one before, so that frames which overlap can be told apart.
+pub data Band { cycle: Size, alarm: Alarm, start: Int, end: Int, tier: Int }
+
+pub fn bands(cycles: [Cycle], runs: [Run]) -> List<Band> {
+  var placed = List<Band>()
+  for position, cycle in cycles {
+    for alarm in Alarm.all {
+      in_lane = cycle.members.map(i => runs[i]).filter(run => run.trip.alarm == alarm)
+      first = in_lane.first() else continue
+      (start, end) = (first.start, in_lane[in_lane.size - 1].end)
+      overlapped = placed.filter(it => it.alarm == alarm and it.start <= end and start <= it.end)
+      var tier = 0
+      while overlapped.any(it => it.tier == tier) { tier += 1 }
+      placed.push(Band { cycle: position, alarm, start, end, tier })
+    }
+  }
+
+  placed
 }
 
 expect second_at(250.0, 1000.0) == 60 and second_at(-5.0, 1000.0) == 0

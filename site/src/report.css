@@ -50,6 +50,18 @@ button:hover { background: var(--secondary); }
 time { font: 0.82rem var(--mono); }
 b { color: var(--alarm, inherit); font-weight: 600; }
 small { display: block; }
+
+/* This matches the tag on the cycle's frames in the timeline. */
+.tag {
+  padding: 1px 4px;
+  border-radius: 4px;
+  background: var(--cycle);
+  color: var(--background);
+  font-size: 0.75rem;
+  font-weight: 700;
+  white-space: nowrap;
+}
+
 .ahead:not(:hover, :focus-within) { opacity: 0.75; }
 
 @media (width < 1400px) {

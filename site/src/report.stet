@@ -52,7 +52,11 @@ view Cycles() {
     if console.cycles.is_empty() { <p>"Nothing goes round in circles in this flight."</p> }
     <ul>
       for i, cycle in console.cycles key i {
-        <Finding at={start_of(cycle.confirmed_by())}><CycleSummary cycle={cycle}/></Finding>
+        <Finding at={start_of(cycle.confirmed_by())}>
+          <span class="tag">"↻ Cycle {i + 1}"</span>
+          " "
+          <CycleSummary cycle={cycle}/>
+        </Finding>
       }
     </ul>
   </section>

@@ -40,6 +40,12 @@ test "a cycle is named in the report, and framed in its lanes" {
   expect tab.count(css(".cycle-band")) == 2
 }
 
+test "each cycle has its own number in the list" {
+  tab = open_tab("/?flight=long_night")
+  expect tab.texts(css(".cycles .tag")) == ["↻ Cycle 1", "↻ Cycle 2", "↻ Cycle 3", "↻ Cycle 4"]
+  expect tab.has_text(css(".cycles li:nth-child(2)"), "Cycle 2 Swap heater → Swap sensor → again")
+}
+
 test "healthy units are listed apart from those that really failed" {
   tab = open_tab("/")
   expect tab.texts(css(".wrongly b:first-child")) == ["Sensor A", "Heater A", "Radio A"]

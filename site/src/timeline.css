@@ -41,21 +41,20 @@ path { fill: none; vector-effect: non-scaling-stroke; stroke-linejoin: round; }
 .cycle-band {
   position: absolute;
   box-sizing: content-box;
-  height: 24px;
-  margin: -13px 0 0 -7px;
+  height: calc(24px + var(--tier) * 15px);
+  margin: calc(-13px - var(--tier) * 15px) 0 0 -7px;
   padding-inline: 6px 3px;
   border: 1px solid var(--cycle);
   border-radius: 6px;
-  background: color-mix(in srgb, var(--cycle) 14%, transparent);
+  background: color-mix(in srgb, var(--cycle) 10%, transparent);
+  container-type: inline-size;
 }
 
 .cycle-band span {
   position: absolute;
   bottom: 100%;
-  left: 4px;
-  padding-inline: 4px;
-  max-width: calc(100% - 8px);
-  overflow: hidden;
+  left: 2px;
+  padding-inline: 3px;
   border-radius: 4px 4px 0 0;
   background: var(--cycle);
   color: var(--background);
@@ -63,7 +62,12 @@ path { fill: none; vector-effect: non-scaling-stroke; stroke-linejoin: round; }
   font-weight: 700;
   line-height: 1.25;
   white-space: nowrap;
+  pointer-events: none;
 }
+
+/* A narrow frame drops the word, and never the number. */
+.cycle-band i { font-style: normal; }
+@container (width < 64px) { .cycle-band i { display: none; } }
 
 .run { position: absolute; inset-inline: 0; }
 

@@ -2,10 +2,9 @@
 import ./alarms { Alarm }
 import ./causes { readings_without, shutdown_in }
 import ./console
-import ./cycles { Cycle }
 import ./findings
 import ./gauges { limit_of }
-import ./plot { across, lane_height }
+import ./plot { Band, across, lane_height }
 import ./script { flight_seconds }
 import ./script_log { ScriptMarks }
 import ./sequencer { Run, Trip }
@@ -31,8 +30,8 @@ pub view Timeline() {
     <div class="plot">
       for alarm in Alarm.all { <Lane alarm={alarm}/> }
       <Links/>
-      for i, cycle in console.cycles key i {
-        for alarm in Alarm.all { <CycleBand cycle={cycle} alarm={alarm}/> }
+      for i, band in plot.bands(console.cycles, console.flight.runs) key i {
+        <CycleBand band={band}/>
       }
       <div
         class="scrubber"
@@ -151,20 +150,17 @@ view Links() {
   </svg>
 }
 
-// A frame round those of a cycle's runs that are in one lane.
-view CycleBand(cycle: Cycle, alarm: Alarm) {
-  live runs = cycle.members.map(i => console.flight.runs[i]).filter(run => run.trip.alarm == alarm)
-
-  first = @runs.first() else return
-  end = min(@runs[@runs.size - 1].end, console.flight.last_second())
+view CycleBand(band: Band) {
+  live end = min(band.end, console.flight.last_second())
 
   <div
     class="cycle-band"
-    style.left="{across(first.start)}%"
-    style.width="{across(end - first.start)}%"
-    style.top="{plot.down(alarm)}%"
+    style.left="{across(band.start)}%"
+    style.width="{across(@end - band.start)}%"
+    style.top="{plot.down(band.alarm)}%"
+    style.--tier="{band.tier}"
   >
-    <span>"↻ Cycle"</span>
+    <span>"↻" <i>" Cycle "</i> "{band.cycle + 1}"</span>
   </div>
 }
 

@@ -1,5 +1,8 @@
 import test_tabs { BrowserTab, css, open_tab, wait }
-import ./helpers { outcome, reading_at, time_shown }
+import ./cases { Case }
+import ./flight { fly }
+import ./helpers { busy_script, outcome, reading_at, time_shown }
+import ./script { Command, Second }
 
 with test_tabs
 
@@ -105,4 +108,34 @@ test "bars, queues, cycles and marks each lie at their own seconds, in their own
   // A frame stands a few pixels clear of its bars, and a mark is centered on its second.
   expect place_of(tab, ".cycle-band + .cycle-band") == (98, 226, 2)
   expect place_of(tab, ".mark + .mark") == (8, 12, -1)
+}
+
+test "the long night's nine frames carry the numbers of their four cycles, even on a phone" {
+  tab = open_tab("/?flight=long_night")
+  tab.resize(each(1440, 390), 900)
+  tags = tab.texts(css(".cycle-band span"))
+  expect tags.map(tag => tag[tag.size - 1..]).join("") == "112233344"
+
+  // The lanes are those of the recoveries that the list names for each cycle.
+  lanes = List.filled_by(9, i => place_of(tab, ":nth-child({i + 1} of .cycle-band)").2)
+  expect lanes == [0, 2, 2, 3, 0, 2, 3, 0, 2]
+
+  boxes = tab.bounding_boxes(css(".cycle-band span"))
+  for i, box in boxes { expect not boxes[..i].any(earlier => earlier.overlaps(box)) }
+}
+
+test "a frame holds its own cycle's runs, and frames that share a run are in different tiers" (
+  case: Case,
+  commands: List<(Second, Command)>,
+) {
+  flown = fly(busy_script(case, commands))
+  cycles = findings.cycles(flown)
+  bands = plot.bands(cycles, flown.runs)
+  for position, run in flown.runs {
+    around = bands.filter(it => it.alarm == run.trip.alarm and it.start <= run.start < it.end)
+    expect Set.of(around.map(it => it.tier)).size == around.size
+    for i, cycle in cycles {
+      if cycle.members.has(position) { expect around.count(it => it.cycle == i) == 1 }
+    }
+  }
 }
