@@ -1,0 +1,82 @@
+// Tries a fix against every fault, and compares each ending with the one under the usual settings.
+import ./alarms { Alarm }
+import ./craft { Fault, Hazard }
+import ./equipment { Kind, Unit }
+import ./findings { Outcome, outcome }
+import ./fix { Fix, fix_of }
+import ./flight { fly }
+import ./script { Script }
+
+pub const latest_strike = 120
+pub const usual_strike = 10
+
+pub type StrikeTime = Int where 0 <= it <= latest_strike
+
+// What strikes. A fault is in the A unit, which is the one in use.
+pub type Trouble = fault(Kind, Fault) | hazard(Hazard)
+
+// A fault that's in the B unit from the launch.
+pub data Hidden { kind: Kind, fault: Fault }
+
+pub data Trial { trouble: Trouble, hidden: Hidden? }
+
+pub const rows: List<Trouble> = Kind.all.flat_map(
+  kind => Fault.all.map(fault => Trouble.fault(kind, fault))
+) + Hazard.all.map(hazard => Trouble.hazard(hazard))
+
+pub const columns: List<Hidden?> = [
+  none,
+  Hidden { kind: :radio, fault: :dead }, Hidden { kind: :radio, fault: :short },
+  Hidden { kind: :heater, fault: :dead }, Hidden { kind: :heater, fault: :short },
+  Hidden { kind: :sensor, fault: :dead }, Hidden { kind: :sensor, fault: :short },
+]
+
+// Row by row.
+pub const all_trials: List<Trial> =
+  rows.flat_map(trouble => columns.map(hidden => Trial { trouble, hidden }))
+
+// All that a trial's ending depends on, besides its row and its column.
+pub data Setup { fix: Fix, strike: StrikeTime }
+
+pub fn Trial.script(self, setup: Setup) -> Script {
+  var script = Script()
+  for alarm in Alarm.all {
+    script.add(0, :set_wait(alarm, setup.fix.setting(alarm).wait))
+    script.add(0, :set_enabled(alarm, setup.fix.setting(alarm).is_enabled))
+  }
+
+  if @hidden is some(hidden) {
+    script.add(0, :inject(Unit { kind: hidden.kind, side: :b }, hidden.fault))
+  }
+
+  match @trouble {
+    :fault(kind, fault) => script.add(setup.strike, :inject(Unit { kind, side: :a }, fault))
+    :hazard(hazard) => script.add(setup.strike, :enter(hazard))
+  }
+
+  script
+}
+
+pub fn Trial.ending(self, setup: Setup) -> Outcome { outcome(fly(@script(setup))) }
+
+pub fn is_worse(ending: Outcome, than: Outcome) -> Bool {
+  match (ending, than) {
+    (_, :shut_down(_)) | (:sound, _) => false
+    (:shut_down(_), _) | (_, :sound) => true
+    (_, :unsettled) => false
+    (:unsettled, _) => true
+    (:wasteful(units), :wasteful(other_units)) => units > other_units
+  }
+}
+
+// A trial's ending under the fix, and under the usual settings.
+pub data Square { trial: Trial, ending: Outcome, usual: Outcome }
+
+pub fn Square.is_better(self) -> Bool { is_worse(@usual, @ending) }
+
+pub fn Square.is_worse(self) -> Bool { is_worse(@ending, @usual) }
+
+pub fn squares_for(setup: Setup) -> List<Square> {
+  usual = Setup { ..setup, fix: Fix.usual() }
+  all_trials.map(trial => Square { trial, ending: trial.ending(setup), usual: trial.ending(usual) })
+}
