@@ -8,6 +8,7 @@ import ./address
 import ./cases { Case, briefing_of }
 import ./chain { Chain }
 import ./console
+import ./fix_panel { FixPanel }
 import ./help
 import ./inspector { Inspector }
 import ./monitor_rack { MonitorRack }
@@ -37,6 +38,10 @@ view Page() {
       <section class="panel study">
         <h2>"What would have changed the ending?"</h2>
         <WhatIfMap/>
+      </section>
+      <section class="panel study">
+        <h2>"Does the fix hold?"</h2>
+        <FixPanel/>
       </section>
       <div class="records">
         <Chain/>

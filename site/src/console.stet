@@ -1,13 +1,15 @@
-// The console's state, which is only a script and a place in time. The rest follows from those.
+// The console's state, which is only a review and a place in time. The rest follows from those.
 import extra/undo
 import ./alarms { Alarm }
 import ./cases { Case }
 import ./causes { find_causes }
 import ./findings
+import ./fix { fix_of }
 import ./flight { fly }
 import ./monitor { Wait }
 import ./review { Review }
 import ./script { Command, Script, Second }
+import ./trials { Setup, StrikeTime }
 import ./what_if
 
 pub table Speed | seconds_a_second: Int {
@@ -35,6 +37,7 @@ pub live interruptions = findings.interruptions(@flight)
 pub live cycles = findings.cycles(@flight)
 pub live retirements = findings.retirements(@flight)
 pub live outcome = findings.outcome(@flight)
+pub live setup = Setup { fix: fix_of(@script), strike: @review.strike }
 
 // A change to the script can end the flight before the playhead.
 pub live now: Second = min(@playhead, @flight.last_second())
@@ -78,7 +81,7 @@ fn change_to(take changed: Review) {
   if changed != @review { @history.record(replace(edit @review, changed)) }
 }
 
-fn change_script(take changed: Script) { change_to(Review { case: @review.case, script: changed }) }
+fn change_script(take changed: Script) { change_to(Review { ..@review, script: changed }) }
 
 pub fn undo_change() {
   end_drag()
@@ -114,8 +117,17 @@ pub fn send(command: Command) {
 // A slider sends many values in one drag, and Undo takes them back together.
 pub fn drag_wait(alarm: Alarm, wait: Wait) {
   if @has_ended { return }
-  if @before_drag is none { @before_drag = @review }
+  begin_drag()
   @review.script.add(@now, :set_wait(alarm, wait))
+}
+
+pub fn drag_strike(strike: StrikeTime) {
+  begin_drag()
+  @review.strike = strike
+}
+
+fn begin_drag() {
+  if @before_drag is none { @before_drag = @review }
 }
 
 // A browser doesn't report the end of a drag that's let go where it began, so the next press on a

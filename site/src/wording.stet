@@ -1,6 +1,8 @@
 // How the console puts things into words.
+import ./alarms { Alarm }
 import ./craft { Fault, Hazard, glitch_seconds }
 import ./findings { Outcome }
+import ./fix { Fix }
 import ./script { Command }
 import ./sequencer { Run }
 
@@ -51,6 +53,22 @@ pub fn of_outcome(outcome: Outcome) -> Text {
     :wasteful(units) => "Recovers, but abandons {units.with_noun("healthy unit", "healthy units")}"
     :sound => "Ends well, with no healthy unit abandoned"
   }
+}
+
+// How a fix differs from the usual settings. A monitor that's off still has its wait.
+pub fn of_fix(fix: Fix) -> Text {
+  changes = Alarm.all.filter_map(alarm => {
+    setting = fix.setting(alarm)
+    var parts = List<Text>()
+    if setting.wait != alarm.usual_wait {
+      parts.push("waits {setting.wait} s (usually {alarm.usual_wait} s)")
+    }
+
+    if not setting.is_enabled { parts.push("is off") }
+    if parts.is_empty() { none } else { some("{alarm.label} {parts.join(" and ")}.") }
+  })
+
+  if changes.is_empty() { "The usual settings." } else { changes.join(" ") }
 }
 
 // The class that gives an outcome its color.
