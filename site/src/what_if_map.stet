@@ -3,6 +3,7 @@ import ./alarms { Alarm }
 import ./console
 import ./monitor { longest_wait }
 import ./script { Script }
+import ./signs { Key, Sign }
 import ./what_if { Trial, trials }
 import ./wording
 
@@ -47,12 +48,7 @@ pub view WhatIfMap() {
       </div>
     }
   </div>
-  <ul class="key">
-    <li class="shut-down"><i></i>"Shuts down"</li>
-    <li class="unsettled"><i></i>"Not settled by the end"</li>
-    <li class="wasteful"><i></i>"Abandons healthy units"</li>
-    <li class="sound"><i></i>"Ends well"</li>
-  </ul>
+  <Key/>
 }
 
 view Square(alarm: Alarm, trial: Trial) {
@@ -68,8 +64,6 @@ view Square(alarm: Alarm, trial: Trial) {
       checked={what_if.is_current(console.script, alarm, trial.choice)}
       on.change={console.try_setting(alarm, trial.choice)}
     />
-    <i>
-      if trial.outcome is :wasteful(units) { "{units}" }
-    </i>
+    <Sign outcome={trial.outcome} class="sign"/>
   </label>
 }
