@@ -1,4 +1,4 @@
-import test_tabs { BrowserTab, css }
+import test_tabs { BrowserTab, css, wait }
 import ./alarms { steps_of }
 import ./cases { Case, script_of }
 import ./craft { Craft }
@@ -29,6 +29,19 @@ pub fn pick(tab: BrowserTab, unit: Str, choice: Str) {
 }
 
 pub fn open_quiet_cruise(tab: BrowserTab) { tab.type("Case", "Case 6: A quiet cruise") }
+
+// The ticket's second case: the unexplained shutdown, with “Off target” switched off at 1:00.
+pub fn switch_off_too_late(tab: BrowserTab) {
+  go_to(tab, 60)
+  tab.click("Off target monitor")
+  wait(1s)
+}
+
+pub fn trial_counts(tab: BrowserTab) -> Text { tab.texts(css(".counts"))[0] }
+
+pub fn counted(well: Int, better: Int, worse: Int) -> Text {
+  "{well} of 77 end well. {better} better and {worse} worse than with the usual settings."
+}
 
 pub fn script_lines(tab: BrowserTab) -> List<Text> {
   tab.texts(css(".script td"))

@@ -76,7 +76,19 @@ pub fn Square.is_better(self) -> Bool { is_worse(@usual, @ending) }
 
 pub fn Square.is_worse(self) -> Bool { is_worse(@ending, @usual) }
 
-pub fn squares_for(setup: Setup) -> List<Square> {
+// The squares are private, so nobody can read them without saying which setup they want.
+pub type Grid { setup: Setup, squares: List<Square> }
+
+pub fn Grid.new(setup: Setup) -> Grid {
   usual = Setup { ..setup, fix: Fix.usual() }
-  all_trials.map(trial => Square { trial, ending: trial.ending(setup), usual: trial.ending(usual) })
+  squares = all_trials.map(trial => {
+    Square { trial, ending: trial.ending(setup), usual: trial.ending(usual) }
+  })
+
+  Grid { setup, squares }
+}
+
+// Row by row, or none if they were flown for another fix or strike time.
+pub fn Grid.squares_for(self, setup: Setup) -> List<Square>? {
+  if setup == @setup { @squares } else { none }
 }

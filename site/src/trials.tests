@@ -59,7 +59,7 @@ test "a trial has only its row, its column, and the fix from the launch" (
 }
 
 test "under the usual settings 22 trials end well, and none is better or worse" {
-  squares = squares_for(setup_of(:shutdown))
+  squares = Grid(setup_of(:shutdown)).squares
   expect squares.count(it => it.ending == :sound) == 22
   expect squares.count(it => it.ending is :wasteful(_)) == 12
   expect squares.count(it => it.ending == :unsettled) == 12
@@ -69,7 +69,7 @@ test "under the usual settings 22 trials end well, and none is better or worse" 
 }
 
 test "a fix can better some trials and worsen others" {
-  squares = squares_for(setup_of(:too_patient))
+  squares = Grid(setup_of(:too_patient)).squares
   expect squares.count(it => it.ending == :sound) == 22
   expect squares.count(it => it.is_better()) == 18 and squares.count(it => it.is_worse()) == 6
   expect squares.first_where(it => it.is_worse()) == Square {
@@ -81,7 +81,7 @@ test "a fix can better some trials and worsen others" {
 
 test "an eclipse ends differently as it strikes later, with the usual settings flown alike" {
   strikes: List<StrikeTime> = [0, 10, 60, 90]
-  eclipses = strikes.map(strike => square_at(squares_for(setup_of(:blank, strike: strike)), 9, 0))
+  eclipses = strikes.map(strike => square_at(Grid(setup_of(:blank, strike: strike)).squares, 9, 0))
   expect eclipses.map(it => it.ending) == [:shut_down(202), :unsettled, :wasteful(2), :sound]
   expect eclipses.all(it => it.usual == it.ending)
 }

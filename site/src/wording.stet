@@ -5,6 +5,7 @@ import ./findings { Outcome }
 import ./fix { Fix }
 import ./script { Command }
 import ./sequencer { Run }
+import ./trials { Hidden, Square, Trial, Trouble }
 
 pub fn clock(second: Int) -> Text { "{second / 60}:{(second % 60).zero_pad(2)}" }
 
@@ -69,6 +70,32 @@ pub fn of_fix(fix: Fix) -> Text {
   })
 
   if changes.is_empty() { "The usual settings." } else { changes.join(" ") }
+}
+
+pub fn of_trouble(trouble: Trouble) -> Text {
+  match trouble {
+    :fault(kind, :glitch) => "{kind.label} A's glitch"
+    :fault(kind, :dead) => "{kind.label} A's death"
+    :fault(kind, :short) => "{kind.label} A's short"
+    :hazard(hazard) => hazard.label
+  }
+}
+
+pub fn of_hidden(hidden: Hidden?) -> Text {
+  spare = hidden else return "nothing hidden"
+  "{spare.kind.label} B {if spare.fault == :dead { "dead" } else { "shorted" }}"
+}
+
+pub fn of_trial(trial: Trial) -> Text {
+  "{of_trouble(trial.trouble)}, with {of_hidden(trial.hidden)}"
+}
+
+// A square that's better or worse gives both of its endings.
+pub fn of_square(square: Square) -> Text {
+  summary = "{of_trial(square.trial)}: {of_outcome(square.ending)}"
+  if not square.is_better() and not square.is_worse() { return summary }
+  verdict = if square.is_better() { "Better" } else { "Worse" }
+  "{summary}. {verdict} than with the usual settings: {of_outcome(square.usual)}"
 }
 
 // The class that gives an outcome its color.
