@@ -9,7 +9,7 @@ import ./flight { fly }
 import ./monitor { Wait }
 import ./review { Review }
 import ./script { Command, Script, Second }
-import ./trials { Setup, StrikeTime }
+import ./trials { Setup, StrikeTime, Trial }
 import ./what_if
 
 pub table Speed | seconds_a_second: Int {
@@ -145,5 +145,10 @@ pub fn remove_entry(position: Size) {
 // Sets a monitor for the whole flight, and goes back to the launch.
 pub fn try_setting(alarm: Alarm, choice: Wait?) {
   change_script(what_if.with_setting(@script, alarm, choice))
+  go_to(0)
+}
+
+pub fn open_trial(trial: Trial) {
+  change_to(Review { ..@review, case: :blank, script: trial.script(@setup) })
   go_to(0)
 }

@@ -1,5 +1,7 @@
 import test_tabs { BrowserTab, css, open_tab, role, wait }
-import ./helpers { counted, outcome, pick, switch_off_too_late, trial_counts }
+import ./helpers {
+  counted, go_to, outcome, pick, script_lines, switch_off_too_late, time_shown, trial_counts,
+}
 
 with test_tabs
 
@@ -136,4 +138,84 @@ test "a phone shows all seven columns, with squares that a finger can hit" {
   expect squares.size == 77 and squares.all(it => it.width >= 24.0 and it.height >= 24.0)
   headings = tab.bounding_boxes(css(".trial-grid .heading"))
   for i in 1..headings.size { expect not headings[i].overlaps(headings[i - 1]) }
+}
+
+test "picking a square opens its trial in A quiet cruise, and one Undo comes back" {
+  tab = open_tab("/")
+  switch_off_too_late(tab)
+  (panel, lines) = (tab.texts(css(".fix-panel")), script_lines(tab))
+  tab.click(square(8, 1))
+  expect tab.value("Case") == "blank" and time_shown(tab) == "T+0:00"
+  expect script_lines(tab) == ["0:00 “Off target” is disabled", "0:10 Sensor A dies"]
+  expect outcome(tab) == "Shuts down at 2:35" and tab.texts(css(".fix-panel")) == panel
+  tab.click("Undo")
+  expect tab.value("Case") == "shutdown" and script_lines(tab) == lines
+  expect lines.last() == "1:00 “Off target” is disabled"
+}
+
+test "every square foretells the ending that picking it gives, and keeps the strike time" {
+  set_time_limit(2m)
+  tab = open_tab("/?flight=too_patient")
+  go_to(tab, 20)
+  tab.type("No signal waiting time", "25")
+  tab.click("Too hot monitor")
+  tab.type("Strike time", "47")
+  wait(1s)
+  for row in 1..=11 {
+    for column in 1..=7 {
+      (_, told) = tab.name_of(square(row, column)).cut_text(": ")
+      tab.click(square(row, column))
+      expect outcome(tab) == (told else "").cut('.').0
+    }
+  }
+
+  expect tab.value("Strike time") == "47"
+  expect script_lines(tab) == [
+    "0:00 “Too hot” is disabled",
+    "0:00 “Too cold” waits 20 s",
+    "0:00 “No signal” waits 25 s",
+    "0:00 Sensor B gets a short",
+    "0:47 Solar noise for 15 s",
+  ]
+}
+
+test "the keys move among the squares and tell both endings, and only Enter or Space picks one" {
+  tab = open_tab("/")
+  tab.resize(1440, 900)
+  switch_off_too_late(tab)
+  lines = script_lines(tab)
+  tab.focus("Strike time")
+  tab.press("tab")
+  expect tab.is_focused(square(1, 1))
+  for key in ["up", "left", "end", "right", "down"] { tab.press(key) }
+  expect tab.is_focused(square(2, 7))
+  for _ in 0..6 { tab.press("down") }
+  for key in ["home", "right"] { tab.press(key) }
+  wait(1s)
+  expect tab.texts(role(:tooltip)) == [
+    "Sensor A's death, with Radio B dead: Shuts down at 2:35. "
+      + "Worse than with the usual settings: Survives, but has bad readings in its last minute",
+  ]
+  expect script_lines(tab) == lines and time_shown(tab) == "T+1:00"
+
+  tab.press("shift+tab")
+  expect tab.is_focused("Strike time")
+  tab.press("tab")
+  tab.press(each("enter", "space"))
+  expect outcome(tab) == "Shuts down at 2:35" and tab.is_focused(square(8, 2))
+}
+
+test "a tooltip that's open doesn't keep the ending from another fix" {
+  tab = open_tab("/")
+  tab.resize(1440, 900)
+  switch_off_too_late(tab)
+  tab.focus(square(7, 1))
+  wait(1s)
+  tab.press("down")
+  wait(1s)
+  expect tab.has_text(role(:tooltip), "Shuts down at 2:35")
+  tab.press("ctrl+z")
+  expect not tab.texts(role(:tooltip)).any(tip => tip.contains("2:35"))
+  wait(1s)
+  expect not tab.texts(role(:tooltip)).any(tip => tip.contains("2:35") or tip.contains("Still"))
 }
