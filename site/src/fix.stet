@@ -1,6 +1,6 @@
 // A fix is how the reviewers have finally left the monitors, apart from any one flight.
 import ./alarms { Alarm }
-import ./monitor { Setting }
+import ./monitor { Setting, Wait }
 import ./script { Script, flight_seconds }
 
 pub data Fix { settings: [Setting; 5] }
@@ -25,6 +25,13 @@ pub fn Fix.usual() -> Fix {
   claim every alarm: Alarm { result.setting(alarm) == Setting { wait: alarm.usual_wait } }
 
   fix_of(Script())
+}
+
+// The fix with one monitor set as a square of the map sets it. One that's off keeps its wait.
+pub fn Fix.changed(self, alarm: Alarm, choice: Wait?) -> Fix {
+  var settings = @settings
+  settings[Int(alarm)] = Setting { wait: choice else @setting(alarm).wait, is_enabled: choice is not none }
+  Fix { settings }
 }
 
 test "the fix has each monitor's last wait and last switch, even from the last second" {
