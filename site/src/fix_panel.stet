@@ -1,6 +1,7 @@
 // The fix, and how it fares against every fault.
 import worker
 import ./console
+import ./safe_change { SafeChange }
 import ./signs { Key }
 import ./trial_grid { TrialGrid }
 import ./trials { Grid, Square, latest_strike }
@@ -35,6 +36,7 @@ pub view FixPanel() {
       <p class="counts" role="status">
         if @squares is some(squares) { {counts_of(squares)} } else { "Flying the trials…" }
       </p>
+      <SafeChange/>
       if @squares is some(squares) { <Worse squares={squares.filter(it => it.is_worse())}/> }
     </div>
   </div>

@@ -52,8 +52,7 @@ pub view WhatIfMap() {
 }
 
 view Square(alarm: Alarm, trial: Trial) {
-  live setting = if trial.choice is some(wait) { "waits {wait} s" } else { "is off" }
-  live summary = "{alarm.label} {@setting}: {wording.of_outcome(trial.outcome)}"
+  live summary = "{wording.of_choice(alarm, trial.choice)}: {wording.of_outcome(trial.outcome)}"
 
   <label class="square {wording.tone_of(trial.outcome)}">
     <input

@@ -3,7 +3,9 @@ import ./alarms { Alarm }
 import ./craft { Fault, Hazard, glitch_seconds }
 import ./findings { Outcome }
 import ./fix { Fix }
+import ./monitor { Wait }
 import ./script { Command }
+import ./search { Answer }
 import ./sequencer { Run }
 import ./trials { Hidden, Square, Trial, Trouble }
 
@@ -96,6 +98,17 @@ pub fn of_square(square: Square) -> Text {
   if not square.is_better() and not square.is_worse() { return summary }
   verdict = if square.is_better() { "Better" } else { "Worse" }
   "{summary}. {verdict} than with the usual settings: {of_outcome(square.usual)}"
+}
+
+// One of the map's settings. No wait means that the monitor is off.
+pub fn of_choice(alarm: Alarm, choice: Wait?) -> Text {
+  if choice is some(wait) { "{alarm.label} waits {wait} s" } else { "{alarm.label} is off" }
+}
+
+pub fn of_answer(answer: Answer) -> Text {
+  :offer(offer) = answer else return "No safe change betters any trial."
+  "{of_choice(offer.change.alarm, offer.change.choice)}. "
+    + "That betters {offer.bettered.with_noun("trial", "trials")}, and worsens none."
 }
 
 // The class that gives an outcome its color.
