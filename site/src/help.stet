@@ -75,6 +75,21 @@ pub view Help() {
         </dd>
       }
     </dl>
+    <h3>"Does the fix hold?"</h3>
+    <ul>
+      <li>
+        "The fix is each monitor's wait and switch as the script finally leaves them. The panel under the map flies it from launch in 77 trials. A row is what goes wrong at the strike time, and a column is what's hidden in a spare."
+      </li>
+      <li>
+        "▲ and ▼ mark the trials that end better and worse than with the usual settings. From worst to best, a flight shuts down, is unsettled, abandons healthy units (more is worse) or ends well. Any two shutdowns are equal."
+      </li>
+      <li>
+        "Pick a square to fly its trial in the console. The arrow keys move among the squares, and Enter picks one."
+      </li>
+      <li>
+        "Find a safe change tries each of the map's 155 settings on top of the fix. Of those that make no trial worse than it is now, it offers the one that betters the most. “Safe” covers only these trials, at this strike time, so other faults or another second can still end worse."
+      </li>
+    </ul>
     <h3>"Keys"</h3>
     <shortcuts.Sheet commands={@commands}/>
   </dialog.Dialog>

@@ -36,3 +36,10 @@ test "the help lists each recovery's steps, and Escape closes it" {
   tab.press("escape")
   expect tab.count(css(".recoveries")) == 0
 }
+
+test "the help explains the trials, and how little “safe” covers" {
+  tab = open_tab("/")
+  tab.click("How it works")
+  expect tab.has_text(css(".help"), "flies it from launch in 77 trials")
+  expect tab.has_text(css(".help"), "“Safe” covers only these trials, at this strike time")
+}
