@@ -9,9 +9,7 @@ pub fn Fix.setting(self, alarm: Alarm) -> Setting { @settings[Int(alarm)] }
 
 // This goes by the script and not the flight, so a change after the shutdown counts.
 pub fn fix_of(script: Script) -> Fix {
-  claim every alarm: Alarm {
-    result.setting(alarm) == script.setting_for(flight_seconds + 1, alarm)
-  }
+  claim every alarm: Alarm { result.setting(alarm) == script.final_setting(alarm) }
 
   var settings = [Setting { wait: 1 }; 5]
   for alarm in Alarm.all {
@@ -30,7 +28,11 @@ pub fn Fix.usual() -> Fix {
 // The fix with one monitor set as a square of the map sets it. One that's off keeps its wait.
 pub fn Fix.changed(self, alarm: Alarm, choice: Wait?) -> Fix {
   var settings = @settings
-  settings[Int(alarm)] = Setting { wait: choice else @setting(alarm).wait, is_enabled: choice is not none }
+  settings[Int(alarm)] = Setting {
+    wait: choice else @setting(alarm).wait,
+    is_enabled: choice is not none,
+  }
+
   Fix { settings }
 }
 

@@ -45,9 +45,22 @@ pub fn Script.add(edit self, at: Second, command: Command) {
   // A reviewer's new setting is the one in force for the rest of the flight.
   claim every second in at + 1..=flight_seconds { is_in_force(command, @entries, second) }
 
+  // It's also how the script finally leaves that setting, and the others are left as they were.
+  claim every alarm: Alarm {
+    @final_setting(alarm) == changed_by(command, (old self).final_setting(alarm), alarm)
+  }
+
+  spec before = @entries
   @entries.retain(entry => entry.at < at or not sets_the_same(entry.command, command))
+  spec kept = @entries
+  prove every alarm: Alarm { differ_only_by(command, kept, before, alarm) } by {
+    dropping_keeps_the_rest(command, before, at, alarm)
+  }
+
   if @would_change_nothing(at, command) {
-    prove every second in at + 1..=flight_seconds { is_in_force(command, @entries, second) } by {
+    prove every second in at + 1..=flight_seconds + 1 {
+      is_in_force(command, @entries, second)
+    } by {
       stays_in_force(command, @entries, at + 1, second)
     }
 
@@ -56,8 +69,12 @@ pub fn Script.add(edit self, at: Second, command: Command) {
 
   position = @entries.find_where(entry => entry.at > at) else @entries.size
   @entries.insert(position, Entry { at, command })
-  prove every second in at + 1..=flight_seconds { is_in_force(command, @entries, second) } by {
+  prove every second in at + 1..=flight_seconds + 1 { is_in_force(command, @entries, second) } by {
     last_word_wins(@entries, position, second)
+  }
+
+  prove every alarm: Alarm { differ_only_by(command, @entries, kept, alarm) } by {
+    inserting_keeps_the_rest(@entries, kept, position, alarm)
   }
 }
 
@@ -154,6 +171,10 @@ spec fn left_by(command: Command, fault: Fault?, unit: Unit) -> Fault? {
 // The setting by which a monitor has to judge this second's reading.
 pub spec fn Script.setting_for(self, second: Int, alarm: Alarm) -> Setting {
   last_setting(@entries, second, alarm)
+}
+
+pub spec fn Script.final_setting(self, alarm: Alarm) -> Setting {
+  @setting_for(flight_seconds + 1, alarm)
 }
 
 // Each part of a setting is what the last command before this second made it, if there was one.

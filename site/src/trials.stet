@@ -39,6 +39,9 @@ pub const all_trials: List<Trial> =
 pub data Setup { fix: Fix, strike: StrikeTime }
 
 pub fn Trial.script(self, setup: Setup) -> Script {
+  // So picking a square leaves the fix as it is.
+  claim fix_of(result) == setup.fix
+
   var script = Script()
   for alarm in Alarm.all {
     script.add(0, :set_wait(alarm, setup.fix.setting(alarm).wait))
@@ -60,12 +63,24 @@ pub fn Trial.script(self, setup: Setup) -> Script {
 pub fn Trial.ending(self, setup: Setup) -> Outcome { outcome(fly(@script(setup))) }
 
 pub fn is_worse(ending: Outcome, than: Outcome) -> Bool {
+  claim result == (standing(ending) < standing(than))
+
   match (ending, than) {
     (_, :shut_down(_)) | (:sound, _) => false
     (:shut_down(_), _) | (_, :sound) => true
     (_, :unsettled) => false
     (:unsettled, _) => true
     (:wasteful(units), :wasteful(other_units)) => units > other_units
+  }
+}
+
+// From worst to best. When a flight shuts down doesn't matter.
+spec fn standing(ending: Outcome) -> (Int, Int) {
+  match ending {
+    :shut_down(_) => (0, 0)
+    :unsettled => (1, 0)
+    :wasteful(units) => (2, -units)
+    :sound => (3, 0)
   }
 }
 
@@ -78,6 +93,18 @@ pub fn Square.is_worse(self) -> Bool { is_worse(@ending, @usual) }
 
 // The squares are private, so nobody can read them without saying which setup they want.
 pub type Grid { setup: Setup, squares: List<Square> }
+  claim are_flown_for(@setup, @squares)
+
+// Each trial has its square, with the endings that flying its script gives under this fix and under
+// the usual settings.
+spec fn are_flown_for(setup: Setup, squares: [Square]) -> Bool {
+  usual = Setup { fix: Fix.usual(), strike: setup.strike }
+  squares.size == all_trials.size and every i, square in squares {
+    square.trial == all_trials[i]
+      and square.ending == outcome(fly(square.trial.script(setup)))
+      and square.usual == outcome(fly(square.trial.script(usual)))
+  }
+}
 
 pub fn Grid.new(setup: Setup) -> Grid {
   usual = Setup { ..setup, fix: Fix.usual() }
@@ -90,5 +117,8 @@ pub fn Grid.new(setup: Setup) -> Grid {
 
 // Row by row, or none if they were flown for another fix or strike time.
 pub fn Grid.squares_for(self, setup: Setup) -> List<Square>? {
+  claim (result is not none) == (setup == @setup)
+  claim if result is some(squares) { are_flown_for(setup, squares) }
+
   if setup == @setup { @squares } else { none }
 }

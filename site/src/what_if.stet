@@ -1,12 +1,16 @@
 // Flies the same faults again with one monitor set differently, to find what would have helped.
 import ./alarms { Alarm }
 import ./findings { Outcome, outcome }
+import ./fix { fix_of }
 import ./flight { fly }
 import ./monitor { Wait, longest_wait }
 import ./script { Script, Second }
 
 // The script with one monitor set this way for the whole flight. No wait means that it's disabled.
 pub fn with_setting(take script: Script, alarm: Alarm, choice: Wait?) -> Script {
+  // It makes just that change to the fix, which is what the search for a safe change counts on.
+  claim fix_of(result) == fix_of(old script).changed(alarm, choice)
+
   script.add(0, :set_enabled(alarm, choice is not none))
   if choice is some(wait) { script.add(0, :set_wait(alarm, wait)) }
   script

@@ -82,6 +82,31 @@ proof fn last_word_wins(entries: [Entry], position: Int, second: Int) {
   }
 }
 
+// Whether two scripts finally leave a monitor alike, apart from what this command sets.
+spec fn differ_only_by(command: Command, first: [Entry], second: [Entry], alarm: Alarm) -> Bool {
+  changed_by(command, last_setting(first, flight_seconds + 1, alarm), alarm)
+    == changed_by(command, last_setting(second, flight_seconds + 1, alarm), alarm)
+}
+
+proof fn dropping_keeps_the_rest(command: Command, entries: [Entry], at: Int, alarm: Alarm) {
+  spec kept = entries.filter(entry => entry.at < at or not sets_the_same(entry.command, command))
+  claim differ_only_by(command, kept, entries, alarm)
+
+  if entries.size > 0 {
+    dropping_keeps_the_rest(command, entries[..entries.size - 1], at, alarm)
+  }
+}
+
+proof fn inserting_keeps_the_rest(after: [Entry], before: [Entry], position: Int, alarm: Alarm) {
+  require 0 <= position <= before.size, after.size == before.size + 1
+  require after[..position] == before[..position], after[position + 1..] == before[position..]
+  claim differ_only_by(after[position].command, after, before, alarm)
+
+  if position < before.size {
+    inserting_keeps_the_rest(after[..before.size], before[..before.size - 1], position, alarm)
+  }
+}
+
 // What one second's commands leave of a unit's lasting fault.
 pub spec fn left_at(second: Int, entries: [Entry], fault: Fault?, unit: Unit) -> Fault? {
   last = entries.last() else return fault
