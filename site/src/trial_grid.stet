@@ -1,5 +1,6 @@
 // The trials as a table, with a row for what strikes and a column for what's hidden.
 import fields
+import page
 import extra/data_table
 import widgets/list_keys
 import ./console
@@ -27,6 +28,20 @@ fn neighbor(position: Size, key: Str) -> Size? {
 
   move = try list_keys.move_for(key, :column)
   (try list_keys.item_after(move, row, height, :stop, _ => true)) * width + column
+}
+
+// A scroll hides the tooltip, so any scrolling has to be over before the square gets the focus.
+action focus_square(position: Size) {
+  restart if running
+
+  (_, window_height) = Window.size()
+  box = page.rect("#trial-{position}") else return
+  if box.y < 0.0 or box.y + box.height > F64(window_height) {
+    Window.scroll_into_view("trial-{position}")
+    for _ in 0..2 { _ = await Window.next_frame() }
+  }
+
+  Window.focus("trial-{position}")
 }
 
 // `squares` is none while the trials are being flown.
@@ -74,7 +89,7 @@ view TrialSquare(position: Size, square: Square?) {
     on.keydown={
       next = neighbor(position, event.key) else return
       event.prevent_default()
-      Window.focus("trial-{next}")
+      focus_square(next)
     }
     on.click={console.open_trial(all_trials[position])}
   >

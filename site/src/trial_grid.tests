@@ -219,3 +219,20 @@ test "a tooltip that's open doesn't keep the ending from another fix" {
   wait(1s)
   expect not tab.texts(role(:tooltip)).any(tip => tip.contains("2:35") or tip.contains("Still"))
 }
+
+test "the keyboard is told a square's ending even if the page has to scroll to it" {
+  tab = open_tab("/")
+  tab.resize(1440, 260)
+  tab.focus("Strike time")
+  wait(1s)
+  tab.press("tab")
+  for key in ["down", "up"] {
+    for _ in 0..10 {
+      tab.press(key)
+      wait(1s)
+      expect tab.texts(role(:tooltip)) == [tab.name_of(css(".trial:focus"))]
+    }
+  }
+
+  expect tab.is_focused(square(1, 1))
+}
