@@ -12,10 +12,10 @@ It's a web page with no server, written in Stet. Stet's pages are experimental, 
 - Choose one of six cases and press **Fly**. A flight lasts four minutes, unless the battery runs out. Drag along the timeline to go to any second.
 - Pick a unit to inject a fault, repair it or clear its failed mark. Move a monitor's slider to change its waiting time, or switch it off. Each of these happens at the playhead, and the rest of the flight is redrawn at once. What's still to come is faded.
 - Pick a bar to see why that recovery ran, and which of its steps it got to take. Dashed lines show the flight had the protection stopped before it.
-- Under the timeline are the interruptions, the cycles and the units wrongly abandoned. Then comes a map of how the flight would end for every setting of each monitor, the tree of causes, and the script, from which any event can be removed.
+- Under the timeline are the interruptions, the cycles and the units wrongly abandoned. Then comes a map of how the flight would end for every setting of each monitor, the trials of the fix, the tree of causes, and the script, from which any event can be removed.
 - Each cycle has a number in its list, and its frames on the timeline carry that number.
 - **Undo** and **Redo** cover every change to the script or the strike time, and a change of case. A drag of a slider is one step. A reload or a new link forgets those steps.
-- The address holds the whole script, after its `#`, so a reload or **Copy link** brings the same flight back. **How it works** lists the recoveries and the keys.
+- The address holds the whole script, after its `#`, so a reload or **Copy link** brings the same flight back. **How it works** lists the recoveries and the keys, and explains the trials.
 
 ### Does the fix hold?
 The map judges a setting on one flight. This panel, under the map, judges the whole fix on 77.
@@ -58,6 +58,18 @@ That the protection acts when it should is proved a second at a time, and only t
 | Cycles | Every cycle really repeats, twice over, or three times for a single recovery. Wherever several recoveries run in the same order twice over, one cycle takes in both laps. | That a single recovery's three runs are always flagged, that no cycle is inside another, and that the search is given the flight's runs. |
 | The ending | It's a shutdown exactly if the battery ran out, and otherwise unsettled exactly if the last minute has a bad reading. A flight never ends well if it gave up a healthy unit. | The second of the shutdown, and the count of healthy units. |
 
+### The trials and the search
+These claims are in fix, trials, search and what_if, and hold for every script and strike time.
+
+| Rule | What's proved | What's only tested |
+|-|-|-|
+| Applying an offered change never makes any trial end worse. | Picking the offer's square of the map makes just that change to the fix. No trial then ends worse, so none that survived shuts down, and those that ended well still do. “Worse” follows the order of endings above. | That **Apply** picks that square. |
+| The offer is the best safe change. | It betters as many trials as it says, and at least one. None of the 155 settings is safe and betters more, or as many and wins the tie. If there's no offer, no safe setting betters any. | The progress and **Stop**. |
+| A square's ending is the console's. | Each trial has one square, with the endings that flying its script gives under the fix and under the usual settings. That script leaves the fix as it is. | That the rows and columns are the right 77, that a trial's script has just its two faults and the fix from 0:00, and that picking a square loads it. The marks, the counts and the list of the worse. |
+| Results for another fix or strike time are never shown as current. | The squares and the search's answer can be read only by naming the fix and strike time that they were flown for, and there's no answer until all 155 settings have been tried. | That the panel names the present ones, and that an answer which is withdrawn stays so. |
+
+The search is also tested against a plain model, which picks every square of the map and sorts the results. The trials and the search run in a worker, or on the page's own thread if that can't be loaded. Page tests don't use a real worker, so both ways were tried by hand. A search took about a second in the worker, and two without it.
+
 ### Where the proofs stop
 The proofs take the tables as they are: each recovery's steps, length and priority, and the limits that make a reading bad. Those are only tested. So are the physics (such as that thrusters cost nothing once they've stopped), how long glitches and hazards last, the order of the queue, that a marked unit never has power, that a command never changes the past, the map, the links, and all that the page says and draws, which includes turning a click into a command.
 
@@ -78,22 +90,27 @@ Nothing above depends on a check at run time. Outside the flight, an index or a 
 - **Cycles go by repetition alone.** So unrelated faults can be flagged as one, such as three radio glitches that are a minute and a half apart and each followed by a full recovery.
 - **A unit was wrongly abandoned** if, when it was marked, it had no fault or only a passing glitch.
 - **The tally and the ending count each abandoned unit once,** even if a reviewer has since cleared its mark. So they understate how often the probe was wrong when it abandons one unit twice, and they can count a unit that's back in use. The list has an entry for each marking.
+- **A monitor that's off keeps its wait,** as part of the fix. Changing that wait withdraws an offer, though no trial ends differently.
+- **The squares are blank while their trials are flown,** which is from any change to the fix or the strike time until a moment after the slider rests. A blank square can still be picked.
+- **A search that's stopped offers nothing,** since the best so far may not be the best. Picking a trial or another case doesn't stop one, unless that changes the fix or the strike time.
+- **Cycles are numbered in the order of their first recoveries.** Where two frames overlap in a lane, they have different heights.
 
 ## The code
-Everything is in site/src. A flight is a pure function of its script, so the page's state is little more than a script and a playhead.
+Everything is in site/src. A flight is a pure function of its script, so the page's state is little more than a script, a strike time and a playhead.
 
 | | Files |
 |-|-|
 | The protection | monitor, sequencer, pair, alarms, protection |
 | The probe and its flight | equipment, gauges, craft, script, flight, cases, review |
-| The analysis | causes, cycles, findings, what_if |
+| The analysis | causes, cycles, findings, what_if, fix, trials, search |
 | Lemmas, which a reader can skip | proofs/ |
 | Words and geometry | wording, story, plot |
 | The state | console, address |
 | The views | app, and the other files that have a style sheet beside them |
 
-It uses Stet's look, icons, menus, dialog, toasts, tooltips, shortcuts, data_table, tree_view and undo. It leaves out these parts:
+It uses Stet's look, icons, menus, dialog, toasts, tooltips, shortcuts, list_keys, data_table, tree_view and undo. It leaves out these parts:
 - **data_table for the map of endings,** which is five groups of radio buttons, with nothing to sort or filter.
+- **data_table's cell cursor for the trials,** which opens a whole row and selects blocks to edit. Here each square is a button with its own tooltip. The table itself is a data_table.
 - **zoomable,** since the whole flight fits, and a drag on the timeline moves the playhead.
 - **panes,** since the monitors' rows have to stay lined up with their lanes.
 - **sortable,** since the script's order is set by time and the priorities are fixed.
