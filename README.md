@@ -17,6 +17,18 @@ It's a web page with no server, written in Stet. Stet's pages are experimental, 
 - **Undo** and **Redo** cover every change to the script or the strike time, and a change of case. A drag of a slider is one step. A reload or a new link forgets those steps.
 - The address holds the whole script, after its `#`, so a reload or **Copy link** brings the same flight back. **How it works** lists the recoveries and the keys, and explains the trials.
 
+### Running a recovery by hand
+**Run now**, in a monitor's row, adds a line to the script at the playhead, and that monitor's recovery starts the next second. The reading may be good or bad, and the monitor on or off. Its count is cleared. A double press adds one line, and the buttons are disabled once the flight has ended.
+- **It waits its turn if a recovery of equal or higher priority has the probe in that next second.** The ticket gives no such exception, but the brief's rules outrank it: only one recovery runs at a time, and only a higher priority can interrupt it.
+- **It's the usual recovery.** It's numbered with the others, can interrupt and be interrupted, can be blamed for trips, and counts in the cycles. Healthy units that it gives up are listed and counted. An experiment that stops the protection before it leaves it out too.
+- **It's marked “by hand”** on its bar and at the top level of the tree. A bar that's too short for the words has a sign that's in the key. Picking it tells when a reviewer asked for it.
+- **Its line** can be removed, undone and linked like any other, and the map's flights keep it. It's no part of the fix, so it changes no trial and withdraws no offer.
+
+Three things must always hold:
+- A recovery that's run by hand is never shown as a monitor's trip, or blamed on a fault or on another recovery.
+- Pressing Run now changes no reading up to the playhead.
+- Every script without such a line, and every older link, flies as before.
+
 ### Does the fix hold?
 The map judges a setting on one flight. This panel, under the map, judges the whole fix on 77.
 - **The fix** is each monitor's wait and switch as the script finally leaves them, even by a change after the shutdown.
