@@ -5,7 +5,7 @@ import ./equipment { Side, Unit }
 import ./flight { Flight, disturb, has_the_faults }
 import ./gauges { Readings }
 import ./script { Script, faults_go_by_seconds }
-import ./sequencer { Run, Trip }
+import ./sequencer { Run, Request }
 
 part proofs/causes
 
@@ -85,26 +85,26 @@ pub fn find_causes(flight: Flight) -> List<Size?> {
 
   // Nothing is blamed for a trip that had already happened when it started.
   claim every i, cause in result {
-    if cause is some(earlier) { flight.runs[earlier].start < flight.runs[i].trip.at }
+    if cause is some(earlier) { flight.runs[earlier].start < flight.runs[i].request.at }
   }
 
   // Nothing is blamed for a silence that the reviewers made certain, by killing both radios.
   claim every i, cause in result {
-    if is_bound_to_be_silent(flight.runs[i].trip, flight.script) { cause is none }
+    if is_bound_to_be_silent(flight.runs[i].request, flight.script) { cause is none }
   }
 
   alternatives = flight.runs.map(run => readings_without(run, flight))
   var causes = List<Size?>()
   for i, run in flight.runs {
-    causes.push(alternatives[..i].find_last_where(readings => avoids(readings, run.trip)))
+    causes.push(alternatives[..i].find_last_where(readings => avoids(readings, run.request)))
   }
 
   causes
 }
 
-spec fn is_bound_to_be_silent(trip: Trip, script: Script) -> Bool {
-  trip.alarm == :no_signal
-    and every second in trip.at - trip.wait + 1..=trip.at { has_no_radio(script, second) }
+spec fn is_bound_to_be_silent(request: Request, script: Script) -> Bool {
+  request.alarm == :no_signal
+    and every second in request.at - request.wait + 1..=request.at { has_no_radio(script, second) }
 }
 
 spec fn has_no_radio(script: Script, second: Int) -> Bool {
@@ -117,29 +117,29 @@ spec fn is_the_cause(cause: Size?, position: Int, flight: Flight) -> Bool {
   run = flight.runs.get(position) else return false
   every earlier in 0..position {
     if earlier >= (cause else 0) {
-      depends_on(run.trip, flight.runs[earlier], flight) == (cause == earlier)
+      depends_on(run.request, flight.runs[earlier], flight) == (cause == earlier)
     }
   }
 }
 
-spec fn depends_on(trip: Trip, run: Run, flight: Flight) -> Bool {
-  0 < run.start < flight.frames.size and has_a_good_one(readings_without(run, flight), trip)
+spec fn depends_on(request: Request, run: Run, flight: Flight) -> Bool {
+  0 < run.start < flight.frames.size and has_a_good_one(readings_without(run, flight), request)
 }
 
 // Whether these readings have a good one among the seconds that the trip counted.
-spec fn has_a_good_one(readings: [Readings], trip: Trip) -> Bool {
-  any second in trip.at - trip.wait + 1..=trip.at {
-    readings.get(second) is some(reading) and not reading.is_bad(trip.alarm)
+spec fn has_a_good_one(readings: [Readings], request: Request) -> Bool {
+  any second in request.at - request.wait + 1..=request.at {
+    readings.get(second) is some(reading) and not reading.is_bad(request.alarm)
   }
 }
 
-fn avoids(readings: [Readings], trip: Trip) -> Bool {
-  proved require trip.wait <= trip.at < readings.size
+fn avoids(readings: [Readings], request: Request) -> Bool {
+  proved require request.wait <= request.at < readings.size
   claim never panics
-  claim result == has_a_good_one(readings, trip)
+  claim result == has_a_good_one(readings, request)
 
-  for second in trip.at - trip.wait + 1..=trip.at {
-    if not readings[second].is_bad(trip.alarm) { return true }
+  for second in request.at - request.wait + 1..=request.at {
+    if not readings[second].is_bad(request.alarm) { return true }
   }
 
   false

@@ -29,7 +29,7 @@ test "a radio that dies isn't blamed on a rescue that saved the battery two minu
   var script = Script()
   script.add(10, :inject(Unit { kind: :heater, side: :a }, :short))
   script.add(150, :inject(Unit { kind: :radio, side: :a }, :dead))
-  expect fly(script).runs.map(run => run.trip.alarm) == [:too_hot, :no_signal]
+  expect fly(script).runs.map(run => run.request.alarm) == [:too_hot, :no_signal]
   expect causes_of(script) == [none, none]
 }
 
@@ -37,7 +37,7 @@ test "shedding loads is still blamed for the cold, though the probe would have d
   // Run 6 sheds loads at 109, and the cold trips at 121.
   flight = fly(cases.script_of(:shutdown))
   expect shutdown_in(readings_without(flight.runs[6], flight)) == 120
-  expect flight.runs[7].trip.at == 121 and find_causes(flight)[7] == 6
+  expect flight.runs[7].request.at == 121 and find_causes(flight)[7] == 6
 }
 
 test "without its first recovery, the lost probe is back on target in three seconds" {
@@ -68,9 +68,9 @@ test "the experiments, and so the causes, match a replay from launch with fewer 
     expect readings_without(run, flight) == readings[..flight.frames.size]
 
     for later in suspect + 1..flight.runs.size {
-      trip = flight.runs[later].trip
-      counted = List.filled_by(trip.wait, back => readings[trip.at - back])
-      if counted.any(it => not it.is_bad(trip.alarm)) { expected[later] = suspect }
+      request = flight.runs[later].request
+      counted = List.filled_by(request.wait, back => readings[request.at - back])
+      if counted.any(it => not it.is_bad(request.alarm)) { expected[later] = suspect }
     }
   }
 
@@ -104,8 +104,8 @@ test "whatever came before, no recovery is blamed for a trip that two dead units
   (alarm, delay) = doom_of(lost)
   flight = fly(script)
   for i, cause in find_causes(flight) {
-    trip = flight.runs[i].trip
-    is_certain = trip.alarm == alarm and trip.at - trip.wait + 1 >= lost_at + delay
+    request = flight.runs[i].request
+    is_certain = request.alarm == alarm and request.at - request.wait + 1 >= lost_at + delay
     expect not is_certain or cause is none
   }
 }

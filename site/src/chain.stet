@@ -44,7 +44,7 @@ pub view Chain() {
       >
         view text(row) {
           run = console.flight.runs.get(row.id.to_int() else return) else return
-          <b class="alarm-{run.trip.alarm.name}">{row.label}</b>
+          <b class="alarm-{run.request.alarm.name}">{row.label}</b>
           <small>{row.detail}</small>
         }
       </tree_view.Tree>

@@ -102,6 +102,6 @@ test "whenever several recoveries run in the same order twice over, they're flag
   case: Case,
   commands: List<(Second, Command)>,
 ) {
-  launched = fly(busy_script(case, commands)).runs.map(run => run.trip.alarm)
+  launched = fly(busy_script(case, commands)).runs.map(run => run.request.alarm)
   expect missed_repeat(launched) is none
 }

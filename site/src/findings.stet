@@ -6,7 +6,7 @@ import ./equipment { Unit }
 import ./flight { Flight }
 import ./protection { Deed }
 import ./script { Script }
-import ./sequencer { Run, Trip, is_due }
+import ./sequencer { Run, Request, is_due }
 
 part proofs/findings
 
@@ -24,7 +24,7 @@ pub fn interruptions(flight: Flight) -> List<Interruption> {
 
   // Every recovery that didn't get its full length is listed, once and in order.
   claim every victim, run in flight.runs {
-    if run.end - run.start != run.trip.alarm.length {
+    if run.end - run.start != run.request.alarm.length {
       any cut in result { cut.victim == victim }
     }
   }
@@ -40,29 +40,31 @@ pub fn interruptions(flight: Flight) -> List<Interruption> {
 }
 
 spec fn is_takeover(victim: Run, winner: Run, at: Int) -> Bool {
-  victim.start < at < victim.start + victim.trip.alarm.length
+  victim.start < at < victim.start + victim.request.alarm.length
     and victim.end == at
     and winner.start == at
-    and winner.trip.alarm.priority > victim.trip.alarm.priority
+    and winner.request.alarm.priority > victim.request.alarm.priority
 }
 
 // A trip that sat in the queue until `until`, when the flight ended or its monitor was disabled.
-pub data UnansweredTrip { trip: Trip, until: Int }
+pub data UnansweredRequest { request: Request, until: Int }
 
-pub fn unanswered_trips(flight: Flight) -> List<UnansweredTrip> {
-  var last_seen = Map<Trip, Int>()
+pub fn unanswered_requests(flight: Flight) -> List<UnansweredRequest> {
+  var last_seen = Map<Request, Int>()
   for second, frame in flight.frames {
-    for trip in frame.waiting { last_seen[trip] = second }
+    for request in frame.waiting { last_seen[request] = second }
   }
 
-  last_seen.retain((trip, _) => not flight.runs.any(run => run.trip == trip))
-  last_seen.map((trip, second) => UnansweredTrip {
-    trip,
+  last_seen.retain((request, _) => not flight.runs.any(run => run.request == request))
+  last_seen.map((request, second) => UnansweredRequest {
+    request,
     until: min(second + 1, flight.last_second()),
   })
 }
 
-pub fn cycles(flight: Flight) -> List<Cycle> { find_cycles(flight.runs.map(run => run.trip.alarm)) }
+pub fn cycles(flight: Flight) -> List<Cycle> {
+  find_cycles(flight.runs.map(run => run.request.alarm))
+}
 
 // A unit that was marked failed, and what was really wrong with it at that moment.
 pub data Retirement { unit: Unit, at: Int, run: Size, fault: Fault?, restored_at: Int? }
@@ -158,7 +160,7 @@ spec fn was_marked(retirement: Retirement, flight: Flight) -> Bool {
     and not flight.frames[at - 1].is_marked(unit)
     and flight.frames[at].deed == Deed.marked(unit)
     and run.start <= at < run.end
-    and action_at(run.trip.alarm, at - run.start) == Action.retire(unit.kind)
+    and action_at(run.request.alarm, at - run.start) == Action.retire(unit.kind)
 }
 
 spec fn stayed_marked(retirement: Retirement, flight: Flight) -> Bool {

@@ -57,11 +57,11 @@ test "each case ends as its briefing says" {
 test "a trip that never gets its turn is found, with how long it was queued" {
   // The radio goes off at 56, and higher priorities have the probe from then until the end.
   var script = script_of(:shutdown)
-  starved = Trip { alarm: :no_signal, at: 62, wait: 6 }
-  expect unanswered_trips(fly(script))[0] == UnansweredTrip { trip: starved, until: 225 }
+  starved = Request { alarm: :no_signal, at: 62, wait: 6 }
+  expect unanswered_requests(fly(script))[0] == UnansweredRequest { request: starved, until: 225 }
   script.add(70, :set_enabled(:no_signal, false))
-  expect unanswered_trips(fly(script))[0] == UnansweredTrip { trip: starved, until: 70 }
-  expect unanswered_trips(fly(script_of(:last_radio))).is_empty()
+  expect unanswered_requests(fly(script))[0] == UnansweredRequest { request: starved, until: 70 }
+  expect unanswered_requests(fly(script_of(:last_radio))).is_empty()
 }
 
 test "a probe has settled only if its whole last minute is good" {
@@ -168,16 +168,18 @@ test "every trip that was queued either runs or is listed as unanswered" (
   commands: List<(Second, Command)>,
 ) {
   flight = fly(busy_script(case, commands))
-  unanswered = unanswered_trips(flight)
+  unanswered = unanswered_requests(flight)
   for frame in flight.frames {
-    for trip in frame.waiting {
-      expect flight.runs.count(it => it.trip == trip) + unanswered.count(it => it.trip == trip) == 1
+    for request in frame.waiting {
+      expect flight.runs.count(it => it.request == request)
+          + unanswered.count(it => it.request == request)
+        == 1
     }
   }
 
   for left in unanswered {
-    expect flight.frames[left.trip.at..left.until].all(frame => frame.waiting.has(left.trip))
+    expect flight.frames[left.request.at..left.until].all(frame => frame.waiting.has(left.request))
     expect left.until == flight.last_second()
-      or not flight.frames[left.until].waiting.has(left.trip)
+      or not flight.frames[left.until].waiting.has(left.request)
   }
 }

@@ -9,7 +9,7 @@ import ./script {
   Command, Script, Second, changed_at, faults_go_by_seconds, flight_seconds, left_at,
   settings_go_by_seconds, settings_start_as_usual, units_start_sound,
 }
-import ./sequencer { Run, Sequencer, Trip, has_interruption, is_due, keeps_the_past }
+import ./sequencer { Run, Sequencer, Request, has_interruption, is_due, keeps_the_past }
 
 part proofs/flight
 
@@ -20,7 +20,7 @@ pub data Frame {
   craft: Craft,
   monitors: List<MonitorState>,
   pairs: [Pair; 3],
-  waiting: List<Trip>,
+  waiting: List<Request>,
   deed: Deed?,
 }
 
@@ -54,28 +54,30 @@ pub type Flight {
   claim @frames.size == flight_seconds + 1 or @frames[@frames.size - 1].craft.is_shut_down()
   claim every second in 0..@frames.size - 1 { not @frames[second].craft.is_shut_down() }
   // Every recovery follows a full run of bad readings, which began after the launch.
-  claim every run in @runs { run.trip.wait <= run.trip.at <= run.start < @frames.size }
   claim every run in @runs {
-    every second in run.trip.at - run.trip.wait + 1..=run.trip.at {
-      0 <= second < @frames.size and @frames[second].craft.readings.is_bad(run.trip.alarm)
+    run.request.wait <= run.request.at <= run.start < @frames.size
+  }
+  claim every run in @runs {
+    every second in run.request.at - run.request.wait + 1..=run.request.at {
+      0 <= second < @frames.size and @frames[second].craft.readings.is_bad(run.request.alarm)
     }
   }
   // That run is as long as the reviewers had asked for, and they had the monitor enabled from its
   // first reading until the recovery started.
   claim every run in @runs {
-    run.trip.wait == @script.setting_for(run.trip.at, run.trip.alarm).wait
+    run.request.wait == @script.setting_for(run.request.at, run.request.alarm).wait
   }
   claim every run in @runs {
-    every second in run.trip.at - run.trip.wait + 1..=run.start {
-      @script.setting_for(second, run.trip.alarm).is_enabled
+    every second in run.request.at - run.request.wait + 1..=run.start {
+      @script.setting_for(second, run.request.alarm).is_enabled
     }
   }
   // The same goes for a trip that's queued, even if it never gets its turn.
   claim every second, frame in @frames {
-    every trip in frame.waiting { is_rightly_queued(trip, @script, @frames, second) }
+    every request in frame.waiting { is_rightly_queued(request, @script, @frames, second) }
   }
   // Only one runs at a time, and only a higher priority cuts it short.
-  claim every run in @runs { run.start < run.end <= run.start + run.trip.alarm.length }
+  claim every run in @runs { run.start < run.end <= run.start + run.request.alarm.length }
   claim every later in 0..@runs.size {
     every earlier in 0..later { @runs[earlier].end <= @runs[later].start }
   }
@@ -152,15 +154,15 @@ spec fn accounts_for_marks(frame: Frame, before: [Pair; 3], script: Script, seco
   }
 }
 
-spec fn is_rightly_queued(trip: Trip, script: Script, frames: [Frame], now: Int) -> Bool {
+spec fn is_rightly_queued(request: Request, script: Script, frames: [Frame], now: Int) -> Bool {
   opaque
 
-  first = trip.at - trip.wait + 1
+  first = request.at - request.wait + 1
   0 <= first
-    and trip.at <= now < frames.size
-    and trip.wait == script.setting_for(trip.at, trip.alarm).wait
-    and (every second in first..=trip.at { frames[second].craft.readings.is_bad(trip.alarm) })
-    and every second in first..=now { script.setting_for(second, trip.alarm).is_enabled }
+    and request.at <= now < frames.size
+    and request.wait == script.setting_for(request.at, request.alarm).wait
+    and (every second in first..=request.at { frames[second].craft.readings.is_bad(request.alarm) })
+    and every second in first..=now { script.setting_for(second, request.alarm).is_enabled }
 }
 
 spec fn does_what_is_due(frame: Frame, runs: [Run], second: Int) -> Bool {

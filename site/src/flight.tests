@@ -4,7 +4,7 @@ import ./helpers { busy_script, replay }
 import ./script { Entry }
 
 fn runs_of(flight: Flight) -> List<Text> {
-  flight.runs.map(run => "{run.trip.alarm.name} {run.start}-{run.end}")
+  flight.runs.map(run => "{run.request.alarm.name} {run.start}-{run.end}")
 }
 
 test "with nothing wrong, nothing trips" {
@@ -65,9 +65,9 @@ fn should_trip(flight: Flight, script: Script, alarm: Alarm, second: Second) -> 
     before = flight.frames[earlier - 1]
     is_counted = flight.frames[earlier].craft.readings.is_bad(alarm)
       and script.setting_at(earlier - 1, alarm).is_enabled
-      and not before.waiting.any(trip => trip.alarm == alarm)
+      and not before.waiting.any(request => request.alarm == alarm)
       and not flight.runs.any(
-        run => run.trip.alarm == alarm
+        run => run.request.alarm == alarm
           and run.start < earlier <= run.end
           and earlier < run.start + alarm.length
       )
@@ -88,8 +88,8 @@ test "a monitor trips at just the seconds that its setting and its readings call
       setting = script.setting_at(second, alarm)
       expect flight.frames[second].monitor(alarm).setting == setting
 
-      trips = flight.frames[second].waiting + flight.runs.map(run => run.trip)
-      has_tripped = trips.any(trip => trip.alarm == alarm and trip.at == second)
+      requests = flight.frames[second].waiting + flight.runs.map(run => run.request)
+      has_tripped = requests.any(request => request.alarm == alarm and request.at == second)
       is_due = should_trip(flight, script, alarm, second)
 
       // A trip leaves no trace if its monitor is switched off in the same second.
@@ -127,7 +127,7 @@ test "the thrusters fire for a sweep's ten seconds, but only while its recovery 
   for second in 0..flight.last_second() {
     is_wanted = flight.runs.any(
       run => second < run.end
-        and steps_of(run.trip.alarm)
+        and steps_of(run.request.alarm)
           .any(step => step.action == :sweep and 0 <= second - run.start - step.at < 10)
     )
     expect flight.frames[second].craft.is_sweeping() == is_wanted
@@ -140,18 +140,18 @@ test "a trip is queued only behind its equal or better, and until it starts or i
 ) {
   flight = fly(busy_script(case, commands))
   for second in 0..flight.last_second() {
-    for trip in flight.frames[second].waiting {
+    for request in flight.frames[second].waiting {
       running = flight.running_at(second) else panic("a trip is queued while the probe is idle")
-      expect flight.runs[running].trip.alarm.priority >= trip.alarm.priority
+      expect flight.runs[running].request.alarm.priority >= request.alarm.priority
 
       next = flight.frames[second + 1]
-      starts = flight.runs.any(run => run.trip == trip and run.start == second + 1)
+      starts = flight.runs.any(run => run.request == request and run.start == second + 1)
       is_disabled = not next.craft.is_shut_down() and flight.script.entries.has(Entry {
         at: second + 1,
-        command: :set_enabled(trip.alarm, false),
+        command: :set_enabled(request.alarm, false),
       })
 
-      expect next.waiting.has(trip) == not (starts or is_disabled)
+      expect next.waiting.has(request) == not (starts or is_disabled)
     }
   }
 }

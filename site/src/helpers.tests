@@ -68,12 +68,12 @@ pub fn replay(script: Script, runs: [Run], stops_at_shutdown: Bool = true) -> Li
 
     // A recovery is interrupted here only if the one that took over is among those that run.
     for i in 1..runs.size {
-      due_to_end = runs[i - 1].start + runs[i - 1].trip.alarm.length
+      due_to_end = runs[i - 1].start + runs[i - 1].request.alarm.length
       if runs[i].start == second and second < due_to_end { craft.stop_sweep() }
     }
 
     for run in runs {
-      for step in steps_of(run.trip.alarm) {
+      for step in steps_of(run.request.alarm) {
         if run.start + step.at != second or second >= run.end { continue }
         match step.action {
           :switch_off(kind) => craft.obey(:switched_off(kind))

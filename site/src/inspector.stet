@@ -25,15 +25,15 @@ view RunStory(position: Size) {
   live run = console.flight.runs[position]
   live cause = story.cause(console.causes[position], console.flight)
 
-  <h2 class="alarm-{@run.trip.alarm.name}">
+  <h2 class="alarm-{@run.request.alarm.name}">
     <span>{wording.of_run(position, @run)}</span>
     <small>
       if console.running == position { "Running" } else { {story.ending(position, console.flight)} }
     </small>
   </h2>
   <p>"{story.trip(@run)} {@cause}"</p>
-  <ol class="sequence alarm-{@run.trip.alarm.name}" aria-label="Steps">
-    for step in steps_of(@run.trip.alarm) key step.at { <StepChip step={step} run={@run}/> }
+  <ol class="sequence alarm-{@run.request.alarm.name}" aria-label="Steps">
+    for step in steps_of(@run.request.alarm) key step.at { <StepChip step={step} run={@run}/> }
   </ol>
 }
 

@@ -58,8 +58,11 @@ view MonitorControls(alarm: Alarm) {
 fn activity(alarm: Alarm) -> Text {
   state = console.frame.monitor(alarm)
   if console.frame.craft.is_shut_down() { return "No power" }
-  if console.running is some(i) and console.flight.runs[i].trip.alarm == alarm { return "Running" }
-  if console.frame.waiting.any(trip => trip.alarm == alarm) { return "Queued" }
+  if console.running is some(i) and console.flight.runs[i].request.alarm == alarm {
+    return "Running"
+  }
+
+  if console.frame.waiting.any(request => request.alarm == alarm) { return "Queued" }
   if not state.setting.is_enabled { return "Disabled" }
   if state.count >= state.setting.wait { return "Next bad trips" }
   if state.count > 0 { "{state.count} of {state.setting.wait} bad" } else { "Watching" }

@@ -36,7 +36,7 @@ fn account_of(flight: Flight) -> Text {
 
   for i, cause in find_causes(flight) {
     run = flight.runs[i]
-    account.add(" {run.trip.alarm.name} {run.trip.at} {run.start} {run.end} {cause else i}")
+    account.add(" {run.request.alarm.name} {run.request.at} {run.start} {run.end} {cause else i}")
   }
 
   for it in findings.retirements(flight) { account.add(" {it.unit.label()} {it.at}") }

@@ -62,8 +62,8 @@ pub fn down(alarm: Alarm) -> F64 { F64(bar_height(alarm)) / F64(Alarm.all.size) 
 
 // A curve from the start of one run to the trip that it set off.
 pub fn link(cause: Run, effect: Run) -> Text {
-  (x1, y1) = (cause.start + 1, bar_height(cause.trip.alarm))
-  (x2, y2) = (effect.trip.at, bar_height(effect.trip.alarm))
+  (x1, y1) = (cause.start + 1, bar_height(cause.request.alarm))
+  (x2, y2) = (effect.request.at, bar_height(effect.request.alarm))
 
   // Within one lane it has to arch, or it would hide behind the bars.
   if y1 == y2 { return "M{x1} {y1}C{x1} {y1 - 45} {x2} {y2 - 45} {x2} {y2}" }
@@ -78,7 +78,7 @@ pub fn bands(cycles: [Cycle], runs: [Run]) -> List<Band> {
   var placed = List<Band>()
   for position, cycle in cycles {
     for alarm in Alarm.all {
-      in_lane = cycle.members.map(i => runs[i]).filter(run => run.trip.alarm == alarm)
+      in_lane = cycle.members.map(i => runs[i]).filter(run => run.request.alarm == alarm)
       first = in_lane.first() else continue
       (start, end) = (first.start, in_lane[in_lane.size - 1].end)
       overlapped = placed.filter(it => it.alarm == alarm and it.start <= end and start <= it.end)

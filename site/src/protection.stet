@@ -4,7 +4,7 @@ import ./alarms { Action, Alarm }
 import ./equipment { Kind, Unit, other_than }
 import ./monitor { Monitor, Setting, Wait }
 import ./pair { Pair }
-import ./sequencer { Sequencer, Trip, is_due, keeps_the_past }
+import ./sequencer { Sequencer, Request, is_due, keeps_the_past }
 
 // What a step of a recovery came to. A unit is `kept` when it was to be marked failed, but is the
 // last of its pair.
@@ -49,27 +49,29 @@ pub type Protection {
   claim every monitor in @monitors { monitor.readings.size == @sequencer.now }
   // Every recovery, whether it has started or is waiting, follows a full run of bad readings.
   claim every run in @sequencer.runs {
-    is_earned(run.trip, @monitors[Int(run.trip.alarm)].readings)
+    is_earned(run.request, @monitors[Int(run.request.alarm)].readings)
   }
-  claim every trip in @sequencer.waiting { is_earned(trip, @monitors[Int(trip.alarm)].readings) }
+  claim every request in @sequencer.waiting {
+    is_earned(request, @monitors[Int(request.alarm)].readings)
+  }
   // Its monitor had that wait when it tripped, and was enabled until the recovery started.
   claim every run in @sequencer.runs {
-    is_authorized(run.trip, @monitors[Int(run.trip.alarm)], run.start)
+    is_authorized(run.request, @monitors[Int(run.request.alarm)], run.start)
   }
-  claim every trip in @sequencer.waiting {
-    is_authorized(trip, @monitors[Int(trip.alarm)], @sequencer.now - 1)
-      and @monitors[Int(trip.alarm)].setting.is_enabled
+  claim every request in @sequencer.waiting {
+    is_authorized(request, @monitors[Int(request.alarm)], @sequencer.now - 1)
+      and @monitors[Int(request.alarm)].setting.is_enabled
   }
 
-spec fn is_earned(trip: Trip, readings: [Bool]) -> Bool {
-  trip.wait - 1 <= trip.at < readings.size
-    and every second in trip.at - trip.wait + 1..=trip.at { readings[second] }
+spec fn is_earned(request: Request, readings: [Bool]) -> Bool {
+  request.wait - 1 <= request.at < readings.size
+    and every second in request.at - request.wait + 1..=request.at { readings[second] }
 }
 
-spec fn is_authorized(trip: Trip, monitor: Monitor, until: Int) -> Bool {
-  0 <= trip.at < monitor.settings.size
-    and monitor.settings[trip.at].wait == trip.wait
-    and monitor.was_enabled(trip.at - trip.wait + 1, until)
+spec fn is_authorized(request: Request, monitor: Monitor, until: Int) -> Bool {
+  0 <= request.at < monitor.settings.size
+    and monitor.settings[request.at].wait == request.wait
+    and monitor.was_enabled(request.at - request.wait + 1, until)
 }
 
 pub fn Protection.new() -> Protection {
@@ -98,12 +100,12 @@ pub fn Protection.tick(edit self, bad: [Alarm]) -> Deed? {
   }
 
   // A trip comes only from a monitor that's enabled, and the wait that it records is the real one.
-  claim every trip in @sequencer.waiting {
-    if trip.at == old @sequencer.now { @is_set_for(trip) }
+  claim every request in @sequencer.waiting {
+    if request.at == old @sequencer.now { @is_set_for(request) }
   }
 
   claim every run in @sequencer.runs {
-    if run.trip.at == old @sequencer.now { @is_set_for(run.trip) }
+    if run.request.at == old @sequencer.now { @is_set_for(run.request) }
   }
 
   // A monitor that has counted enough does trip, and its trip is started or queued.
@@ -111,7 +113,7 @@ pub fn Protection.tick(edit self, bad: [Alarm]) -> Deed? {
     monitor = old @monitors[Int(alarm)]
     if is_counted(alarm, bad, monitor, old @sequencer)
         and monitor.count + 1 >= monitor.setting.wait {
-      @sequencer.has(Trip { alarm, at: old @sequencer.now, wait: monitor.setting.wait })
+      @sequencer.has(Request { alarm, at: old @sequencer.now, wait: monitor.setting.wait })
     }
   }
 
@@ -139,15 +141,15 @@ fn watch(bad: [Alarm], edit monitors: [Monitor; 5], edit sequencer: Sequencer) {
     has_observed(bad.has(alarm), old monitors[Int(alarm)], monitors[Int(alarm)])
   }
 
-  claim every trip in sequencer.waiting {
-    (old sequencer.waiting).has(trip) or is_fresh(trip, monitors[Int(trip.alarm)])
+  claim every request in sequencer.waiting {
+    (old sequencer.waiting).has(request) or is_fresh(request, monitors[Int(request.alarm)])
   }
 
   claim every alarm: Alarm {
     monitor = old monitors[Int(alarm)]
     if is_counted(alarm, bad, monitor, old sequencer)
         and monitor.count + 1 >= monitor.setting.wait {
-      sequencer.waiting.has(Trip { alarm, at: sequencer.now, wait: monitor.setting.wait })
+      sequencer.waiting.has(Request { alarm, at: sequencer.now, wait: monitor.setting.wait })
     }
   }
 
@@ -170,16 +172,16 @@ spec fn has_observed(is_bad: Bool, before: Monitor, after: Monitor) -> Bool {
 }
 
 // A trip that the monitor's latest reading has rightly set off.
-spec fn is_fresh(trip: Trip, monitor: Monitor) -> Bool {
-  trip.at == monitor.readings.size - 1
-    and monitor.setting == Setting { wait: trip.wait, is_enabled: true }
-    and is_earned(trip, monitor.readings)
-    and is_authorized(trip, monitor, trip.at)
+spec fn is_fresh(request: Request, monitor: Monitor) -> Bool {
+  request.at == monitor.readings.size - 1
+    and monitor.setting == Setting { wait: request.wait, is_enabled: true }
+    and is_earned(request, monitor.readings)
+    and is_authorized(request, monitor, request.at)
 }
 
-spec fn Protection.is_set_for(self, trip: Trip) -> Bool {
-  setting = @monitors[Int(trip.alarm)].setting
-  setting.is_enabled and setting.wait == trip.wait
+spec fn Protection.is_set_for(self, request: Request) -> Bool {
+  setting = @monitors[Int(request.alarm)].setting
+  setting.is_enabled and setting.wait == request.wait
 }
 
 fn carry_out(action: Action, edit pairs: [Pair; 3]) -> Deed {
@@ -203,7 +205,7 @@ pub fn Protection.set_wait(edit self, alarm: Alarm, wait: Wait) {
 
 pub fn Protection.set_enabled(edit self, alarm: Alarm, is_enabled: Bool) {
   claim if not is_enabled {
-    every trip in @sequencer.waiting { trip.alarm != alarm }
+    every request in @sequencer.waiting { request.alarm != alarm }
   }
 
   @monitors[Int(alarm)].set_enabled(is_enabled)

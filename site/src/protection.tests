@@ -45,5 +45,5 @@ test "switching a monitor off drops its waiting trip" {
   _ = deeds(edit protection, 6, [:low_battery, :no_signal])
   protection.set_enabled(:no_signal, false)
   _ = deeds(edit protection, 60, [:no_signal])
-  expect protection.sequencer.runs.map(run => run.trip.alarm) == [Alarm.low_battery]
+  expect protection.sequencer.runs.map(run => run.request.alarm) == [Alarm.low_battery]
 }

@@ -115,5 +115,5 @@ view Finding(at: Int, children: view()) {
 view RunName(position: Size) {
   live run = console.flight.runs[position]
 
-  <b class="alarm-{@run.trip.alarm.name}">{wording.of_run(position, @run)}</b>
+  <b class="alarm-{@run.request.alarm.name}">{wording.of_run(position, @run)}</b>
 }

@@ -3,16 +3,16 @@
 import ./alarms { Action, Alarm, action_at }
 import ./monitor { Wait }
 
-// `wait` is what the monitor was set to when it tripped.
-pub data Trip { alarm: Alarm, at: Int, wait: Wait }
+// A call for a recovery. `wait` is what the monitor was set to when it tripped.
+pub data Request { alarm: Alarm, at: Int, wait: Wait }
 
 // A run has the probe from `start` up to, but not including, `end`. Until it's interrupted, `end`
 // is when it's due to finish.
-pub data Run { trip: Trip, start: Size, end: Int }
+pub data Run { request: Request, start: Size, end: Int }
 
-pub fn Run.priority(self) -> Int { @trip.alarm.priority }
+pub fn Run.priority(self) -> Int { @request.alarm.priority }
 
-pub fn Run.was_interrupted(self) -> Bool { @end < @start + @trip.alarm.length }
+pub fn Run.was_interrupted(self) -> Bool { @end < @start + @request.alarm.length }
 
 pub fn has_interruption(runs: [Run], second: Int) -> Bool {
   runs.any(run => run.end == second and run.was_interrupted())
@@ -24,7 +24,7 @@ pub spec fn is_due(action: Action?, runs: [Run], second: Int) -> Bool {
   opaque
 
   (every run in runs {
-    if run.start <= second < run.end { action == action_at(run.trip.alarm, second - run.start) }
+    if run.start <= second < run.end { action == action_at(run.request.alarm, second - run.start) }
   }) and (action is none or any run in runs { run.start <= second < run.end })
 }
 
@@ -32,7 +32,7 @@ pub type Sequencer {
   pub readonly now: Size = 0,
   pub readonly runs: List<Run> = [],
   // Trips that haven't had their turn, oldest first.
-  pub readonly waiting: List<Trip> = [],
+  pub readonly waiting: List<Request> = [],
 }
   // Only one recovery runs at a time.
   claim every later in 0..@runs.size {
@@ -46,10 +46,10 @@ pub type Sequencer {
         and @runs[i + 1].priority() > run.priority()
     }
   }
-  claim every run in @runs { run.start < run.end <= run.start + run.trip.alarm.length }
+  claim every run in @runs { run.start < run.end <= run.start + run.request.alarm.length }
   // No recovery starts before its trip.
-  claim every run in @runs { run.trip.at <= run.start < @now }
-  claim every trip in @waiting { trip.at <= @now }
+  claim every run in @runs { run.request.at <= run.start < @now }
+  claim every request in @waiting { request.at <= @now }
 
 pub fn Sequencer.new() -> Sequencer { Sequencer {} }
 
@@ -60,52 +60,52 @@ pub fn Sequencer.running_at(self, second: Int) -> Run? {
 }
 
 pub fn Sequencer.is_answering(self, alarm: Alarm) -> Bool {
-  @running_at(@now)?.trip.alarm == alarm or @waiting.any(trip => trip.alarm == alarm)
+  @running_at(@now)?.request.alarm == alarm or @waiting.any(request => request.alarm == alarm)
 }
 
 pub fn Sequencer.request(edit self, alarm: Alarm, wait: Wait) {
-  @waiting.push(Trip { alarm, at: @now, wait })
+  @waiting.push(Request { alarm, at: @now, wait })
 }
 
 // Drops a trip that's waiting. A recovery that has started carries on.
 pub fn Sequencer.withdraw(edit self, alarm: Alarm) {
-  claim @waiting == old @waiting.filter(trip => trip.alarm != alarm)
+  claim @waiting == old @waiting.filter(request => request.alarm != alarm)
   claim @runs == old @runs and @now == old @now
 
-  @waiting.retain(trip => trip.alarm != alarm)
+  @waiting.retain(request => request.alarm != alarm)
 }
 
 // Gives this second to the recovery that deserves it, and moves on to the next second.
 pub fn Sequencer.dispatch(edit self) {
   // A trip is never kept waiting by an idle probe, or by a recovery that it outranks.
-  claim every trip in @waiting {
-    @running_at(old @now) is some(run) and run.priority() >= trip.alarm.priority
+  claim every request in @waiting {
+    @running_at(old @now) is some(run) and run.priority() >= request.alarm.priority
   }
 
   // No trip is lost or answered twice.
-  claim is_permutation(@trips(), (old self).trips())
+  claim is_permutation(@requests(), (old self).requests())
 
   claim @now == old @now + 1 and keeps_the_past(self, old self)
 
   // A waiting trip either starts or goes on waiting, and no other trip does.
-  claim every trip in old @waiting { @has(trip) }
-  claim every trip in @waiting { (old @waiting).has(trip) }
+  claim every request in old @waiting { @has(request) }
+  claim every request in @waiting { (old @waiting).has(request) }
   claim every i, run in @runs {
     if i < old @runs.size {
-      run.trip == (old @runs)[i].trip and run.start == (old @runs)[i].start
+      run.request == (old @runs)[i].request and run.start == (old @runs)[i].start
     } else {
-      run.start == old @now and (old @waiting).has(run.trip)
+      run.start == old @now and (old @waiting).has(run.request)
     }
   }
 
   if most_urgent(@waiting) is some(next) and @may_start(@waiting[next].alarm) {
-    trip = @waiting.remove(next)
+    request = @waiting.remove(next)
     if @runs.size > 0 {
       edit last = @runs[@runs.size - 1]
       last.end = min(last.end, @now)
     }
 
-    @runs.push(Run { trip, start: @now, end: @now + trip.alarm.length })
+    @runs.push(Run { request, start: @now, end: @now + request.alarm.length })
   }
 
   @now += 1
@@ -126,15 +126,15 @@ pub fn Sequencer.action(self) -> Action? {
   claim is_due(result, @runs, @now - 1)
 
   run = try @running_at(@now - 1)
-  action_at(run.trip.alarm, @now - 1 - run.start)
+  action_at(run.request.alarm, @now - 1 - run.start)
 }
 
 // Whether the trip is waiting, or is the latest to have started.
-pub spec fn Sequencer.has(self, trip: Trip) -> Bool {
-  @waiting.has(trip) or @runs.last()?.trip == trip
+pub spec fn Sequencer.has(self, request: Request) -> Bool {
+  @waiting.has(request) or @runs.last()?.request == request
 }
 
-spec fn Sequencer.trips(self) -> [Trip] { @runs.map(run => run.trip) + @waiting }
+spec fn Sequencer.requests(self) -> [Request] { @runs.map(run => run.request) + @waiting }
 
 fn Sequencer.may_start(self, alarm: Alarm) -> Bool {
   running = @running_at(@now) else return true
@@ -142,7 +142,7 @@ fn Sequencer.may_start(self, alarm: Alarm) -> Bool {
 }
 
 // Of two trips with the same priority, the older goes first.
-fn most_urgent(waiting: [Trip]) -> Size? {
-  highest = try waiting.map(trip => trip.alarm.priority).max()
-  waiting.find_where(trip => trip.alarm.priority == highest)
+fn most_urgent(waiting: [Request]) -> Size? {
+  highest = try waiting.map(request => request.alarm.priority).max()
+  waiting.find_where(request => request.alarm.priority == highest)
 }

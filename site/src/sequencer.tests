@@ -9,7 +9,7 @@ fn schedule(requests: [(Int, Alarm)]) -> List<Text> {
     sequencer.dispatch()
   }
 
-  sequencer.runs.map(run => "{run.trip.alarm.name} {run.start}-{run.end}")
+  sequencer.runs.map(run => "{run.request.alarm.name} {run.start}-{run.end}")
 }
 
 test "a higher priority cuts in, and what it interrupted isn't resumed" {
@@ -39,5 +39,5 @@ test "a trip that's withdrawn never runs" {
   sequencer.withdraw(:no_signal)
   sequencer.withdraw(:too_cold)
   for _ in 0..60 { sequencer.dispatch() }
-  expect sequencer.runs.map(run => (run.trip.alarm, run.end)) == [(Alarm.too_cold, 12)]
+  expect sequencer.runs.map(run => (run.request.alarm, run.end)) == [(Alarm.too_cold, 12)]
 }

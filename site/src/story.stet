@@ -7,15 +7,15 @@ import ./sequencer { Run }
 import ./wording { clock }
 
 pub fn trip(run: Run) -> Text {
-  readings = if run.trip.wait == 1 {
+  readings = if run.request.wait == 1 {
     "1 bad reading"
   } else {
-    "{run.trip.wait} bad readings in a row"
+    "{run.request.wait} bad readings in a row"
   }
 
   tripped =
-    "“{run.trip.alarm.label}” tripped at {clock(run.trip.at)}, having waited for {readings}."
-  queued = run.start - run.trip.at
+    "“{run.request.alarm.label}” tripped at {clock(run.request.at)}, having waited for {readings}."
+  queued = run.start - run.request.at
   if queued == 0 { tripped } else { "{tripped} It was queued for {queued} s." }
 }
 
@@ -44,7 +44,7 @@ pub fn ending(position: Size, flight: Flight) -> Text {
 // What the step came to, if the run got that far.
 pub fn deed_of(step: Step, run: Run, flight: Flight) -> Deed? {
   // A recovery takes each of its steps on time, until it's interrupted or the flight ends.
-  claim if flight.runs.has(run) and steps_of(run.trip.alarm).has(step) {
+  claim if flight.runs.has(run) and steps_of(run.request.alarm).has(step) {
     action_of(result) == if is_reached(step, run, flight) { some(step.action) } else { none }
   }
 

@@ -7,7 +7,7 @@ import ./gauges { limit_of }
 import ./plot { Band, across, lane_height }
 import ./script { flight_seconds }
 import ./script_log { ScriptMarks }
-import ./sequencer { Run, Trip }
+import ./sequencer { Run, Request }
 import ./wording { clock }
 
 live readings = console.flight.frames.map(frame => frame.craft.readings)
@@ -43,11 +43,11 @@ pub view Timeline() {
         on.pointerup={@is_scrubbing = false}
         on.pointercancel={@is_scrubbing = false}
       ></div>
-      for i, left in findings.unanswered_trips(console.flight) key i {
-        <Queued trip={left.trip} until={left.until}/>
+      for i, left in findings.unanswered_requests(console.flight) key i {
+        <Queued request={left.request} until={left.until}/>
       }
       for i, run in console.flight.runs key i {
-        <Queued trip={run.trip} until={run.start}/>
+        <Queued request={run.request} until={run.start}/>
         <RunBar position={i} run={run}/>
       }
       if console.flight.ends_in_shutdown() {
@@ -117,7 +117,9 @@ fn is_repeat(position: Size) -> Bool {
   runs = console.flight.runs
   for earlier in 0..position {
     has_same_cause = console.causes[earlier] == console.causes[position]
-    if has_same_cause and runs[earlier].trip.alarm == runs[position].trip.alarm { return true }
+    if has_same_cause and runs[earlier].request.alarm == runs[position].request.alarm {
+      return true
+    }
   }
 
   false
@@ -136,7 +138,7 @@ view Links() {
       cause = console.causes[i] else continue
       if is_repeat(i) and console.latest != i { continue }
       <path
-        class="link alarm-{@runs[cause].trip.alarm.name}"
+        class="link alarm-{@runs[cause].request.alarm.name}"
         class.near={console.latest == i or console.latest == cause}
         d={plot.link(@runs[cause], run)}
       />
@@ -144,7 +146,7 @@ view Links() {
     for cut in console.interruptions key cut.victim {
       <path
         class="cut"
-        d="M{cut.at} {plot.bar_height(@runs[cut.victim].trip.alarm)}V{plot.bar_height(@runs[cut.by()].trip.alarm)}"
+        d="M{cut.at} {plot.bar_height(@runs[cut.victim].request.alarm)}V{plot.bar_height(@runs[cut.by()].request.alarm)}"
       />
     }
   </svg>
@@ -165,12 +167,12 @@ view CycleBand(band: Band) {
 }
 
 // A dot where the monitor tripped, and a line for as long as it was queued.
-view Queued(trip: Trip, until: Int) {
+view Queued(request: Request, until: Int) {
   <span
-    class="queued alarm-{trip.alarm.name}"
-    style.top="{plot.down(trip.alarm)}%"
-    style.left="{across(trip.at)}%"
-    style.width="{across(until - trip.at)}%"
+    class="queued alarm-{request.alarm.name}"
+    style.top="{plot.down(request.alarm)}%"
+    style.left="{across(request.at)}%"
+    style.width="{across(until - request.at)}%"
   ></span>
 }
 
@@ -178,7 +180,7 @@ view RunBar(position: Size, run: Run) {
   live end = min(run.end, console.flight.last_second())
   live name = wording.of_run(position, run)
 
-  <div class="run alarm-{run.trip.alarm.name}" style.top="{plot.down(run.trip.alarm)}%">
+  <div class="run alarm-{run.request.alarm.name}" style.top="{plot.down(run.request.alarm)}%">
     <button
       class="plain bar"
       class.interrupted={run.was_interrupted()}
@@ -190,7 +192,7 @@ view RunBar(position: Size, run: Run) {
       on.click={console.go_to(run.start)}
     >
       <span class="ordinal">"{position + 1}"</span>
-      <span class="name">{run.trip.alarm.recovery}</span>
+      <span class="name">{run.request.alarm.recovery}</span>
     </button>
   </div>
 }

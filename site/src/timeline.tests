@@ -132,7 +132,7 @@ test "a frame holds its own cycle's runs, and frames that share a run are in dif
   cycles = findings.cycles(flown)
   bands = plot.bands(cycles, flown.runs)
   for position, run in flown.runs {
-    around = bands.filter(it => it.alarm == run.trip.alarm and it.start <= run.start < it.end)
+    around = bands.filter(it => it.alarm == run.request.alarm and it.start <= run.start < it.end)
     expect Set.of(around.map(it => it.tier)).size == around.size
     for i, cycle in cycles {
       if cycle.members.has(position) { expect around.count(it => it.cycle == i) == 1 }

@@ -11,7 +11,7 @@ import ./trials { Hidden, Square, Trial, Trouble }
 
 pub fn clock(second: Int) -> Text { "{second / 60}:{(second % 60).zero_pad(2)}" }
 
-pub fn of_run(position: Size, run: Run) -> Text { "#{position + 1} {run.trip.alarm.recovery}" }
+pub fn of_run(position: Size, run: Run) -> Text { "#{position + 1} {run.request.alarm.recovery}" }
 
 pub fn injection(fault: Fault) -> Text {
   match fault {

@@ -44,7 +44,7 @@ spec fn is_unbroken(frames: [Frame], runs: [Run], script: Script) -> Bool {
 
 spec fn queues_rightly(frames: [Frame], script: Script) -> Bool {
   every second, frame in frames {
-    every trip in frame.waiting { is_rightly_queued(trip, script, frames, second) }
+    every request in frame.waiting { is_rightly_queued(request, script, frames, second) }
   }
 }
 
@@ -66,13 +66,13 @@ proof fn runs_are_warranted(frames: [Frame], protection: Protection, script: Scr
   require frames.size > 0 and is_launch(frames[0])
   require was_told_the_truth(protection, frames), was_set_by(script, protection)
   claim every run in protection.sequencer.runs {
-    run.trip.wait <= run.trip.at
-      and run.trip.wait == script.setting_for(run.trip.at, run.trip.alarm).wait
-      and (every second in run.trip.at - run.trip.wait + 1..=run.trip.at {
-        0 <= second < frames.size and frames[second].craft.readings.is_bad(run.trip.alarm)
+    run.request.wait <= run.request.at
+      and run.request.wait == script.setting_for(run.request.at, run.request.alarm).wait
+      and (every second in run.request.at - run.request.wait + 1..=run.request.at {
+        0 <= second < frames.size and frames[second].craft.readings.is_bad(run.request.alarm)
       })
-      and every second in run.trip.at - run.trip.wait + 1..=run.start {
-        script.setting_for(second, run.trip.alarm).is_enabled
+      and every second in run.request.at - run.request.wait + 1..=run.start {
+        script.setting_for(second, run.request.alarm).is_enabled
       }
   }
 }
