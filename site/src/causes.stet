@@ -5,7 +5,7 @@ import ./equipment { Side, Unit }
 import ./flight { Flight, disturb, has_the_faults }
 import ./gauges { Readings }
 import ./script { Script, faults_go_by_seconds }
-import ./sequencer { Run, Request }
+import ./sequencer { Request, Run }
 
 part proofs/causes
 
@@ -72,7 +72,8 @@ pub fn readings_without(run: Run, flight: Flight) -> List<Readings> {
 pub fn shutdown_in(readings: [Readings]) -> Size? { readings.find_where(it => it.battery == 0) }
 
 // For each run, the position of the run that set it off. That's the latest one such that stopping
-// before it would have avoided the trip. It's none if the faults alone were enough.
+// before it would have avoided the trip. It's none if the faults alone were enough, or if the run
+// was by hand.
 pub fn find_causes(flight: Flight) -> List<Size?> {
   claim never panics
   claim result.size == flight.runs.size
@@ -86,6 +87,11 @@ pub fn find_causes(flight: Flight) -> List<Size?> {
   // Nothing is blamed for a trip that had already happened when it started.
   claim every i, cause in result {
     if cause is some(earlier) { flight.runs[earlier].start < flight.runs[i].request.at }
+  }
+
+  // Nothing is blamed for a recovery that was run by hand.
+  claim every i, cause in result {
+    if flight.runs[i].request.is_by_hand() { cause is none }
   }
 
   // Nothing is blamed for a silence that the reviewers made certain, by killing both radios.
@@ -103,8 +109,9 @@ pub fn find_causes(flight: Flight) -> List<Size?> {
 }
 
 spec fn is_bound_to_be_silent(request: Request, script: Script) -> Bool {
+  :trip(wait) = request.origin else return false
   request.alarm == :no_signal
-    and every second in request.at - request.wait + 1..=request.at { has_no_radio(script, second) }
+    and every second in request.at - wait + 1..=request.at { has_no_radio(script, second) }
 }
 
 spec fn has_no_radio(script: Script, second: Int) -> Bool {
@@ -126,19 +133,21 @@ spec fn depends_on(request: Request, run: Run, flight: Flight) -> Bool {
   0 < run.start < flight.frames.size and has_a_good_one(readings_without(run, flight), request)
 }
 
-// Whether these readings have a good one among the seconds that the trip counted.
+// Whether these readings have a good one among the seconds that the request's monitor counted.
 spec fn has_a_good_one(readings: [Readings], request: Request) -> Bool {
-  any second in request.at - request.wait + 1..=request.at {
+  :trip(wait) = request.origin else return false
+  any second in request.at - wait + 1..=request.at {
     readings.get(second) is some(reading) and not reading.is_bad(request.alarm)
   }
 }
 
 fn avoids(readings: [Readings], request: Request) -> Bool {
-  proved require request.wait <= request.at < readings.size
+  proved require if request.origin is :trip(wait) { wait <= request.at < readings.size }
   claim never panics
   claim result == has_a_good_one(readings, request)
 
-  for second in request.at - request.wait + 1..=request.at {
+  :trip(wait) = request.origin else return false
+  for second in request.at - wait + 1..=request.at {
     if not readings[second].is_bad(request.alarm) { return true }
   }
 

@@ -69,7 +69,8 @@ test "the experiments, and so the causes, match a replay from launch with fewer 
 
     for later in suspect + 1..flight.runs.size {
       request = flight.runs[later].request
-      counted = List.filled_by(request.wait, back => readings[request.at - back])
+      :trip(wait) = request.origin else continue
+      counted = List.filled_by(wait, back => readings[request.at - back])
       if counted.any(it => not it.is_bad(request.alarm)) { expected[later] = suspect }
     }
   }
@@ -105,7 +106,12 @@ test "whatever came before, no recovery is blamed for a trip that two dead units
   flight = fly(script)
   for i, cause in find_causes(flight) {
     request = flight.runs[i].request
-    is_certain = request.alarm == alarm and request.at - request.wait + 1 >= lost_at + delay
+    :trip(wait) = request.origin else {
+      expect cause is none
+      continue
+    }
+
+    is_certain = request.alarm == alarm and request.at - wait + 1 >= lost_at + delay
     expect not is_certain or cause is none
   }
 }

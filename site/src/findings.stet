@@ -6,7 +6,7 @@ import ./equipment { Unit }
 import ./flight { Flight }
 import ./protection { Deed }
 import ./script { Script }
-import ./sequencer { Run, Request, is_due }
+import ./sequencer { Request, Run, is_due }
 
 part proofs/findings
 
@@ -46,7 +46,8 @@ spec fn is_takeover(victim: Run, winner: Run, at: Int) -> Bool {
     and winner.request.alarm.priority > victim.request.alarm.priority
 }
 
-// A trip that sat in the queue until `until`, when the flight ended or its monitor was disabled.
+// A request that sat in the queue until `until`, when the flight ended or, for a trip, its monitor
+// was disabled.
 pub data UnansweredRequest { request: Request, until: Int }
 
 pub fn unanswered_requests(flight: Flight) -> List<UnansweredRequest> {

@@ -57,7 +57,7 @@ test "each case ends as its briefing says" {
 test "a trip that never gets its turn is found, with how long it was queued" {
   // The radio goes off at 56, and higher priorities have the probe from then until the end.
   var script = script_of(:shutdown)
-  starved = Request { alarm: :no_signal, at: 62, wait: 6 }
+  starved = Request { alarm: :no_signal, at: 62, origin: :trip(6) }
   expect unanswered_requests(fly(script))[0] == UnansweredRequest { request: starved, until: 225 }
   script.add(70, :set_enabled(:no_signal, false))
   expect unanswered_requests(fly(script))[0] == UnansweredRequest { request: starved, until: 70 }

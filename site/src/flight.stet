@@ -9,7 +9,7 @@ import ./script {
   Command, Script, Second, changed_at, faults_go_by_seconds, flight_seconds, left_at,
   settings_go_by_seconds, settings_start_as_usual, units_start_sound,
 }
-import ./sequencer { Run, Sequencer, Request, has_interruption, is_due, keeps_the_past }
+import ./sequencer { Request, Run, Sequencer, has_interruption, is_due, keeps_the_past }
 
 part proofs/flight
 
@@ -53,26 +53,29 @@ pub type Flight {
   claim 1 <= @frames.size <= flight_seconds + 1
   claim @frames.size == flight_seconds + 1 or @frames[@frames.size - 1].craft.is_shut_down()
   claim every second in 0..@frames.size - 1 { not @frames[second].craft.is_shut_down() }
-  // Every recovery follows a full run of bad readings, which began after the launch.
+  // A recovery starts after the launch, and not before it's called for.
+  claim every run in @runs { 0 < run.request.earliest_start() <= run.start < @frames.size }
+  // Every trip follows a full run of bad readings, which began after the launch.
   claim every run in @runs {
-    run.request.wait <= run.request.at <= run.start < @frames.size
-  }
-  claim every run in @runs {
-    every second in run.request.at - run.request.wait + 1..=run.request.at {
-      0 <= second < @frames.size and @frames[second].craft.readings.is_bad(run.request.alarm)
+    if run.request.origin is :trip(wait) {
+      wait <= run.request.at and every second in run.request.at - wait + 1..=run.request.at {
+        0 <= second < @frames.size and @frames[second].craft.readings.is_bad(run.request.alarm)
+      }
     }
   }
   // That run is as long as the reviewers had asked for, and they had the monitor enabled from its
   // first reading until the recovery started.
   claim every run in @runs {
-    run.request.wait == @script.setting_for(run.request.at, run.request.alarm).wait
-  }
-  claim every run in @runs {
-    every second in run.request.at - run.request.wait + 1..=run.start {
-      @script.setting_for(second, run.request.alarm).is_enabled
+    if run.request.origin is :trip(wait) {
+      wait == @script.setting_for(run.request.at, run.request.alarm).wait
+        and every second in run.request.at - wait + 1..=run.start {
+          @script.setting_for(second, run.request.alarm).is_enabled
+        }
     }
   }
-  // The same goes for a trip that's queued, even if it never gets its turn.
+  // Any other recovery is one that a line of the script asked for.
+  claim every run in @runs { is_asked_for(run.request, @script) }
+  // The same goes for a request that's queued, even if it never gets its turn.
   claim every second, frame in @frames {
     every request in frame.waiting { is_rightly_queued(request, @script, @frames, second) }
   }
@@ -154,13 +157,18 @@ spec fn accounts_for_marks(frame: Frame, before: [Pair; 3], script: Script, seco
   }
 }
 
+spec fn is_asked_for(request: Request, script: Script) -> Bool {
+  if request.is_by_hand() { script.runs_by_hand(request.alarm, request.at) }
+}
+
 spec fn is_rightly_queued(request: Request, script: Script, frames: [Frame], now: Int) -> Bool {
   opaque
 
-  first = request.at - request.wait + 1
+  :trip(wait) = request.origin else return request.at <= now and is_asked_for(request, script)
+  first = request.at - wait + 1
   0 <= first
     and request.at <= now < frames.size
-    and request.wait == script.setting_for(request.at, request.alarm).wait
+    and wait == script.setting_for(request.at, request.alarm).wait
     and (every second in first..=request.at { frames[second].craft.readings.is_bad(request.alarm) })
     and every second in first..=now { script.setting_for(second, request.alarm).is_enabled }
 }
@@ -262,7 +270,7 @@ pub fn disturb(edit craft: Craft, script: Script, second: Int) {
       :inject(unit, fault) => craft.inject(unit, fault)
       :repair(unit) => craft.repair(unit)
       :enter(hazard) => craft.enter(hazard)
-      :restore(_) | :set_wait(_, _) | :set_enabled(_, _) => {}
+      :restore(_) | :set_wait(_, _) | :set_enabled(_, _) | :run_by_hand(_) => {}
     }
   }
 }
@@ -309,6 +317,7 @@ fn configure(edit protection: Protection, script: Script, second: Int) {
       :restore(unit) => protection.restore(unit)
       :set_wait(alarm, wait) => protection.set_wait(alarm, wait)
       :set_enabled(alarm, is_enabled) => protection.set_enabled(alarm, is_enabled)
+      :run_by_hand(alarm) => protection.run_by_hand(alarm)
       :inject(_, _) | :repair(_) | :enter(_) => {}
     }
   }

@@ -89,7 +89,8 @@ test "a monitor trips at just the seconds that its setting and its readings call
       expect flight.frames[second].monitor(alarm).setting == setting
 
       requests = flight.frames[second].waiting + flight.runs.map(run => run.request)
-      has_tripped = requests.any(request => request.alarm == alarm and request.at == second)
+      has_tripped =
+        requests.any(it => it.alarm == alarm and it.at == second and not it.is_by_hand())
       is_due = should_trip(flight, script, alarm, second)
 
       // A trip leaves no trace if its monitor is switched off in the same second.
@@ -134,15 +135,18 @@ test "the thrusters fire for a sweep's ten seconds, but only while its recovery 
   }
 }
 
-test "a trip is queued only behind its equal or better, and until it starts or is disabled" (
+test "a request is queued only behind its equal or better, until it starts or its trip is dropped" (
   case: cases.Case,
   commands: List<(Second, Command)>,
 ) {
   flight = fly(busy_script(case, commands))
   for second in 0..flight.last_second() {
     for request in flight.frames[second].waiting {
-      running = flight.running_at(second) else panic("a trip is queued while the probe is idle")
-      expect flight.runs[running].request.alarm.priority >= request.alarm.priority
+      // A command comes at the end of its second, so one that was just given hasn't been held up.
+      if not (request.is_by_hand() and request.at == second) {
+        running = flight.running_at(second) else panic("a request is queued on an idle probe")
+        expect flight.runs[running].request.alarm.priority >= request.alarm.priority
+      }
 
       next = flight.frames[second + 1]
       starts = flight.runs.any(run => run.request == request and run.start == second + 1)
@@ -151,7 +155,66 @@ test "a trip is queued only behind its equal or better, and until it starts or i
         command: :set_enabled(request.alarm, false),
       })
 
-      expect next.waiting.has(request) == not (starts or is_disabled)
+      expect next.waiting.has(request) == not (starts or (is_disabled and not request.is_by_hand()))
+    }
+  }
+}
+
+fn by_hand(case: cases.Case, presses: [(Second, Alarm)]) -> Script {
+  busy_script(case, presses.map(((at, alarm)) => (at, Command.run_by_hand(alarm))))
+}
+
+test "a recovery by hand starts the next second, even the last, and interrupts a lower priority" {
+  expect runs_of(fly(by_hand(:blank, [(0, :no_signal), (239, :too_hot)])))
+    == ["no_signal 1-15", "too_hot 240-258"]
+  expect runs_of(fly(by_hand(:textbook, [(17, :too_cold)])))[..2]
+    == ["no_signal 16-18", "too_cold 18-30"]
+}
+
+test "a recovery by hand waits for its equal or better, and for its own earlier run" {
+  // Cooling down sets off “Too cold”, which also goes ahead of the radio.
+  expect runs_of(fly(by_hand(:blank, [(10, :too_cold), (12, :no_signal), (14, :too_hot)])))
+    == ["too_cold 11-23", "too_hot 23-41", "too_cold 41-53", "no_signal 53-67"]
+  expect runs_of(fly(by_hand(:textbook, [(20, :no_signal)])))
+    == ["no_signal 16-30", "no_signal 30-44"]
+}
+
+test "a monitor that was about to trip doesn't, once its recovery is asked for" {
+  expect fly(by_hand(:textbook, [(15, :no_signal)])).runs.map(run => run.request)
+    == [Request { alarm: :no_signal, at: 15, origin: :by_hand }]
+}
+
+test "switching a monitor off doesn't drop a request by hand" {
+  var script = by_hand(:blank, [(10, :too_cold), (12, :no_signal)])
+  script.add(each(12, 15), :set_enabled(:no_signal, false))
+  expect runs_of(fly(script)) == ["too_cold 11-23", "no_signal 23-37"]
+}
+
+test "a link that asks twice in one second gets one recovery" {
+  line = Entry { at: 10, command: :run_by_hand(:no_signal) }
+  expect runs_of(fly(Script.of([line, line]))) == ["no_signal 11-25"]
+}
+
+test "each line that asks for a recovery is answered once or still queued, and clears the count" (
+  case: cases.Case,
+  commands: List<(Second, Command)>,
+  presses: List<(Second, Alarm)>,
+) {
+  var script = busy_script(case, commands)
+  for (at, alarm) in presses { script.add(at, :run_by_hand(alarm)) }
+  flight = fly(script)
+  lines = script.entries.filter_map(entry => {
+    :run_by_hand(alarm) = entry.command else return none
+    if not flight.has_power_at(entry.at) { return none }
+    some(Request { alarm, at: entry.at, origin: :by_hand })
+  })
+
+  requests = flight.runs.map(run => run.request) + flight.frames[flight.last_second()].waiting
+  expect requests.count(it => it.is_by_hand()) == lines.size
+  for line in lines {
+    expect requests.has(line)
+    if flight.frames.get(line.at + 1) is some(next) and not next.craft.is_shut_down() {
+      expect next.monitor(line.alarm).count == 0
     }
   }
 }

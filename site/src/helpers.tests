@@ -95,7 +95,7 @@ pub fn replay(script: Script, runs: [Run], stops_at_shutdown: Bool = true) -> Li
         :repair(unit) => craft.repair(unit)
         :enter(hazard) => craft.enter(hazard)
         :restore(unit) => _ = marked.swap_remove(unit)
-        :set_wait(_, _) | :set_enabled(_, _) => {}
+        :set_wait(_, _) | :set_enabled(_, _) | :run_by_hand(_) => {}
       }
     }
 

@@ -23,7 +23,7 @@ pub view Inspector() {
 
 view RunStory(position: Size) {
   live run = console.flight.runs[position]
-  live cause = story.cause(console.causes[position], console.flight)
+  live reason = story.reason(@run, console.causes[position], console.flight)
 
   <h2 class="alarm-{@run.request.alarm.name}">
     <span>{wording.of_run(position, @run)}</span>
@@ -31,7 +31,7 @@ view RunStory(position: Size) {
       if console.running == position { "Running" } else { {story.ending(position, console.flight)} }
     </small>
   </h2>
-  <p>"{story.trip(@run)} {@cause}"</p>
+  <p>{@reason}</p>
   <ol class="sequence alarm-{@run.request.alarm.name}" aria-label="Steps">
     for step in steps_of(@run.request.alarm) key step.at { <StepChip step={step} run={@run}/> }
   </ol>

@@ -4,7 +4,7 @@ import ./alarms { Action, Alarm }
 import ./equipment { Kind, Unit, other_than }
 import ./monitor { Monitor, Setting, Wait }
 import ./pair { Pair }
-import ./sequencer { Sequencer, Request, is_due, keeps_the_past }
+import ./sequencer { Request, Sequencer, is_due, keeps_the_past }
 
 // What a step of a recovery came to. A unit is `kept` when it was to be marked failed, but is the
 // last of its pair.
@@ -47,7 +47,7 @@ pub type Protection {
   pub readonly sequencer: Sequencer,
 }
   claim every monitor in @monitors { monitor.readings.size == @sequencer.now }
-  // Every recovery, whether it has started or is waiting, follows a full run of bad readings.
+  // Every trip, whether its recovery has started or is waiting, follows a full run of bad readings.
   claim every run in @sequencer.runs {
     is_earned(run.request, @monitors[Int(run.request.alarm)].readings)
   }
@@ -60,18 +60,20 @@ pub type Protection {
   }
   claim every request in @sequencer.waiting {
     is_authorized(request, @monitors[Int(request.alarm)], @sequencer.now - 1)
-      and @monitors[Int(request.alarm)].setting.is_enabled
+      and (request.is_by_hand() or @monitors[Int(request.alarm)].setting.is_enabled)
   }
 
 spec fn is_earned(request: Request, readings: [Bool]) -> Bool {
-  request.wait - 1 <= request.at < readings.size
-    and every second in request.at - request.wait + 1..=request.at { readings[second] }
+  :trip(wait) = request.origin else return true
+  wait - 1 <= request.at < readings.size
+    and every second in request.at - wait + 1..=request.at { readings[second] }
 }
 
 spec fn is_authorized(request: Request, monitor: Monitor, until: Int) -> Bool {
+  :trip(wait) = request.origin else return true
   0 <= request.at < monitor.settings.size
-    and monitor.settings[request.at].wait == request.wait
-    and monitor.was_enabled(request.at - request.wait + 1, until)
+    and monitor.settings[request.at].wait == wait
+    and monitor.was_enabled(request.at - wait + 1, until)
 }
 
 pub fn Protection.new() -> Protection {
@@ -113,7 +115,7 @@ pub fn Protection.tick(edit self, bad: [Alarm]) -> Deed? {
     monitor = old @monitors[Int(alarm)]
     if is_counted(alarm, bad, monitor, old @sequencer)
         and monitor.count + 1 >= monitor.setting.wait {
-      @sequencer.has(Request { alarm, at: old @sequencer.now, wait: monitor.setting.wait })
+      @sequencer.has(Request { alarm, at: old @sequencer.now, origin: :trip(monitor.setting.wait) })
     }
   }
 
@@ -149,7 +151,11 @@ fn watch(bad: [Alarm], edit monitors: [Monitor; 5], edit sequencer: Sequencer) {
     monitor = old monitors[Int(alarm)]
     if is_counted(alarm, bad, monitor, old sequencer)
         and monitor.count + 1 >= monitor.setting.wait {
-      sequencer.waiting.has(Request { alarm, at: sequencer.now, wait: monitor.setting.wait })
+      sequencer.waiting.has(Request {
+        alarm,
+        at: sequencer.now,
+        origin: :trip(monitor.setting.wait),
+      })
     }
   }
 
@@ -174,14 +180,15 @@ spec fn has_observed(is_bad: Bool, before: Monitor, after: Monitor) -> Bool {
 // A trip that the monitor's latest reading has rightly set off.
 spec fn is_fresh(request: Request, monitor: Monitor) -> Bool {
   request.at == monitor.readings.size - 1
-    and monitor.setting == Setting { wait: request.wait, is_enabled: true }
+    and monitor.setting.is_enabled
+    and request.origin == :trip(monitor.setting.wait)
     and is_earned(request, monitor.readings)
     and is_authorized(request, monitor, request.at)
 }
 
 spec fn Protection.is_set_for(self, request: Request) -> Bool {
   setting = @monitors[Int(request.alarm)].setting
-  setting.is_enabled and setting.wait == request.wait
+  setting.is_enabled and request.origin == :trip(setting.wait)
 }
 
 fn carry_out(action: Action, edit pairs: [Pair; 3]) -> Deed {
@@ -205,11 +212,14 @@ pub fn Protection.set_wait(edit self, alarm: Alarm, wait: Wait) {
 
 pub fn Protection.set_enabled(edit self, alarm: Alarm, is_enabled: Bool) {
   claim if not is_enabled {
-    every request in @sequencer.waiting { request.alarm != alarm }
+    every request in @sequencer.waiting { request.alarm != alarm or request.is_by_hand() }
   }
 
   @monitors[Int(alarm)].set_enabled(is_enabled)
   if not is_enabled { @sequencer.withdraw(alarm) }
 }
+
+// The monitor's count goes with its next reading, since it doesn't count while it's being answered.
+pub fn Protection.run_by_hand(edit self, alarm: Alarm) { @sequencer.request_by_hand(alarm) }
 
 pub fn Protection.restore(edit self, unit: Unit) { @pairs[Int(unit.kind)].restore(unit.side) }

@@ -18,6 +18,7 @@ pub type Command =
   | enter(Hazard)
   | set_wait(Alarm, Wait)
   | set_enabled(Alarm, Bool)
+  | run_by_hand(Alarm)
 
 // A command is carried out at the end of its second, so it never changes what has already been
 // seen.
@@ -89,6 +90,7 @@ fn Script.would_change_nothing(self, at: Second, command: Command) -> Bool {
   match command {
     :set_wait(alarm, wait) => @setting_at(at, alarm).wait == wait
     :set_enabled(alarm, is_enabled) => @setting_at(at, alarm).is_enabled == is_enabled
+    :run_by_hand(_) => @entries.has(Entry { at, command })
     else => @entries.last_where(entry => entry.at == at)?.command == command
   }
 }
@@ -127,6 +129,12 @@ pub fn Script.finds_unit_dead(self, position: Size) -> Bool {
 pub spec fn Script.restores(self, unit: Unit, second: Int) -> Bool {
   any entry in @entries {
     entry.at == second and entry.command == Command.restore(unit)
+  }
+}
+
+pub spec fn Script.runs_by_hand(self, alarm: Alarm, second: Int) -> Bool {
+  any entry in @entries {
+    entry.at == second and entry.command == Command.run_by_hand(alarm)
   }
 }
 

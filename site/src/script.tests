@@ -17,6 +17,17 @@ test "a command that's given twice running is kept once" {
   expect script.entries.size == 1
 }
 
+test "a recovery is asked for once in a second, whatever comes between the presses" {
+  var script = Script()
+  for alarm in [Alarm.too_hot, Alarm.no_signal, Alarm.too_hot] {
+    script.add(10, :run_by_hand(alarm))
+  }
+
+  script.add(11, :run_by_hand(:too_hot))
+  expect lines(script)
+    == [(10, :run_by_hand(:too_hot)), (10, :run_by_hand(:no_signal)), (11, :run_by_hand(:too_hot))]
+}
+
 test "a setting replaces its own later changes, and no others" {
   var script = Script()
   script.add(5, :set_wait(:too_cold, 7))
@@ -45,7 +56,9 @@ test "adding a command drops only later changes to the same setting" (
   script.add(added.at, added.command)
 
   (before, after) = (kept.filter(it => it.at <= added.at), kept.filter(it => it.at > added.at))
-  is_needless = setting_in(added.command) is not none or before.last() == added
+  is_needless = setting_in(added.command) is not none
+    or before.last() == added
+    or (added.command is :run_by_hand(_) and before.has(added))
   expect script.entries == before + [added] + after or (is_needless and script.entries == kept)
 }
 

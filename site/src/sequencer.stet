@@ -3,14 +3,26 @@
 import ./alarms { Action, Alarm, action_at }
 import ./monitor { Wait }
 
-// A call for a recovery. `wait` is what the monitor was set to when it tripped.
-pub data Request { alarm: Alarm, at: Int, wait: Wait }
+// `wait` is what the monitor was set to when it tripped.
+pub type Origin = trip(wait: Wait) | by_hand
+
+// A call for a recovery, which a monitor or a reviewer made in the second `at`.
+pub data Request { alarm: Alarm, at: Int, origin: Origin }
+
+pub fn Request.is_by_hand(self) -> Bool { @origin == :by_hand }
+
+// A reviewer's command comes at the end of its second, so it can't be answered until the next.
+pub fn Request.earliest_start(self) -> Int {
+  if @is_by_hand() { @at + 1 } else { @at }
+}
 
 // A run has the probe from `start` up to, but not including, `end`. Until it's interrupted, `end`
 // is when it's due to finish.
 pub data Run { request: Request, start: Size, end: Int }
 
 pub fn Run.priority(self) -> Int { @request.alarm.priority }
+
+pub fn Run.seconds_queued(self) -> Int { @start - @request.earliest_start() }
 
 pub fn Run.was_interrupted(self) -> Bool { @end < @start + @request.alarm.length }
 
@@ -31,7 +43,7 @@ pub spec fn is_due(action: Action?, runs: [Run], second: Int) -> Bool {
 pub type Sequencer {
   pub readonly now: Size = 0,
   pub readonly runs: List<Run> = [],
-  // Trips that haven't had their turn, oldest first.
+  // Requests that haven't had their turn, oldest first.
   pub readonly waiting: List<Request> = [],
 }
   // Only one recovery runs at a time.
@@ -47,9 +59,9 @@ pub type Sequencer {
     }
   }
   claim every run in @runs { run.start < run.end <= run.start + run.request.alarm.length }
-  // No recovery starts before its trip.
-  claim every run in @runs { run.request.at <= run.start < @now }
-  claim every request in @waiting { request.at <= @now }
+  // No recovery starts before it's called for.
+  claim every run in @runs { run.request.earliest_start() <= run.start < @now }
+  claim every request in @waiting { request.earliest_start() <= @now }
 
 pub fn Sequencer.new() -> Sequencer { Sequencer {} }
 
@@ -64,30 +76,36 @@ pub fn Sequencer.is_answering(self, alarm: Alarm) -> Bool {
 }
 
 pub fn Sequencer.request(edit self, alarm: Alarm, wait: Wait) {
-  @waiting.push(Request { alarm, at: @now, wait })
+  @waiting.push(Request { alarm, at: @now, origin: :trip(wait) })
 }
 
-// Drops a trip that's waiting. A recovery that has started carries on.
+// Takes a reviewer's request from the second just past. Asking twice in one second is asking once.
+pub fn Sequencer.request_by_hand(edit self, alarm: Alarm) {
+  request = Request { alarm, at: @now - 1, origin: :by_hand }
+  if not @waiting.has(request) { @waiting.push(request) }
+}
+
+// Drops a trip that's waiting. A request by hand stays, and a recovery that has started carries on.
 pub fn Sequencer.withdraw(edit self, alarm: Alarm) {
-  claim @waiting == old @waiting.filter(request => request.alarm != alarm)
+  claim @waiting == old @waiting.filter(it => it.alarm != alarm or it.is_by_hand())
   claim @runs == old @runs and @now == old @now
 
-  @waiting.retain(request => request.alarm != alarm)
+  @waiting.retain(it => it.alarm != alarm or it.is_by_hand())
 }
 
 // Gives this second to the recovery that deserves it, and moves on to the next second.
 pub fn Sequencer.dispatch(edit self) {
-  // A trip is never kept waiting by an idle probe, or by a recovery that it outranks.
+  // A request is never kept waiting by an idle probe, or by a recovery that it outranks.
   claim every request in @waiting {
     @running_at(old @now) is some(run) and run.priority() >= request.alarm.priority
   }
 
-  // No trip is lost or answered twice.
+  // No request is lost or answered twice.
   claim is_permutation(@requests(), (old self).requests())
 
   claim @now == old @now + 1 and keeps_the_past(self, old self)
 
-  // A waiting trip either starts or goes on waiting, and no other trip does.
+  // A waiting request either starts or goes on waiting, and no other does.
   claim every request in old @waiting { @has(request) }
   claim every request in @waiting { (old @waiting).has(request) }
   claim every i, run in @runs {
@@ -129,7 +147,7 @@ pub fn Sequencer.action(self) -> Action? {
   action_at(run.request.alarm, @now - 1 - run.start)
 }
 
-// Whether the trip is waiting, or is the latest to have started.
+// Whether the request is waiting, or is the latest to have started.
 pub spec fn Sequencer.has(self, request: Request) -> Bool {
   @waiting.has(request) or @runs.last()?.request == request
 }
@@ -141,7 +159,7 @@ fn Sequencer.may_start(self, alarm: Alarm) -> Bool {
   alarm.priority > running.priority()
 }
 
-// Of two trips with the same priority, the older goes first.
+// Of two requests with the same priority, the older goes first.
 fn most_urgent(waiting: [Request]) -> Size? {
   highest = try waiting.map(request => request.alarm.priority).max()
   waiting.find_where(request => request.alarm.priority == highest)

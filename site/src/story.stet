@@ -6,20 +6,16 @@ import ./protection { Deed, action_of }
 import ./sequencer { Run }
 import ./wording { clock }
 
-pub fn trip(run: Run) -> Text {
-  readings = if run.request.wait == 1 {
-    "1 bad reading"
-  } else {
-    "{run.request.wait} bad readings in a row"
-  }
-
-  tripped =
-    "“{run.request.alarm.label}” tripped at {clock(run.request.at)}, having waited for {readings}."
-  queued = run.start - run.request.at
-  if queued == 0 { tripped } else { "{tripped} It was queued for {queued} s." }
+// Why it ran. `culprit` is the recovery that set it off, if one did.
+pub fn reason(run: Run, culprit: Size?, flight: Flight) -> Text {
+  (alarm, at) = (run.request.alarm, clock(run.request.at))
+  delay = if run.seconds_queued() == 0 { "" } else { " It was queued for {run.seconds_queued()} s." }
+  :trip(wait) = run.request.origin else return "Run by hand: a reviewer asked for it at {at}.{delay}"
+  readings = if wait == 1 { "1 bad reading" } else { "{wait} bad readings in a row" }
+  "“{alarm.label}” tripped at {at}, having waited for {readings}.{delay} {cause(culprit, flight)}"
 }
 
-pub fn cause(culprit: Size?, flight: Flight) -> Text {
+fn cause(culprit: Size?, flight: Flight) -> Text {
   position = culprit else return "The injected faults were enough to trip it."
   earlier = flight.runs[position]
   blame = "Set off by {wording.of_run(position, earlier)}: had the protection stopped before that, "

@@ -7,7 +7,7 @@ import ./gauges { limit_of }
 import ./plot { Band, across, lane_height }
 import ./script { flight_seconds }
 import ./script_log { ScriptMarks }
-import ./sequencer { Run, Request }
+import ./sequencer { Request, Run }
 import ./wording { clock }
 
 live readings = console.flight.frames.map(frame => frame.craft.readings)

@@ -46,6 +46,7 @@ pub fn of_command(command: Command) -> Text {
     :set_wait(alarm, wait) => "“{alarm.label}” waits {wait} s"
     :set_enabled(alarm, true) => "“{alarm.label}” is enabled"
     :set_enabled(alarm, false) => "“{alarm.label}” is disabled"
+    :run_by_hand(alarm) => "{alarm.recovery} is run by hand"
   }
 }
 

@@ -66,14 +66,16 @@ proof fn runs_are_warranted(frames: [Frame], protection: Protection, script: Scr
   require frames.size > 0 and is_launch(frames[0])
   require was_told_the_truth(protection, frames), was_set_by(script, protection)
   claim every run in protection.sequencer.runs {
-    run.request.wait <= run.request.at
-      and run.request.wait == script.setting_for(run.request.at, run.request.alarm).wait
-      and (every second in run.request.at - run.request.wait + 1..=run.request.at {
-        0 <= second < frames.size and frames[second].craft.readings.is_bad(run.request.alarm)
-      })
-      and every second in run.request.at - run.request.wait + 1..=run.start {
-        script.setting_for(second, run.request.alarm).is_enabled
-      }
+    if run.request.origin is :trip(wait) {
+      wait <= run.request.at
+        and wait == script.setting_for(run.request.at, run.request.alarm).wait
+        and (every second in run.request.at - wait + 1..=run.request.at {
+          0 <= second < frames.size and frames[second].craft.readings.is_bad(run.request.alarm)
+        })
+        and every second in run.request.at - wait + 1..=run.start {
+          script.setting_for(second, run.request.alarm).is_enabled
+        }
+    }
   }
 }
 
