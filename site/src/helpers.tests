@@ -1,5 +1,5 @@
 import test_tabs { BrowserTab, css, wait }
-import ./alarms { steps_of }
+import ./alarms { Alarm, steps_of }
 import ./cases { Case, script_of }
 import ./craft { Craft }
 import ./equipment { Side, Unit, other_than }
@@ -26,6 +26,11 @@ pub fn reading_at(tab: BrowserTab, second: Int, gauge: Gauge) -> Text {
 pub fn pick(tab: BrowserTab, unit: Str, choice: Str) {
   tab.click(unit)
   tab.click(choice)
+}
+
+pub fn run_now(tab: BrowserTab, second: Int, alarm: Alarm) {
+  go_to(tab, second)
+  tab.click("Run now: {alarm.label}")
 }
 
 pub fn open_quiet_cruise(tab: BrowserTab) { tab.type("Case", "Case 6: A quiet cruise") }

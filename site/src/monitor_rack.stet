@@ -3,6 +3,9 @@ import ./alarms { Alarm }
 import ./console
 import ./gauges { limit_of }
 import ./monitor { longest_wait }
+import ./sequencer { Request }
+
+const double_press = 500ms
 
 pub view MonitorRack() {
   <div class="rack">
@@ -51,8 +54,36 @@ view MonitorControls(alarm: Alarm) {
       <span class="pips" aria-hidden="true">
         for pip in 0..@state.setting.wait { <i class.lit={pip < @state.count}></i> }
       </span>
+      <RunNow alarm={alarm}/>
     </div>
   </fieldset>
+}
+
+view RunNow(alarm: Alarm) {
+  live is_asked = console.frame.waiting.any(it => it.alarm == alarm and it.is_by_hand())
+
+  // In flight, the two halves of a double press fall in different seconds.
+  action press() {
+    skip if running
+
+    console.send(:run_by_hand(alarm))
+    if console.is_flying { await sleep(double_press) }
+  }
+
+  <button
+    class="small run-now"
+    class.asked={@is_asked}
+    aria-label="Run now: {alarm.label}"
+    data-tip="Run {alarm.recovery} by hand"
+    on.click={press()}
+  >
+    "Run now"
+  </button>
+}
+
+// A request by hand is in the queue for the second that it's made in, even if it needn't wait.
+fn is_held_up(request: Request) -> Bool {
+  not console.flight.runs.any(run => run.request == request and run.seconds_queued() == 0)
 }
 
 fn activity(alarm: Alarm) -> Text {
@@ -62,7 +93,7 @@ fn activity(alarm: Alarm) -> Text {
     return "Running"
   }
 
-  if console.frame.waiting.any(request => request.alarm == alarm) { return "Queued" }
+  if console.frame.waiting.any(it => it.alarm == alarm and is_held_up(it)) { return "Queued" }
   if not state.setting.is_enabled { return "Disabled" }
   if state.count >= state.setting.wait { return "Next bad trips" }
   if state.count > 0 { "{state.count} of {state.setting.wait} bad" } else { "Watching" }

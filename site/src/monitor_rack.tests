@@ -1,6 +1,6 @@
-import test_tabs { BrowserTab, css, open_tab, wait }
+import test_tabs { BrowserTab, css, open_blank_tab, open_tab, wait }
 import ./monitor { longest_wait }
-import ./helpers { go_to, time_shown, outcome, step_forward }
+import ./helpers { go_to, outcome, run_now, script_lines, step_forward, time_shown }
 
 with test_tabs
 
@@ -92,4 +92,71 @@ test "nothing can be set once the flight is over" {
   tab.click("Skip to the end")
   expect tab.is_disabled("Too cold monitor") and tab.is_disabled("Too cold waiting time")
   expect activities(tab).all(it => it == "No power")
+}
+
+test "Run now shows “Queued” only if it has to wait, and stays lit until its recovery starts" {
+  tab = open_tab("/?flight=blank")
+  run_now(tab, 10, :too_cold)
+  expect activities(tab)[2] == "Watching" and tab.count(css(".alarm-too_cold .asked")) == 1
+  run_now(tab, 12, :no_signal)
+  tab.click("No signal monitor")
+  for second in [12, 22] {
+    go_to(tab, second)
+    expect activities(tab) == ["Watching", "Watching", "Running", "Watching", "Queued"]
+    expect tab.count(css(".asked")) == 1 and tab.count(css(".alarm-no_signal .asked")) == 1
+  }
+
+  go_to(tab, 23)
+  expect activities(tab)[4] == "Running" and tab.count(css(".asked")) == 0
+}
+
+test "a double press in flight adds one line, though the clock moves on between its halves" {
+  tab = open_tab("/?flight=blank")
+  tab.click("Fly")
+  wait(1100ms)
+  tab.click("Run now: No signal")
+  wait(400ms)
+  tab.click("Run now: No signal")
+  tab.click("Run now: Too cold")
+  expect script_lines(tab) == ["0:05 Swap radio is run by hand", "0:07 Swap heater is run by hand"]
+  wait(1s)
+  tab.click("Run now: No signal")
+  expect script_lines(tab)[2..] == ["0:12 Swap radio is run by hand"] and tab.is_visible("Pause")
+}
+
+test "Run now follows its slider in the tab order, and Enter or Space presses it" {
+  tab = open_tab("/?flight=blank")
+  tab.focus("Too hot waiting time")
+  tab.press("tab")
+  tab.press(each("enter", "space"))
+  expect script_lines(tab) == ["0:00 Cool down is run by hand"]
+  expect tab.is_focused("Run now: Too hot")
+}
+
+test "each row holds its button, and is level with its lane" {
+  tab = open_tab("/")
+  tab.resize(each(1440, 800), 900)
+  lanes = tab.bounding_boxes(css(".lane"))
+  buttons = tab.bounding_boxes(css(".run-now"))
+  for i, row in tab.bounding_boxes(css(".monitor")) {
+    expect (row.y - lanes[i].y).abs() < 1.0 and (row.height - lanes[i].height).abs() < 1.0
+    expect row.y < buttons[i].y and buttons[i].y + buttons[i].height < row.y + row.height
+    expect buttons[i].x + buttons[i].width < lanes[i].x
+  }
+}
+
+test "Run now can be tapped on a phone, and covers no other control" {
+  tab = open_blank_tab()
+  tab.add_touch_screen()
+  tab.resize(each(390, 320), 800)
+  tab.visit("/?flight=blank")
+  tab.tap("Run now: Low battery")
+  expect script_lines(tab) == ["0:00 Shed loads is run by hand"]
+  others = tab.bounding_boxes(css(".monitor input"))
+  for button in tab.bounding_boxes(css(".run-now")) {
+    expect button.width >= 40.0 and button.height >= 40.0
+    expect not others.any(other => other.overlaps(button))
+  }
+
+  expect not tab.overflows_horizontally(css(".rack"))
 }
