@@ -8,10 +8,11 @@ fn offspring(parent: Size?) -> List<tree_view.Item> {
   var items = List<tree_view.Item>()
   for position, run in console.flight.runs {
     if console.causes[position] != parent { continue }
+    note = if run.request.is_by_hand() { "by hand · " } else { "" }
     items.push(tree_view.Item {
       id: "{position}",
       label: wording.of_run(position, run),
-      detail: "{clock(run.start)} · {story.ending(position, console.flight)}",
+      detail: "{clock(run.start)} · {note}{story.ending(position, console.flight)}",
       children: offspring(position),
       starts_open: true,
     })

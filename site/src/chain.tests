@@ -1,5 +1,5 @@
 import test_tabs { css, open_tab }
-import ./helpers { open_quiet_cruise, time_shown }
+import ./helpers { open_quiet_cruise, run_now, time_shown }
 
 with test_tabs
 
@@ -15,4 +15,16 @@ test "each recovery is listed under its cause, and leads to its start" {
   expect time_shown(tab) == "T+1:24"
   open_quiet_cruise(tab)
   expect tab.is_visible("No recovery runs in this flight.")
+}
+
+test "a recovery by hand is at the top level, even when another has spoiled its reading" {
+  tab = open_tab("/?flight=blank")
+  run_now(tab, 20, :low_battery)
+  run_now(tab, 24, :no_signal)
+  expect tab.texts(css(`.chain [aria-level="1"] b`)) == ["#1 Shed loads", "#3 Swap radio"]
+  expect tab.texts(css(".chain small")) == [
+    "0:21 · by hand · Ran to its end",
+    "0:47 · Ran to its end",
+    "0:59 · by hand · Ran to its end",
+  ]
 }

@@ -1,5 +1,5 @@
 import test_tabs { BrowserTab, css, open_tab }
-import ./helpers { go_to, open_quiet_cruise }
+import ./helpers { go_to, open_quiet_cruise, run_now }
 
 with test_tabs
 
@@ -82,4 +82,14 @@ test "without the recovery that interrupted it, a sweep goes on" {
     "L135 8.4L"
   )
   expect (tab.attribute(css(".lane.alarm-off_target .trace"), "d") else "").contains("L135 37.8L")
+}
+
+test "a recovery by hand tells when it was asked for and how long it waited, and blames nothing" {
+  tab = open_tab("/?flight=textbook")
+  run_now(tab, 12, :too_cold)
+  run_now(tab, 14, :no_signal)
+  tab.click("#1 Swap heater at 0:13, by hand")
+  expect account(tab) == "Run by hand: a reviewer asked for it at 0:12."
+  tab.click("#2 Swap radio at 0:25, by hand")
+  expect account(tab) == "Run by hand: a reviewer asked for it at 0:14. It was queued for 10 s."
 }

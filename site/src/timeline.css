@@ -88,6 +88,14 @@ path { fill: none; vector-effect: non-scaling-stroke; stroke-linejoin: round; }
   background: var(--alarm);
 }
 
+.queued.by-hand::before, .key-asked {
+  box-sizing: border-box;
+  border: 1px solid var(--alarm, currentColor);
+  border-radius: 0;
+  background: var(--card);
+  rotate: 45deg;
+}
+
 .bar {
   position: absolute;
   top: -9px;
@@ -114,6 +122,9 @@ path { fill: none; vector-effect: non-scaling-stroke; stroke-linejoin: round; }
 /* A name that doesn't fit wraps out of sight, and half of a number would mislead. */
 .bar .ordinal { margin-left: 3px; font-weight: 700; }
 @container (width < 19px) { .bar span { visibility: hidden; } }
+
+/* A recovery by hand is hollow, which shows even when it's too short for words. */
+.bar.by-hand { border: 1px solid; background: var(--card); color: var(--alarm); line-height: 16px; }
 
 .bar.interrupted { border-radius: 3px 0 0 3px; box-shadow: inset -3px 0 var(--bad); }
 .bar:hover, .bar[aria-current] { outline: 2px solid white; outline-offset: 1px; }
@@ -175,6 +186,8 @@ path { fill: none; vector-effect: non-scaling-stroke; stroke-linejoin: round; }
 .legend li { display: flex; align-items: center; gap: 0.4rem; margin: 0; }
 .key-bad { width: 12px; height: 10px; background: var(--bad); opacity: 0.55; }
 .key-trip { width: 8px; height: 8px; border-radius: 50%; background: currentColor; }
+.key-asked { width: 8px; height: 8px; }
+.key-by-hand { width: 18px; height: 11px; border: 1px solid; border-radius: 3px; }
 .key-link { width: 14px; height: 10px; border: solid; border-width: 0 0 2px 2px; border-radius: 0 0 0 10px; }
 .key-cut { width: 2px; height: 14px; background: var(--bad); }
 .key-alternative { width: 16px; border-top: 1px dashed white; }

@@ -166,10 +166,12 @@ view CycleBand(band: Band) {
   </div>
 }
 
-// A dot where the monitor tripped, and a line for as long as it was queued.
+// A dot where the monitor tripped, or a diamond where a reviewer asked, and a line for as long as
+// it was queued.
 view Queued(request: Request, until: Int) {
   <span
     class="queued alarm-{request.alarm.name}"
+    class.by-hand={request.is_by_hand()}
     style.top="{plot.down(request.alarm)}%"
     style.left="{across(request.at)}%"
     style.width="{across(until - request.at)}%"
@@ -179,20 +181,25 @@ view Queued(request: Request, until: Int) {
 view RunBar(position: Size, run: Run) {
   live end = min(run.end, console.flight.last_second())
   live name = wording.of_run(position, run)
+  live note = if run.request.is_by_hand() { ", by hand" } else { "" }
 
   <div class="run alarm-{run.request.alarm.name}" style.top="{plot.down(run.request.alarm)}%">
     <button
       class="plain bar"
       class.interrupted={run.was_interrupted()}
-      aria-label="{@name} at {clock(run.start)}"
+      class.by-hand={run.request.is_by_hand()}
+      aria-label="{@name} at {clock(run.start)}{@note}"
       aria-current={if console.latest == position { "true" }}
-      data-tip={@name}
+      data-tip="{@name}{@note}"
       style.left="{across(run.start)}%"
       style.width="{across(@end - run.start)}%"
       on.click={console.go_to(run.start)}
     >
       <span class="ordinal">"{position + 1}"</span>
-      <span class="name">{run.request.alarm.recovery}</span>
+      // No bar has room for both, and its lane tells which recovery it is.
+      <span class="name">
+        if run.request.is_by_hand() { "by hand" } else { {run.request.alarm.recovery} }
+      </span>
     </button>
   </div>
 }
@@ -201,6 +208,8 @@ pub view Legend() {
   <ul class="legend" aria-label="Key to the timeline">
     <li><i class="key-bad"></i>"Bad readings"</li>
     <li><i class="key-trip"></i>"Tripped, queued"</li>
+    <li><i class="key-asked"></i>"Asked for by hand"</li>
+    <li><i class="key-by-hand"></i>"Run by hand"</li>
     <li><i class="key-link"></i>"Set off"</li>
     <li><i class="key-cut"></i>"Interrupted"</li>
     <li><i class="key-alternative"></i>"Had the protection stopped before this recovery"</li>

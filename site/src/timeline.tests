@@ -1,7 +1,7 @@
 import test_tabs { BrowserTab, css, open_tab, wait }
 import ./cases { Case }
 import ./flight { fly }
-import ./helpers { busy_script, outcome, reading_at, time_shown }
+import ./helpers { busy_script, outcome, reading_at, run_now, time_shown }
 import ./script { Command, Second }
 
 with test_tabs
@@ -138,4 +138,22 @@ test "a frame holds its own cycle's runs, and frames that share a run are in dif
       if cycle.members.has(position) { expect around.count(it => it.cycle == i) == 1 }
     }
   }
+}
+
+test "a recovery by hand has its own words and signs, and never a trip's dot" {
+  tab = open_tab("/?flight=blank")
+  tab.resize(1440, 900)
+  run_now(tab, 20, :low_battery)
+  expect tab.texts(css(".bar.by-hand span")) == ["1", "by hand"]
+  whole = tab.bounding_box(css(".bar.by-hand"))
+  words = tab.bounding_box(css(".bar span", text: "by hand"))
+  expect words.x + words.width <= whole.x + whole.width and words.y < whole.y + 4.0
+  expect place_of(tab, ".queued.by-hand") == (20, 21, 0) and tab.count(css(".queued")) == 3
+  expect tab.is_visible("Run by hand") and tab.is_visible("Asked for by hand")
+
+  // This one never gets its turn.
+  run_now(tab, 220, :low_battery)
+  run_now(tab, 222, :too_hot)
+  expect place_of(tab, ".queued.by-hand.alarm-too_hot") == (222, 240, 1)
+  expect tab.count(css(".bar.by-hand")) == 2
 }
