@@ -75,6 +75,18 @@ pub view Help() {
         </dd>
       }
     </dl>
+    <h3>"Running a recovery by hand"</h3>
+    <ul>
+      <li>
+        "Run now adds a line to the script at the playhead, and that monitor's recovery starts the next second, whatever its reading and even if it's off. If a recovery of equal or higher priority has the probe then, it's queued until its turn."
+      </li>
+      <li>
+        "It's the usual recovery, so it clears the monitor's count, can set off others and can abandon a healthy unit. It's never a trip, and nothing is blamed for it. Its bar is hollow, and a diamond marks when it was asked for."
+      </li>
+      <li>
+        "Its line can be removed or undone like any other. The map's flights keep it, but it's no part of the fix, so it changes no trial."
+      </li>
+    </ul>
     <h3>"Does the fix hold?"</h3>
     <ul>
       <li>

@@ -43,3 +43,10 @@ test "the help explains the trials, and how little “safe” covers" {
   expect tab.has_text(css(".help"), "flies it from launch in 77 trials")
   expect tab.has_text(css(".help"), "“Safe” covers only these trials, at this strike time")
 }
+
+test "the help explains Run now, and when it has to wait" {
+  tab = open_tab("/")
+  tab.click("How it works")
+  expect tab.has_text(css(".help"), "that monitor's recovery starts the next second")
+  expect tab.has_text(css(".help"), "equal or higher priority has the probe then, it's queued")
+}

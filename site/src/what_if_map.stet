@@ -25,8 +25,8 @@ pub view WhatIfMap() {
   }
 
   <p>
-    "Each square is this flight flown again, with the same faults, and one monitor set differently "
-    "from launch to the end. Pick one to load it into the console."
+    "Each square is this flight flown again, with the same faults and presses of Run now, and one "
+    "monitor set differently from launch to the end. Pick one to load it into the console."
   </p>
   <div class="map">
     <div class="row-of-trials scale" aria-hidden="true">
