@@ -6,10 +6,12 @@ import ./monitor { Setting }
 import ./pair { Pair }
 import ./protection { Deed, Protection, action_of, has_mark, suits }
 import ./script {
-  Command, Script, Second, changed_at, faults_go_by_seconds, flight_seconds, left_at,
+  Command, Entry, Script, Second, changed_at, faults_go_by_seconds, flight_seconds, left_at,
   settings_go_by_seconds, settings_start_as_usual, units_start_sound,
 }
-import ./sequencer { Request, Run, Sequencer, has_interruption, is_due, keeps_the_past }
+import ./sequencer {
+  Request, Run, Sequencer, has_interruption, is_due, is_served, keeps_the_past, keeps_the_runs,
+}
 
 part proofs/flight
 
@@ -78,6 +80,12 @@ pub type Flight {
   // The same goes for a request that's queued, even if it never gets its turn.
   claim every second, frame in @frames {
     every request in frame.waiting { is_rightly_queued(request, @script, @frames, second) }
+  }
+  // Each line that asks for a recovery joins the queue, if the probe is alive to hear it. From the
+  // next second it waits only behind its equal or better, whatever is done to its monitor.
+  claim every second, frame in @frames { hears_the_script(frame, @script, second) }
+  claim every second in 1..@frames.size {
+    serves_by_hand(@frames[second], @frames[second - 1].waiting, @runs, second)
   }
   // Only one runs at a time, and only a higher priority cuts it short.
   claim every run in @runs { run.start < run.end <= run.start + run.request.alarm.length }
@@ -161,6 +169,24 @@ spec fn is_asked_for(request: Request, script: Script) -> Bool {
   if request.is_by_hand() { script.runs_by_hand(request.alarm, request.at) }
 }
 
+spec fn hears_the_script(frame: Frame, script: Script, second: Int) -> Bool {
+  opaque
+
+  frame.craft.is_shut_down() or every alarm: Alarm {
+    if script.runs_by_hand(alarm, second) {
+      frame.waiting.has(Request { alarm, at: second, origin: :by_hand })
+    }
+  }
+}
+
+spec fn serves_by_hand(frame: Frame, asked: [Request], runs: [Run], second: Int) -> Bool {
+  opaque
+
+  frame.craft.is_shut_down() or every request in asked {
+    if request.is_by_hand() { is_served(request, frame.waiting, runs, second) }
+  }
+}
+
 spec fn is_rightly_queued(request: Request, script: Script, frames: [Frame], now: Int) -> Bool {
   opaque
 
@@ -190,7 +216,10 @@ pub fn fly(script: Script) -> Flight {
     invariant was_told_the_truth(protection, frames) and was_set_by(script, protection)
     invariant every frame in frames { not frame.craft.is_shut_down() }
     invariant if frames.last() is some(last) {
-      last.craft == craft and last.pairs == protection.pairs and is_launch(frames[0])
+      last.craft == craft
+        and last.pairs == protection.pairs
+        and is_launch(frames[0])
+        and last.waiting == protection.sequencer.waiting
     } else {
       craft.readings == Craft().readings
         and every unit: Unit { not has_mark(protection.pairs, unit) }
@@ -200,10 +229,15 @@ pub fn fly(script: Script) -> Flight {
     invariant is_unbroken(frames, protection.sequencer.runs, script)
     invariant queues_rightly(frames, script) and has_the_faults(craft, script, second)
     invariant every past, frame in frames { has_the_faults(frame.craft, script, past + 1) }
+    invariant was_asked_by(script, protection.sequencer)
+    invariant every past, frame in frames { hears_the_script(frame, script, past) }
+    invariant serves_all_by_hand(frames, protection.sequencer.runs)
 
     spec earlier = frames
+    spec before = protection.sequencer
     frames.push(fly_second(edit craft, edit protection, script, second))
     proof queue_stays_right(earlier, frames, protection, script)
+    proof service_goes_on(earlier, frames, before, protection.sequencer)
     if craft.is_shut_down() { break }
   }
 
@@ -221,6 +255,10 @@ fn fly_second(
 ) -> Frame {
   proved require protection.sequencer.now == second and was_set_by(script, protection)
   proved require has_the_faults(craft, script, second)
+  proved require was_asked_by(script, protection.sequencer)
+  claim was_asked_by(script, protection.sequencer) and hears_the_script(result, script, second)
+  claim serves_by_hand(result, old protection.sequencer.waiting, protection.sequencer.runs, second)
+  claim keeps_the_runs(protection.sequencer, old protection.sequencer)
   claim result.craft == craft and result.pairs == protection.pairs
   claim craft.is_shut_down() or has_the_faults(craft, script, second + 1)
   claim result.waiting == protection.sequencer.waiting and was_set_by(script, protection)
@@ -277,6 +315,7 @@ pub fn disturb(edit craft: Craft, script: Script, second: Int) {
 
 // Carries out the rest of this second's commands.
 fn configure(edit protection: Protection, script: Script, second: Int) {
+  proved require protection.sequencer.now == second + 1
   claim protection.sequencer.now == old protection.sequencer.now
   claim protection.sequencer.runs == old protection.sequencer.runs
   claim every alarm: Alarm {
@@ -294,7 +333,21 @@ fn configure(edit protection: Protection, script: Script, second: Int) {
       == (has_mark(old protection.pairs, unit) and not script.restores(unit, second))
   }
 
+  claim gains_just(
+    protection.sequencer.waiting,
+    old protection.sequencer.waiting,
+    script.entries,
+    second,
+  )
+
   for i, entry in script.entries {
+    invariant gains_just(
+      protection.sequencer.waiting,
+      old protection.sequencer.waiting,
+      script.entries[..i],
+      second,
+    )
+
     // The marks that have gone are those that the commands so far have cleared.
     invariant every unit: Unit {
       has_mark(protection.pairs, unit)

@@ -4,7 +4,7 @@ import ./alarms { Action, Alarm }
 import ./equipment { Kind, Unit, other_than }
 import ./monitor { Monitor, Setting, Wait }
 import ./pair { Pair }
-import ./sequencer { Request, Sequencer, is_due, keeps_the_past }
+import ./sequencer { Request, Sequencer, is_due, is_served, keeps_the_past, keeps_the_runs }
 
 // What a step of a recovery came to. A unit is `kept` when it was to be marked failed, but is the
 // last of its pair.
@@ -119,6 +119,24 @@ pub fn Protection.tick(edit self, bad: [Alarm]) -> Deed? {
     }
   }
 
+  // A request that was waiting gets its turn if it can, and its monitor's count is cleared.
+  claim every request in old @sequencer.waiting {
+    is_served(request, @sequencer.waiting, @sequencer.runs, old @sequencer.now)
+  }
+
+  claim every request in old @sequencer.waiting { @monitors[Int(request.alarm)].count == 0 }
+
+  // The probe never makes up a request by hand.
+  claim every request in @sequencer.waiting {
+    if request.is_by_hand() { (old @sequencer.waiting).has(request) }
+  }
+
+  claim every i, run in @sequencer.runs {
+    if i >= old @sequencer.runs.size and run.request.is_by_hand() {
+      (old @sequencer.waiting).has(run.request)
+    }
+  }
+
   // Whichever recovery marks a unit, the probe is left with the other one.
   claim if result is some(:marked(unit)) {
     @pairs[Int(unit.kind)].is_marked(unit.side)
@@ -128,7 +146,7 @@ pub fn Protection.tick(edit self, bad: [Alarm]) -> Deed? {
   // What's done is the step that's due, and no mark changes but the one that it reports.
   claim suits(result, old @pairs) and marks_just(result, old @pairs, @pairs)
   claim is_due(action_of(result), @sequencer.runs, old @sequencer.now)
-  claim keeps_the_past(@sequencer, old @sequencer)
+  claim keeps_the_past(@sequencer, old @sequencer) and keeps_the_runs(@sequencer, old @sequencer)
 
   watch(bad, edit @monitors, edit @sequencer)
   @sequencer.dispatch()
@@ -141,6 +159,10 @@ fn watch(bad: [Alarm], edit monitors: [Monitor; 5], edit sequencer: Sequencer) {
   claim sequencer.now == old sequencer.now and sequencer.runs == old sequencer.runs
   claim every alarm: Alarm {
     has_observed(bad.has(alarm), old monitors[Int(alarm)], monitors[Int(alarm)])
+  }
+
+  claim every request in old sequencer.waiting {
+    sequencer.waiting.has(request) and monitors[Int(request.alarm)].count == 0
   }
 
   claim every request in sequencer.waiting {

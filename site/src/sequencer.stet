@@ -81,6 +81,10 @@ pub fn Sequencer.request(edit self, alarm: Alarm, wait: Wait) {
 
 // Takes a reviewer's request from the second just past. Asking twice in one second is asking once.
 pub fn Sequencer.request_by_hand(edit self, alarm: Alarm) {
+  spec asked = Request { alarm, at: (old @now) - 1, origin: :by_hand }
+  claim every it: Request { @waiting.has(it) == ((old @waiting).has(it) or it == asked) }
+  claim @runs == old @runs and @now == old @now
+
   request = Request { alarm, at: @now - 1, origin: :by_hand }
   if not @waiting.has(request) { @waiting.push(request) }
 }
@@ -103,10 +107,11 @@ pub fn Sequencer.dispatch(edit self) {
   // No request is lost or answered twice.
   claim is_permutation(@requests(), (old self).requests())
 
-  claim @now == old @now + 1 and keeps_the_past(self, old self)
+  claim @now == old @now + 1 and keeps_the_past(self, old self) and keeps_the_runs(self, old self)
 
   // A waiting request either starts or goes on waiting, and no other does.
   claim every request in old @waiting { @has(request) }
+  claim every request in old @waiting { is_served(request, @waiting, @runs, old @now) }
   claim every request in @waiting { (old @waiting).has(request) }
   claim every i, run in @runs {
     if i < old @runs.size {
@@ -136,6 +141,27 @@ pub spec fn keeps_the_past(after: Sequencer, before: Sequencer) -> Bool {
       and every action: Action? {
         if is_due(action, before.runs, second) { is_due(action, after.runs, second) }
       }
+  }
+}
+
+// The recoveries that had started are still there, and none has lost a second that's past.
+pub spec fn keeps_the_runs(after: Sequencer, before: Sequencer) -> Bool {
+  after.runs.size >= before.runs.size and every i, run in before.runs {
+    after.runs[i].request == run.request
+      and after.runs[i].start == run.start
+      and after.runs[i].end >= min(run.end, before.now)
+  }
+}
+
+// Whether this request starts in this second, or else goes on waiting behind its equal or better.
+pub spec fn is_served(request: Request, waiting: [Request], runs: [Run], second: Int) -> Bool {
+  opaque
+
+  any run in runs {
+    (run.request == request and run.start == second)
+      or (waiting.has(request)
+        and run.start <= second < run.end
+        and run.priority() >= request.alarm.priority)
   }
 }
 

@@ -9,8 +9,14 @@ import ./wording { clock }
 // Why it ran. `culprit` is the recovery that set it off, if one did.
 pub fn reason(run: Run, culprit: Size?, flight: Flight) -> Text {
   (alarm, at) = (run.request.alarm, clock(run.request.at))
-  delay = if run.seconds_queued() == 0 { "" } else { " It was queued for {run.seconds_queued()} s." }
-  :trip(wait) = run.request.origin else return "Run by hand: a reviewer asked for it at {at}.{delay}"
+  delay = if run.seconds_queued() == 0 {
+    ""
+  } else {
+    " It was queued for {run.seconds_queued()} s."
+  }
+
+  :trip(wait) =
+    run.request.origin else return "Run by hand: a reviewer asked for it at {at}.{delay}"
   readings = if wait == 1 { "1 bad reading" } else { "{wait} bad readings in a row" }
   "“{alarm.label}” tripped at {at}, having waited for {readings}.{delay} {cause(culprit, flight)}"
 }

@@ -25,6 +25,42 @@ spec fn was_set_by(script: Script, protection: Protection) -> Bool {
   }
 }
 
+spec fn was_asked_by(script: Script, sequencer: Sequencer) -> Bool {
+  opaque
+
+  (every request in sequencer.waiting { is_asked_for(request, script) })
+    and every run in sequencer.runs { is_asked_for(run.request, script) }
+}
+
+// The requests by hand are those that were waiting before, and those of this second's lines.
+spec fn gains_just(waiting: [Request], before: [Request], entries: [Entry], second: Int) -> Bool {
+  every request: Request {
+    if request.is_by_hand() {
+      waiting.has(request)
+        == (before.has(request)
+          or (request.at == second and any entry in entries {
+            entry.at == second and entry.command == Command.run_by_hand(request.alarm)
+          }))
+    }
+  }
+}
+
+spec fn serves_all_by_hand(frames: [Frame], runs: [Run]) -> Bool {
+  every second in 1..frames.size {
+    serves_by_hand(frames[second], frames[second - 1].waiting, runs, second)
+  }
+}
+
+// Nothing that happens later undoes how a request was served.
+proof fn service_goes_on(earlier: [Frame], frames: [Frame], before: Sequencer, after: Sequencer) {
+  require frames.size == earlier.size + 1 and frames[..earlier.size] == earlier
+  require before.now == earlier.size, keeps_the_runs(after, before)
+  require if earlier.last() is some(last) { last.waiting == before.waiting }
+  require serves_by_hand(frames[earlier.size], before.waiting, after.runs, earlier.size)
+  require serves_all_by_hand(earlier, before.runs)
+  claim serves_all_by_hand(frames, after.runs)
+}
+
 spec fn obeys(frames: [Frame], runs: [Run]) -> Bool {
   every second, frame in frames { does_what_is_due(frame, runs, second) }
 }
@@ -58,7 +94,7 @@ proof fn queue_stays_right(
   require frames[earlier.size].waiting == protection.sequencer.waiting
   require earlier.size <= protection.sequencer.now <= frames.size
   require was_told_the_truth(protection, frames), was_set_by(script, protection)
-  require queues_rightly(earlier, script)
+  require queues_rightly(earlier, script), was_asked_by(script, protection.sequencer)
   claim queues_rightly(frames, script)
 }
 
