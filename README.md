@@ -15,13 +15,13 @@ It's a web page with no server, written in Stet. Stet's pages are experimental, 
 - Under the timeline are the interruptions, the cycles and the units wrongly abandoned. Then comes a map of how the flight would end for every setting of each monitor, the trials of the fix, the tree of causes, and the script, from which any event can be removed.
 - Each cycle has a number in its list, and its frames on the timeline carry that number.
 - **Undo** and **Redo** cover every change to the script or the strike time, and a change of case. A drag of a slider is one step. A reload or a new link forgets those steps.
-- The address holds the whole script, after its `#`, so a reload or **Copy link** brings the same flight back. **How it works** lists the recoveries and the keys, and explains the trials.
+- The address holds the whole script, after its `#`, so a reload or **Copy link** brings the same flight back. **How it works** lists the recoveries and the keys, and explains Run now and the trials.
 
 ### Running a recovery by hand
 **Run now**, in a monitor's row, adds a line to the script at the playhead, and that monitor's recovery starts the next second. The reading may be good or bad, and the monitor on or off. Its count is cleared. A double press adds one line, and the buttons are disabled once the flight has ended.
 - **It waits its turn if a recovery of equal or higher priority has the probe in that next second.** The ticket gives no such exception, but the brief's rules outrank it: only one recovery runs at a time, and only a higher priority can interrupt it.
 - **It's the usual recovery.** It's numbered with the others, can interrupt and be interrupted, can be blamed for trips, and counts in the cycles. Healthy units that it gives up are listed and counted. An experiment that stops the protection before it leaves it out too.
-- **It's marked “by hand”** on its bar and at the top level of the tree. A bar that's too short for the words has a sign that's in the key. Picking it tells when a reviewer asked for it.
+- **It's marked “by hand”** on its bar and at the top level of the tree. Its bar is hollow, which shows even when it's too short for words, and a diamond marks when a reviewer asked for it. Both are in the key. Picking the bar tells that time, and how long it was queued.
 - **Its line** can be removed, undone and linked like any other, and the map's flights keep it. It's no part of the fix, so it changes no trial and withdraws no offer.
 
 Three things must always hold:
@@ -50,7 +50,7 @@ These are proved for every script, of the very frames and runs that the console 
 
 | Rule | What's proved | Where, in site/src |
 |-|-|-|
-| A monitor trips only after its required run of consecutive bad readings. | Every recovery and every queued trip follows an unbroken run of bad readings, as long as the wait that the reviewers had set for that second. They had the monitor enabled from the first of those readings until the recovery started. | script, monitor, protection |
+| A monitor trips only after its required run of consecutive bad readings. | Every recovery but one that's run by hand, and every queued trip, follows an unbroken run of bad readings, as long as the wait that the reviewers had set for that second. They had the monitor enabled from the first of those readings until the recovery started. | script, monitor, protection |
 | Only one recovery runs at a time. | No two recoveries overlap. What's done in a second is exactly the step that's due from the one that has the probe, so an interrupted or queued one takes no step. The switches and thrusters do that step. A sweep runs its ten seconds unless there's an interruption, which stops it that very second, and nothing else works a switch or the thrusters. After an interruption they fire only for a sweep that was begun since. | alarms, sequencer, craft |
 | Only a higher priority can interrupt it. | Until the flight ends, a recovery is cut short only by one of strictly higher priority, which starts that very second. | sequencer |
 | The last available unit of a pair is never automatically marked failed. | The unit that a pair is using is never marked, so one is always left. When a recovery asks to give a unit up, that happens exactly if its partner is unmarked. A mark appears only by that reported step, and goes only when a reviewer clears it. | pair, protection |
@@ -60,6 +60,17 @@ Only a repair makes a dead unit work again. For every reading, in a flight or an
 A flight also lasts its four minutes unless the battery runs out, and no script makes it panic. A setting that's added to a script is the one in force for the rest of the flight.
 
 That the protection acts when it should is proved a second at a time, and only tested over a whole flight. A monitor trips exactly when its count reaches its waiting time, and a good reading or switching it off clears the count. Choosing what runs next never loses a trip, answers one twice, or leaves one waiting while the probe is idle or running something lower.
+
+### Recoveries by hand
+These claims are in flight, protection, sequencer, causes and script. The rules above on overlaps, interruptions and the last unit cover these recoveries too, and so do the findings below.
+
+| Rule | What's proved | What's only tested |
+|-|-|-|
+| It starts the next second, or waits its turn. | Each line joins the queue, unless the probe has shut down. In every later second that the probe lives, it starts or waits behind a recovery of equal or higher priority, whatever its monitor's reading and switch. That this clears the count is proved a second at a time. | That a line runs its recovery only once, that a press adds the right line, and that a double press adds one. |
+| It's never shown as a trip, or blamed on anything. | The recovery that answers a line is recorded as by hand, and one is recorded so only if the script has a line for it at the second that it names. No recovery is blamed for it. | The words and signs on the page, including that no fault is blamed. |
+| It's no part of the fix. | Adding its line leaves the fix as it was. | That the trials and an offer stay on the page, and that the map's flights keep the line. |
+| A press changes no reading up to the playhead. | | All of it, on generated scripts. |
+| Older scripts and links fly as before. | | That 120 scripts give the readings, recoveries, causes and markings that they gave before Run now. |
 
 ### The board's findings
 | Finding | What's proved | What's only tested |
@@ -93,7 +104,9 @@ Nothing above depends on a check at run time. Outside the flight, an index or a 
 - **Available** means not marked failed. The probe can't see real faults, so a dead spare is still available. It can therefore mark its only working unit failed, as in The last radio, and keep a dead one while the healthy one sits abandoned. It switches the last unit off and on again instead of marking it.
 - **An interrupted recovery isn't resumed.** Its thrusters stop, and the switches are left as they are. That second's readings have already been taken, and no later one has the sweep's drift or power draw. In an experiment that stops the protection before the interrupter, the sweep runs its ten seconds.
 - **A trip of lower or equal priority is queued,** by priority and then by age, and runs even if its reading has recovered.
-- **A monitor doesn't count** while its own recovery is queued or running. Disabling it clears its count and drops its queued trip, but doesn't stop a recovery that has started. A new waiting time keeps the count, so a monitor that has already reached it shows “Next bad trips”, and trips on its next bad reading.
+- **A monitor doesn't count** while its own recovery is queued or running. Disabling it clears its count and drops its queued trip, but doesn't drop a request by hand or stop a recovery that has started. A new waiting time keeps the count, so a monitor that has already reached it shows “Next bad trips”, and trips on its next bad reading.
+- **A request by hand is queued as a trip is,** and its button stays lit until it starts. Each line gets its own run, so a press while that same recovery is running or queued runs it once more afterward. One that never gets its turn is only a diamond and a dotted line.
+- **A double press** is two presses of one button in the same second of the flight or, while it's flying, within half a second of real time. A link that has the same line twice in one second runs the recovery once.
 - **A dead unit stays dead until it's repaired.** A fault that it's given meanwhile does nothing, then or after the repair, and its menu offers none. A link, or a kill that's added earlier, can still leave one in the script. Its line ends “(already dead)”, unless it's after the shutdown. Killing a shorted unit makes it dead. Commands in one second count in the script's order.
 - **A new setting holds from the playhead on,** and replaces any later change to that setting.
 - **One recovery set off another** if stopping the protection just before it would have avoided the other's trip, and it's the latest of which that's true. The console flies the flight again to find out. If the battery would have run out, it stays flat and the rest of the hardware carries on, so that later faults still count. The console says so when it blames that recovery.
