@@ -46,16 +46,18 @@ Three things must always hold:
 - Neither the panel nor the strike time changes how a script or an older link flies.
 
 ## The rules that it keeps
-These are proved for every script, of the very frames and runs that the console draws. The claims are under `type Flight` in flight.stet, and rest on those in the other files named.
+These are proved for every script, and are about the same flight that the console draws. The claims are under `type Flight` in flight.stet, and rest on those in the other files named.
+
+Three words are used below. A *script* is all that the reviewers did, and when. A *sweep* is the ten seconds for which Swap sensor fires the thrusters. An *experiment* is the flight flown again with the protection stopped just before one recovery, to see what that recovery set off.
 
 | Rule | What's proved | Where, in site/src |
 |-|-|-|
-| A monitor trips only after its required run of consecutive bad readings. | Every recovery but one that's run by hand, and every queued trip, follows an unbroken run of bad readings, as long as the wait that the reviewers had set for that second. They had the monitor enabled from the first of those readings until the recovery started. | script, monitor, protection |
-| Only one recovery runs at a time. | No two recoveries overlap. What's done in a second is exactly the step that's due from the one that has the probe, so an interrupted or queued one takes no step. The switches and thrusters do that step. A sweep runs its ten seconds unless there's an interruption, which stops it that very second, and nothing else works a switch or the thrusters. After an interruption they fire only for a sweep that was begun since. | alarms, sequencer, craft |
+| A monitor trips only after its required run of consecutive bad readings. | Every trip, whether it ran or stayed queued, follows an unbroken run of bad readings that's as long as the wait in force when it tripped. The monitor was on from the first of those readings until the recovery started. Only a recovery by hand needs no trip. | script, monitor, protection |
+| Only one recovery runs at a time. | No two recoveries overlap. The one that's running takes each step on time, and an interrupted or queued one takes none. The switches and thrusters obey those steps and nothing else, except that an interruption stops a sweep at once and for good. | alarms, sequencer, craft |
 | Only a higher priority can interrupt it. | Until the flight ends, a recovery is cut short only by one of strictly higher priority, which starts that very second. | sequencer |
 | The last available unit of a pair is never automatically marked failed. | The unit that a pair is using is never marked, so one is always left. When a recovery asks to give a unit up, that happens exactly if its partner is unmarked. A mark appears only by that reported step, and goes only when a reviewer clears it. | pair, protection |
 
-Only a repair makes a dead unit work again. For every reading, in a flight or an experiment, a unit is dead exactly if the script has killed it and not repaired it since. A dead unit doesn't count as working, and a fault that it's given changes nothing. Exactly those faults are picked out for the “(already dead)” note. Those claims are in script.stet and craft.stet. Putting the note on the line, and what a unit's menu offers, are only tested.
+Only a repair makes a dead unit work again. For every reading, in a flight or an experiment, a unit is dead exactly if the script has killed it and not repaired it since. A dead unit doesn't count as working, and a fault that it's given changes nothing. Those faults, and no others, are picked out for the “(already dead)” note. These claims are in script.stet and craft.stet.
 
 A flight also lasts its four minutes unless the battery runs out, and no script makes it panic. A setting that's added to a script is the one in force for the rest of the flight.
 
@@ -66,8 +68,8 @@ These claims are in flight, protection, sequencer, causes and script. The rules 
 
 | Rule | What's proved | What's only tested |
 |-|-|-|
-| It starts the next second, or waits its turn. | Each line joins the queue, unless the probe has shut down. In every later second that the probe lives, it starts or waits behind a recovery of equal or higher priority, whatever its monitor's reading and switch. That this clears the count is proved a second at a time. | That a line runs its recovery only once, that a press adds the right line, and that a double press adds one. |
-| It's never shown as a trip, or blamed on anything. | The recovery that answers a line is recorded as by hand, and one is recorded so only if the script has a line for it at the second that it names. No recovery is blamed for it. | The words and signs on the page, including that no fault is blamed. |
+| It starts the next second, or waits its turn. | Each line joins the queue, unless the probe has shut down. From the next second it starts, whatever its monitor's reading and switch, unless a recovery of equal or higher priority has the probe. It may wait behind those until the flight ends. That asking for it clears the monitor's count is proved a second at a time. | That a line runs its recovery only once, that a press adds the right line, and that a double press adds one. |
+| It's never shown as a trip, or blamed on anything. | A recovery is recorded as by hand exactly if a line of the script asked for it. No other recovery is blamed for it. | The words and signs on the page, including that no fault is blamed. |
 | It's no part of the fix. | Adding its line leaves the fix as it was. | That the trials and an offer stay on the page, and that the map's flights keep the line. |
 | A press changes no reading up to the playhead. | | All of it, on generated scripts. |
 | Older scripts and links fly as before. | | That 120 scripts give the readings, recoveries, causes and markings that they gave before Run now. |
@@ -77,16 +79,16 @@ These claims are in flight, protection, sequencer, causes and script. The rules 
 |-|-|-|
 | Interruptions | Every recovery that was cut short before the flight ended is listed once, with the second and the higher priority that took over. Nothing else is listed. | The list of trips that never got their turn. |
 | Abandoned units | Every marking is listed once, with the recovery that made it and when a reviewer cleared it, if one did. No unit is ever marked without an entry. It's called healthy exactly if the script hadn't left it dead or shorted by then, and otherwise that fault is named. The tally is of just the healthy units in that list, up to a given second. | Whether a healthy unit had a glitch or nothing wrong. |
-| Causes | The recovery that's blamed is the latest whose experiment has a good reading among those that the trip counted, and none is blamed if there's no such one. It started before the trip. An experiment matches the flight until its recovery starts. From then to the flight's last second nothing is switched, a sweep that's under way runs its full time, and its units are dead or shorted just as the script says. Nothing is blamed for a “No signal” whose readings all came with both radios dead. | That an experiment gets the script's glitches and hazards, and that nothing is blamed once both heaters or both sensors have long been dead. |
-| Cycles | Every cycle really repeats, twice over, or three times for a single recovery. Wherever several recoveries run in the same order twice over, one cycle takes in both laps. | That a single recovery's three runs are always flagged, that no cycle is inside another, and that the search is given the flight's runs. |
-| The ending | It's a shutdown exactly if the battery ran out, and otherwise unsettled exactly if the last minute has a bad reading. A flight never ends well if it gave up a healthy unit. | The second of the shutdown, and the count of healthy units. |
+| Causes | A trip is blamed on the latest recovery whose experiment turns one of the trip's bad readings good, or on none if no experiment does. That recovery started before the trip. An experiment matches the flight until its recovery starts. After that nothing is switched, a sweep that's under way runs its full time, and its units are dead or shorted just as the script says. Nothing is blamed for a “No signal” whose readings all came with both radios dead. | That the readings used for blame are the experiment's own, after its recovery starts. That nothing is blamed once both heaters or both sensors have long been dead. |
+| Cycles | Every cycle really repeats, twice over, or three times for a single recovery. Wherever several recoveries run in the same order twice over, one cycle takes in both laps. | That a single recovery's three runs are always flagged, that no cycle is inside another, and that it's this flight's recoveries that are looked through. |
+| The ending | It's a shutdown exactly if the battery ran out, and otherwise unsettled exactly if the last minute has a bad reading. A flight never ends well if it gave up a healthy unit. | The second of the shutdown, the count of healthy units, and that a settled flight which gave up none is said to end well. |
 
 ### The trials and the search
 These claims are in fix, trials, search and what_if, and hold for every script and strike time.
 
 | Rule | What's proved | What's only tested |
 |-|-|-|
-| Applying an offered change never makes any trial end worse. | Picking the offer's square of the map makes just that change to the fix. No trial then ends worse, so none that survived shuts down, and those that ended well still do. “Worse” follows the order of endings above. | That **Apply** picks that square. |
+| Applying an offered change never makes any trial end worse. | Picking the offer's square of the map makes just that change to the fix. No trial then ends worse, so none that survived shuts down, and those that ended well still do. “Worse” follows the order of endings under “Does the fix hold?”. | That **Apply** picks that square, and the count of healthy units by which two endings are compared. |
 | The offer is the best safe change. | It betters as many trials as it says, and at least one. None of the 155 settings is safe and betters more, or as many and wins the tie. If there's no offer, no safe setting betters any. | The progress and **Stop**. |
 | A square's ending is the console's. | Each trial has one square, with the endings that flying its script gives under the fix and under the usual settings. That script leaves the fix as it is. | That the rows and columns are the right 77, that a trial's script has just its two faults and the fix from 0:00, and that picking a square loads it. The marks, the counts and the list of the worse. |
 | Results for another fix or strike time are never shown as current. | The squares and the search's answer can be read only by naming the fix and strike time that they were flown for, and there's no answer until all 155 settings have been tried. | That the panel names the present ones, and that an answer which is withdrawn stays so. |
@@ -94,7 +96,13 @@ These claims are in fix, trials, search and what_if, and hold for every script a
 The search is also tested against a plain model, which picks every square of the map and sorts the results. The trials and the search run in a worker, or on the page's own thread if that can't be loaded. Page tests don't use a real worker, so both ways were tried by hand. A search took about a second in the worker, and two without it.
 
 ### Where the proofs stop
-The proofs take the tables as they are: each recovery's steps, length and priority, and the limits that make a reading bad. Those are only tested. So are the physics (such as that thrusters cost nothing once they've stopped), how long glitches and hazards last, the order of the queue, that a marked unit never has power, that a command never changes the past, the map, the links, and all that the page says and draws, which includes turning a click into a command.
+These are only tested:
+- **The probe's figures,** which the proofs take as given: each recovery's steps, length and priority, the limits that make a reading bad, and the lengths of a flight, a sweep and the last minute.
+- **The physics,** such as that thrusters cost nothing once they've stopped.
+- **Glitches, eclipses and solar noise.** Nothing proves that one in the script happens, in a flight or an experiment, or how long it lasts.
+- **Editing the script:** that a new fault or other command is added, keeps the other lines, and never changes the past.
+- **The order of the queue,** and that a marked unit never has power.
+- **The map, the links, and all that the page says and draws,** which includes turning a click into a command.
 
 Generated flights are checked against three plain models: an account of when each monitor should trip, a replay of the hardware from launch, and a reading of each unit's fault from the script. The replay also checks every experiment and cause, though it shares the real physics. Page tests read back the figures, lists and lines.
 
