@@ -1,19 +1,19 @@
-// Holds flights to what they were before a recovery could be run by hand.
+// Holds flights to what earlier versions of the console made of them.
 import codec
 import random
 import sha256
 import ./alarms { Alarm }
 import ./cases { Case }
-import ./causes { find_causes }
 import ./craft { Fault, Hazard }
 import ./equipment { Kind, Side, Unit }
 import ./findings
 import ./flight { Flight, fly }
 import ./helpers { busy_script }
 import ./script { Command, Second }
+import ./wording
 
-// One of each kind of command that an older link can have.
-fn older_commands(edit rng: random.Rng) -> List<Command> {
+// One of each kind of command, with a recovery by hand last.
+fn some_commands(edit rng: random.Rng) -> List<Command> {
   unit = Unit { kind: Kind.all[rng.below(3)], side: Side.all[rng.below(2)] }
   alarm = Alarm.all[rng.below(5)]
   [
@@ -23,6 +23,7 @@ fn older_commands(edit rng: random.Rng) -> List<Command> {
     :enter(Hazard.all[rng.below(2)]),
     :set_wait(alarm, 1 + rng.below(30)),
     :set_enabled(alarm, rng.chance(0.5)),
+    :run_by_hand(alarm),
   ]
 }
 
@@ -34,29 +35,38 @@ fn account_of(flight: Flight) -> Text {
     for monitor in frame.monitors { account.add(" {monitor.count}") }
   }
 
-  for i, cause in find_causes(flight) {
-    run = flight.runs[i]
-    account.add(" {run.request.alarm.name} {run.request.at} {run.start} {run.end} {cause else i}")
+  for run in flight.runs {
+    account.add(" {run.request.alarm.name} {run.request.at} {run.start} {run.end}")
   }
 
   for it in findings.retirements(flight) { account.add(" {it.unit.label()} {it.at}") }
-  account
+  account + wording.of_outcome(findings.outcome(flight))
 }
 
-test "120 scripts with no recovery by hand fly just as they did before there were any" {
-  set_time_limit(2m)
+// A digest of 120 flights, whose scripts have only the first few kinds of command.
+fn digest_of_flights(kinds: Int) -> Text {
   var rng = random.new(17), hash = sha256.Sha256()
   for case in Case.all {
     for length in 0..20 {
       var commands = List<(Second, Command)>()
       for _ in 0..length {
-        choices = older_commands(edit rng)
-        commands.push((Second(rng.below(241)), choices[rng.below(choices.size)]))
+        choices = some_commands(edit rng)
+        commands.push((Second(rng.below(241)), choices[rng.below(kinds)]))
       }
 
       hash.add(account_of(fly(busy_script(case, commands))))
     }
   }
 
-  expect codec.hex(hash.digest()[..8]) == "eaf5f489aed6139a"
+  codec.hex(hash.digest()[..8])
+}
+
+test "120 scripts with no recovery by hand fly just as they did before there were any" {
+  set_time_limit(2m)
+  expect digest_of_flights(6) == "1a562a1e983a81c4"
+}
+
+test "120 scripts that may run recoveries by hand fly just as they always have" {
+  set_time_limit(2m)
+  expect digest_of_flights(7) == "eccf32d23adf74a5"
 }
