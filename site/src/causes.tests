@@ -12,6 +12,33 @@ test "the sensor swap sets off two recoveries, and the shorted spare heater two 
   expect causes_of(cases.script_of(:shutdown))[..5] == [none, 0, 0, 1, 1]
 }
 
+// The number of the recovery that's blamed for each one, as the page shows it, or 0 for none.
+fn culprits_in(script: Script) -> List<Int> { causes_of(script).map(cause => (cause else -1) + 1) }
+
+test "the blame in each of the six cases" {
+  expect cases.Case.all.map(case => culprits_in(cases.script_of(case))) == [
+    [0, 1, 1, 2, 2, 5, 2, 7, 2, 9, 2, 9, 2, 11],
+    [0],
+    [0, 1, 1, 1, 1, 1, 1, 1, 1, 1, 1, 1],
+    [0, 1, 0, 2, 3, 4, 5, 7, 5, 7, 5, 10, 11, 13, 11, 13, 11],
+    [0, 0, 2, 2, 4, 4, 6, 6, 6, 8, 6],
+    [],
+  ]
+}
+
+test "a radio that an interruption leaves off is blamed on the interrupter, and not its victim" {
+  script = busy_script(:blank, [(20, :run_by_hand(:no_signal)), (21, :run_by_hand(:too_hot))])
+  expect fly(script).runs[3].request.alarm == :no_signal and culprits_in(script)[3] == 2
+}
+
+test "a heater swap that cuts a sensor swap short is blamed for all that follows" {
+  script = busy_script(:blank, [
+    (0, :inject(Unit { kind: :heater, side: :b }, :dead)),
+    (10, :inject(Unit { kind: :sensor, side: :a }, :dead)),
+  ])
+  expect culprits_in(script) == [0, 1, 0] + List.filled(22, 2)
+}
+
 test "two unrelated faults aren't blamed on each other, however close they come" {
   var script = cases.script_of(:textbook)
   script.add(5, :inject(Unit { kind: :heater, side: :a }, :dead))

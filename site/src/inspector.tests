@@ -93,3 +93,18 @@ test "a recovery by hand tells when it was asked for and how long it waited, and
   tab.click("#2 Swap radio at 0:25, by hand")
   expect account(tab) == "Run by hand: a reviewer asked for it at 0:14. It was queued for 10 s."
 }
+
+test "a trip that an interruption caused is put down to the recovery that cut in" {
+  tab = open_tab("/?flight=textbook")
+  run_now(tab, 21, :low_battery)
+  tab.click(css(".chain b", text: "#4 Swap radio"))
+  expect account(tab).starts_with("“No signal” tripped at 0:28")
+  expect account(tab).contains("Set off by #2 Shed loads")
+  expect tab.texts(css(`.chain [aria-level="1"] b`)) == ["#1 Swap radio", "#2 Shed loads"]
+  expect tab.texts(css(`.chain [aria-level="2"] b`)) == ["#3 Swap heater", "#4 Swap radio"]
+
+  // A signal of 97.5% is drawn at a height of 9.4.
+  tab.click("#2 Shed loads at 0:22, by hand")
+  expect tab.attribute(css(".lane.alarm-no_signal .alternative"), "d")
+    == "M22 64.0" + List.filled_by(218, i => "L{23 + i} 9.4").join("")
+}
