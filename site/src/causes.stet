@@ -1,11 +1,13 @@
 // Works out which recovery set off which, by experiment: the flight is flown again with the
 // protection stopped dead just before a recovery, and with the same faults.
+import ./alarms { Action, action_at }
 import ./craft { Craft, Fault }
 import ./equipment { Side, Unit }
 import ./flight { Flight, disturb, has_the_faults }
 import ./gauges { Readings }
+import ./protection { Deed, action_of }
 import ./script { Script, faults_go_by_seconds }
-import ./sequencer { Request, Run }
+import ./sequencer { Request, Run, has_interruption }
 
 part proofs/causes
 
@@ -18,7 +20,7 @@ fn hardware_without(run: Run, flight: Flight) -> List<Craft> {
   claim result.size == flight.frames.size
   claim every second in 0..run.start { result[second] == flight.frames[second].craft }
   claim every second in run.start..result.size {
-    is_left_alone(result[second], result[second - 1], flight.script, second)
+    goes_on_without(run, flight, result[second], result[second - 1], second)
   }
 
   var history = flight.frames[..run.start].map(frame => frame.craft)
@@ -28,7 +30,7 @@ fn hardware_without(run: Run, flight: Flight) -> List<Craft> {
     invariant has_the_faults(craft, flight.script, second)
     invariant every past in 0..run.start { history[past] == flight.frames[past].craft }
     invariant every past in run.start..second {
-      is_left_alone(history[past], history[past - 1], flight.script, past)
+      goes_on_without(run, flight, history[past], history[past - 1], past)
     }
 
     craft.advance()
@@ -40,12 +42,30 @@ fn hardware_without(run: Run, flight: Flight) -> List<Craft> {
   history
 }
 
-// A second has passed in which nothing was switched or interrupted, so a sweep runs on, and the
-// units have the script's faults.
-spec fn is_left_alone(craft: Craft, before: Craft, script: Script, second: Int) -> Bool {
-  craft.has_done_just(none, false, before)
+// A second has passed in which the hardware did just what the earlier recoveries had left to do.
+// Nothing was interrupted, so a sweep runs on, and the units have the script's faults.
+spec fn goes_on_without(
+  run: Run,
+  flight: Flight,
+  craft: Craft,
+  before: Craft,
+  second: Int,
+) -> Bool {
+  (any deed: Deed? {
+    is_left_to_do(action_of(deed), run, flight, second) and craft.has_done_just(deed, false, before)
+  })
     and craft.reads_as_due_after(before)
-    and has_the_faults(craft, script, second + 1)
+    and has_the_faults(craft, flight.script, second + 1)
+}
+
+// Whether this is the step that's due from the recovery that `run` interrupted. If it interrupted
+// none, nothing is due.
+spec fn is_left_to_do(action: Action?, run: Run, flight: Flight, second: Int) -> Bool {
+  (every victim in flight.runs {
+    if victim.end == run.start and victim.was_interrupted() {
+      action == action_at(victim.request.alarm, second - victim.start)
+    }
+  }) and (action is none or has_interruption(flight.runs, run.start))
 }
 
 // What the gauges would have read in that experiment.

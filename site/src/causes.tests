@@ -105,6 +105,36 @@ test "the experiments, and so the causes, match a replay from launch with fewer 
   expect find_causes(flight) == expected
 }
 
+// The script by which a reviewer would keep this recovery and the later ones from starting.
+fn script_without(position: Size, flight: Flight) -> Script {
+  earlier = flight.runs[..position].map(run => run.request)
+  var script = Script.of(flight.script.entries.filter(entry => {
+    :run_by_hand(alarm) = entry.command else return true
+    earlier.has(Request { alarm, at: entry.at, origin: :by_hand })
+  }))
+
+  for alarm in Alarm.all {
+    script.add(Second(flight.runs[position].start - 1), :set_enabled(alarm, false))
+  }
+
+  script
+}
+
+test "an experiment reads just as the real probe does, if reviewers let no more recoveries start" (
+  case: cases.Case,
+  commands: List<(Second, Command)>,
+) {
+  set_time_limit(2m)
+  flight = fly(busy_script(case, commands))
+  for position, run in flight.runs {
+    real = fly(script_without(position, flight))
+    expect real.runs.map(it => it.request) == flight.runs[..position].map(it => it.request)
+    seconds = min(real.frames.size, flight.frames.size)
+    expect readings_without(run, flight)[..seconds]
+      == real.frames[..seconds].map(frame => frame.craft.readings)
+  }
+}
+
 // The alarm that losing both units of a pair is bound to raise, and the most seconds that it takes.
 table doom_of(kind: Kind) -> (Alarm, Int) {
   :radio  => (:no_signal, 1)
