@@ -11,7 +11,7 @@ It's a web page with no server, written in Stet. Stet's pages are experimental, 
 ## Using it
 - Choose one of six cases and press **Fly**. A flight lasts four minutes, unless the battery runs out. Drag along the timeline to go to any second.
 - Pick a unit to inject a fault, repair it or clear its failed mark. Move a monitor's slider to change its waiting time, or switch it off. Each of these happens at the playhead, and the rest of the flight is redrawn at once. What's still to come is faded.
-- Pick a bar to see why that recovery ran, and which of its steps it got to take. Dashed lines show the flight had the protection stopped before it.
+- Pick a bar to see why that recovery ran, and which of its steps it got to take. Dashed lines show the flight had neither it nor any later recovery started, which is the experiment that blame goes by.
 - Under the timeline are the interruptions, the cycles and the units wrongly abandoned. Then comes a map of how the flight would end for every setting of each monitor, the trials of the fix, the tree of causes, and the script, from which any event can be removed.
 - Each cycle has a number in its list, and its frames on the timeline carry that number.
 - **Undo** and **Redo** cover every change to the script or the strike time, and a change of case. A drag of a slider is one step. A reload or a new link forgets those steps.
@@ -20,7 +20,7 @@ It's a web page with no server, written in Stet. Stet's pages are experimental, 
 ### Running a recovery by hand
 **Run now**, in a monitor's row, adds a line to the script at the playhead, and that monitor's recovery starts the next second. The reading may be good or bad, and the monitor on or off. Its count is cleared. A double press adds one line, and the buttons are disabled once the flight has ended.
 - **It waits its turn if a recovery of equal or higher priority has the probe in that next second.** The ticket gives no such exception, but the brief's rules outrank it: only one recovery runs at a time, and only a higher priority can interrupt it.
-- **It's the usual recovery.** It's numbered with the others, can interrupt and be interrupted, can be blamed for trips, and counts in the cycles. Healthy units that it gives up are listed and counted. An experiment that stops the protection before it leaves it out too.
+- **It's the usual recovery.** It's numbered with the others, can interrupt and be interrupted, can be blamed for trips, and counts in the cycles. Healthy units that it gives up are listed and counted. Its own experiment leaves it out, and so does that of any earlier recovery.
 - **It's marked “by hand”** on its bar and at the top level of the tree. Its bar is hollow, which shows even when it's too short for words, and a diamond marks when a reviewer asked for it. Both are in the key. Picking the bar tells that time, and how long it was queued.
 - **Its line** can be removed, undone and linked like any other, and the map's flights keep it. It's no part of the fix, so it changes no trial and withdraws no offer.
 
@@ -48,7 +48,7 @@ Three things must always hold:
 ## The rules that it keeps
 These are proved for every script, and are about the same flight that the console draws. The claims are under `type Flight` in flight.stet, and rest on those in the other files named.
 
-Three words are used below. A *script* is all that the reviewers did, and when. A *sweep* is the ten seconds for which Swap sensor fires the thrusters. An *experiment* is the flight flown again with the protection stopped just before one recovery, to see what that recovery set off.
+Three words are used below. A *script* is all that the reviewers did, and when. A *sweep* is the ten seconds for which Swap sensor fires the thrusters. A recovery's *experiment* is the flight flown again to see what it set off. Neither it nor any later one starts, and the recovery that it interrupted, if any, takes its remaining steps on time.
 
 | Rule | What's proved | Where, in site/src |
 |-|-|-|
@@ -72,14 +72,14 @@ These claims are in flight, protection, sequencer, causes and script. The rules 
 | It's never shown as a trip, or blamed on anything. | A recovery is recorded as by hand exactly if a line of the script asked for it. No other recovery is blamed for it. | The words and signs on the page, including that no fault is blamed. |
 | It's no part of the fix. | Adding its line leaves the fix as it was. | That the trials and an offer stay on the page, and that the map's flights keep the line. |
 | A press changes no reading up to the playhead. | | All of it, on generated scripts. |
-| Older scripts and links fly as before. | | That 120 scripts give the readings, recoveries, causes and markings that they gave before Run now. |
+| Older scripts and links fly as before. | | That 240 scripts, half of them from before Run now, give the readings, recoveries, markings and endings that were recorded for them. |
 
 ### The board's findings
 | Finding | What's proved | What's only tested |
 |-|-|-|
 | Interruptions | Every recovery that was cut short before the flight ended is listed once, with the second and the higher priority that took over. Nothing else is listed. | The list of trips that never got their turn. |
 | Abandoned units | Every marking is listed once, with the recovery that made it and when a reviewer cleared it, if one did. No unit is ever marked without an entry. It's called healthy exactly if the script hadn't left it dead or shorted by then, and otherwise that fault is named. The tally is of just the healthy units in that list, up to a given second. | Whether a healthy unit had a glitch or nothing wrong. |
-| Causes | A trip is blamed on the latest recovery whose experiment turns one of the trip's bad readings good, or on none if no experiment does. That recovery started before the trip. An experiment matches the flight until its recovery starts. After that nothing is switched, a sweep that's under way runs its full time, and its units are dead or shorted just as the script says. Nothing is blamed for a “No signal” whose readings all came with both radios dead. | That the readings used for blame are the experiment's own, after its recovery starts. That nothing is blamed once both heaters or both sensors have long been dead. |
+| Causes | A trip is blamed on the latest recovery whose experiment turns one of the trip's bad readings good, or on none if no experiment does. That recovery started before the trip. An experiment matches the flight until its recovery starts. After that the interrupted recovery, if any, takes each remaining step on time and nothing else is switched, a sweep runs its full time, and its units are dead or shorted just as the script says. Nothing is blamed for a “No signal” whose readings all came with both radios dead. | That the readings used for blame are the experiment's own, after its recovery starts. Which unit of a pair the interrupted recovery switches on. That nothing is blamed once both heaters or both sensors have long been dead. |
 | Cycles | Every cycle really repeats, twice over, or three times for a single recovery. Wherever several recoveries run in the same order twice over, one cycle takes in both laps. | That a single recovery's three runs are always flagged, that no cycle is inside another, and that it's this flight's recoveries that are looked through. |
 | The ending | It's a shutdown exactly if the battery ran out, and otherwise unsettled exactly if the last minute has a bad reading. A flight never ends well if it gave up a healthy unit. | The second of the shutdown, the count of healthy units, and that a settled flight which gave up none is said to end well. |
 
@@ -104,21 +104,22 @@ These are only tested:
 - **The order of the queue,** and that a marked unit never has power.
 - **The map, the links, and all that the page says and draws,** which includes turning a click into a command.
 
-Generated flights are checked against three plain models: an account of when each monitor should trip, a replay of the hardware from launch, and a reading of each unit's fault from the script. The replay also checks every experiment and cause, though it shares the real physics. Page tests read back the figures, lists and lines.
+Generated flights are checked against three plain models: an account of when each monitor should trip, a replay of the hardware from launch, and a reading of each unit's fault from the script. The replay also checks every experiment and cause, though it shares the real physics. Each experiment is also compared with a real flight in which reviewers let no more recoveries start. Page tests read back the figures, lists and lines.
 
 Nothing above depends on a check at run time. Outside the flight, an index or a sum that isn't proved safe is checked as it runs.
 
 ## What was decided where the brief is silent
 - **Available** means not marked failed. The probe can't see real faults, so a dead spare is still available. It can therefore mark its only working unit failed, as in The last radio, and keep a dead one while the healthy one sits abandoned. It switches the last unit off and on again instead of marking it.
-- **An interrupted recovery isn't resumed.** Its thrusters stop, and the switches are left as they are. That second's readings have already been taken, and no later one has the sweep's drift or power draw. In an experiment that stops the protection before the interrupter, the sweep runs its ten seconds.
+- **An interrupted recovery isn't resumed.** Its thrusters stop, and the switches are left as they are. That second's readings have already been taken, and no later one has the sweep's drift or power draw. In the interrupter's experiment, it takes its remaining steps, and its sweep runs its ten seconds.
 - **A trip of lower or equal priority is queued,** by priority and then by age, and runs even if its reading has recovered.
 - **A monitor doesn't count** while its own recovery is queued or running. Disabling it clears its count and drops its queued trip, but doesn't drop a request by hand or stop a recovery that has started. A new waiting time keeps the count, so a monitor that has already reached it shows “Next bad trips”, and trips on its next bad reading.
 - **A request by hand is queued as a trip is,** and its button stays lit until it starts. Each line gets its own run, so a press while that same recovery is running or queued runs it once more afterward. One that never gets its turn is only a diamond and a dotted line.
 - **A double press** is two presses of one button in the same second of the flight or, while it's flying, within half a second of real time. A link that has the same line twice in one second runs the recovery once.
 - **A dead unit stays dead until it's repaired.** A fault that it's given meanwhile does nothing, then or after the repair, and its menu offers none. A link, or a kill that's added earlier, can still leave one in the script. Its line ends “(already dead)”, unless it's after the shutdown. Killing a shorted unit makes it dead. Commands in one second count in the script's order.
 - **A new setting holds from the playhead on,** and replaces any later change to that setting.
-- **One recovery set off another** if stopping the protection just before it would have avoided the other's trip, and it's the latest of which that's true. The console flies the flight again to find out. If the battery would have run out, it stays flat and the rest of the hardware carries on, so that later faults still count. The console says so when it blames that recovery.
-- **A recovery is blamed for a trip that it only brought forward.** So the console can name a culprit for trouble that was coming anyway. In The long night, #9 is put down to #6, and would have come eight seconds later without it.
+- **One recovery set off another** if its experiment avoids the other's trip, and it's the latest of which that's true. So what an interruption leaves undone is put down to the interrupter. If the battery would have run out, it stays flat and the rest of the hardware and the interrupted recovery carry on, so that later faults still count. The console says so when it blames that recovery.
+- **One culprit is named, where several recoveries may have had a part.** If one switches the radio off and a second cuts it short, the silence needed both, and only the second is blamed.
+- **A recovery is blamed for a trip that it only brought forward.** So the console can name a culprit for trouble that was coming anyway. In A quiet cruise, run Shed loads by hand at 0:10 and kill Heater A at 0:20. Too cold's trip is put down to #1, and would have come eight seconds later without it.
 - **A cycle** is several recoveries that run in the same order twice over, or one that runs three times outside such a pattern. Cycles may overlap, but a repeat that's wholly inside one isn't another.
 - **Cycles go by repetition alone.** So unrelated faults can be flagged as one, such as three radio glitches that are a minute and a half apart and each followed by a full recovery.
 - **A unit was wrongly abandoned** if, when it was marked, it had no fault or only a passing glitch.

@@ -1,11 +1,12 @@
-// Works out which recovery set off which, by experiment: the flight is flown again with the
-// protection stopped dead just before a recovery, and with the same faults.
+// Works out which recovery set off which, by experiment: the flight is flown again with the same
+// faults, and neither that recovery nor any later one starts.
 import ./alarms { Action, action_at }
 import ./craft { Craft, Fault }
 import ./equipment { Side, Unit }
 import ./flight { Flight, disturb, has_the_faults }
 import ./gauges { Readings }
-import ./protection { Deed, action_of }
+import ./pair { Pair }
+import ./protection { Deed, action_of, carry_out }
 import ./script { Script, faults_go_by_seconds }
 import ./sequencer { Request, Run, has_interruption }
 
@@ -24,7 +25,7 @@ fn hardware_without(run: Run, flight: Flight) -> List<Craft> {
   }
 
   var history = flight.frames[..run.start].map(frame => frame.craft)
-  var craft = history[run.start - 1]
+  var craft = history[run.start - 1], pairs = flight.frames[run.start - 1].pairs
   for second in run.start..flight.frames.size {
     invariant history.size == second and craft == history[second - 1]
     invariant has_the_faults(craft, flight.script, second)
@@ -34,12 +35,34 @@ fn hardware_without(run: Run, flight: Flight) -> List<Craft> {
     }
 
     craft.advance()
+    deed = step_left(run, flight, second).map(action => carry_out(action, edit pairs))
+    if deed is some(done) { craft.obey(done) }
     disturb(edit craft, flight.script, second)
+    clear_marks(edit pairs, flight.script, second)
     proof faults_go_by_seconds(flight.script, second)
+    proof deed_is_all(deed, run, flight, craft, history[second - 1], second)
     history.push(craft)
   }
 
   history
+}
+
+// What the recovery that `run` interrupted would have done in this second.
+fn step_left(run: Run, flight: Flight, second: Size) -> Action? {
+  claim never panics
+  claim is_left_to_do(result, run, flight, second)
+
+  victim = try flight.runs.first_where(it => it.end == run.start and it.was_interrupted())
+  action_at(victim.request.alarm, second - victim.start)
+}
+
+// A mark that a reviewer clears in this second frees a later step to give up the other unit.
+fn clear_marks(edit pairs: [Pair; 3], script: Script, second: Int) {
+  for entry in script.entries {
+    if entry.at == second and entry.command is :restore(unit) {
+      pairs[Int(unit.kind)].restore(unit.side)
+    }
+  }
 }
 
 // A second has passed in which the hardware did just what the earlier recoveries had left to do.
@@ -49,8 +72,10 @@ spec fn goes_on_without(
   flight: Flight,
   craft: Craft,
   before: Craft,
-  second: Int,
+  second: Size,
 ) -> Bool {
+  opaque
+
   (any deed: Deed? {
     is_left_to_do(action_of(deed), run, flight, second) and craft.has_done_just(deed, false, before)
   })
@@ -60,7 +85,7 @@ spec fn goes_on_without(
 
 // Whether this is the step that's due from the recovery that `run` interrupted. If it interrupted
 // none, nothing is due.
-spec fn is_left_to_do(action: Action?, run: Run, flight: Flight, second: Int) -> Bool {
+spec fn is_left_to_do(action: Action?, run: Run, flight: Flight, second: Size) -> Bool {
   (every victim in flight.runs {
     if victim.end == run.start and victim.was_interrupted() {
       action == action_at(victim.request.alarm, second - victim.start)
@@ -91,9 +116,8 @@ pub fn readings_without(run: Run, flight: Flight) -> List<Readings> {
 // The second at which the battery runs out, if it does.
 pub fn shutdown_in(readings: [Readings]) -> Size? { readings.find_where(it => it.battery == 0) }
 
-// For each run, the position of the run that set it off. That's the latest one such that stopping
-// before it would have avoided the trip. It's none if the faults alone were enough, or if the run
-// was by hand.
+// For each run, the position of the run that set it off. That's the latest one whose experiment
+// avoids the trip. It's none if the faults alone were enough, or if the run was by hand.
 pub fn find_causes(flight: Flight) -> List<Size?> {
   claim never panics
   claim result.size == flight.runs.size

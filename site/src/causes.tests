@@ -39,6 +39,14 @@ test "a heater swap that cuts a sensor swap short is blamed for all that follows
   expect culprits_in(script) == [0, 1, 0] + List.filled(22, 2)
 }
 
+test "a recovery is blamed for a trip that it only brought forward" {
+  var script = busy_script(:blank, [(20, :inject(Unit { kind: :heater, side: :a }, :dead))])
+  expect fly(script).runs[0].request.at == 35
+  script.add(10, :run_by_hand(:low_battery))
+  expect fly(script).runs[1].request == Request { alarm: :too_cold, at: 27, origin: :trip(4) }
+  expect culprits_in(script)[1] == 1
+}
+
 test "two unrelated faults aren't blamed on each other, however close they come" {
   var script = cases.script_of(:textbook)
   script.add(5, :inject(Unit { kind: :heater, side: :a }, :dead))
@@ -81,6 +89,20 @@ test "a sweep runs its ten seconds in the experiment that leaves out its interru
 
   // The sweep began at 129, and the thrusters draw 6 a second.
   expect [139, 140].map(at => readings[at - 1].battery - readings[at].battery) == [12, 6]
+}
+
+test "an interrupted swap goes by the marks that reviewers have cleared in its experiment" {
+  // Radio A is marked at 19. The second swap starts at 41, and is cut off before it chooses at 44.
+  radio_a = Unit { kind: :radio, side: :a }
+  for (cleared_at, signal) in [(41, 0), (43, 0), (44, 975)] {
+    flight = fly(busy_script(:textbook, [
+      (40, :run_by_hand(:no_signal)),
+      (41, :run_by_hand(:too_cold)),
+      (Second(cleared_at), :restore(radio_a)),
+    ]))
+
+    expect readings_without(flight.runs[2], flight)[48].signal == signal
+  }
 }
 
 test "the experiments, and so the causes, match a replay from launch with fewer recoveries" (

@@ -77,9 +77,10 @@ pub fn replay(script: Script, runs: [Run], stops_at_shutdown: Bool = true) -> Li
       if runs[i].start == second and second < due_to_end { craft.stop_sweep() }
     }
 
-    for run in runs {
+    for i, run in runs {
+      is_cut_short = i + 1 < runs.size and runs[i + 1].start <= second
       for step in steps_of(run.request.alarm) {
-        if run.start + step.at != second or second >= run.end { continue }
+        if run.start + step.at != second or is_cut_short { continue }
         match step.action {
           :switch_off(kind) => craft.obey(:switched_off(kind))
           :switch_on(kind) => craft.obey(:switched_on(Unit { kind, side: in_use[Int(kind)] }))

@@ -99,7 +99,10 @@ test "a trip that an interruption caused is put down to the recovery that cut in
   run_now(tab, 21, :low_battery)
   tab.click(css(".chain b", text: "#4 Swap radio"))
   expect account(tab).starts_with("“No signal” tripped at 0:28")
-  expect account(tab).contains("Set off by #2 Shed loads")
+  expect account(tab).ends_with(
+    "Set off by #2 Shed loads: had the protection stopped before that, "
+      + "and let #1 Swap radio finish, this trip wouldn't have happened."
+  )
   expect tab.texts(css(`.chain [aria-level="1"] b`)) == ["#1 Swap radio", "#2 Shed loads"]
   expect tab.texts(css(`.chain [aria-level="2"] b`)) == ["#3 Swap heater", "#4 Swap radio"]
 

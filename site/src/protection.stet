@@ -213,7 +213,7 @@ spec fn Protection.is_set_for(self, request: Request) -> Bool {
   setting.is_enabled and request.origin == :trip(setting.wait)
 }
 
-fn carry_out(action: Action, edit pairs: [Pair; 3]) -> Deed {
+pub fn carry_out(action: Action, edit pairs: [Pair; 3]) -> Deed {
   claim action_of(result) == action
   claim suits(result, old pairs) and marks_just(result, old pairs, pairs)
 

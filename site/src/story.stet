@@ -24,8 +24,14 @@ pub fn reason(run: Run, culprit: Size?, flight: Flight) -> Text {
 fn cause(culprit: Size?, flight: Flight) -> Text {
   position = culprit else return "The injected faults were enough to trip it."
   earlier = flight.runs[position]
+  spared = if position > 0 and flight.runs[position - 1].was_interrupted() {
+    "and let {wording.of_run(position - 1, flight.runs[position - 1])} finish, "
+  } else {
+    ""
+  }
+
   blame = "Set off by {wording.of_run(position, earlier)}: had the protection stopped before that, "
-    + "this trip wouldn't have happened"
+    + "{spared}this trip wouldn't have happened"
   shutdown = shutdown_in(readings_without(earlier, flight)) else return "{blame}."
   "{blame}, though the battery would have run out at {clock(shutdown)}."
 }

@@ -45,8 +45,8 @@ test "lines join each recovery to what it set off, and to what interrupted it" {
   tab = open_tab("/")
   expect tab.count(css(".bar")) == 14 and tab.count(css(".bar.interrupted")) == 6
 
-  // Of the thirteen that were set off, four repeat an earlier line's cause and alarm.
-  expect tab.count(css(".link")) == 9
+  // Of the thirteen that were set off, five repeat an earlier line's cause and alarm.
+  expect tab.count(css(".link")) == 8
 
   // The first run starts at 19 in the fourth lane, and the second trips at 35 in the third.
   expect attribute(tab, ".links path:first-child", "d") == "M20 382C20 282 20 282 35 282"
@@ -54,7 +54,7 @@ test "lines join each recovery to what it set off, and to what interrupted it" {
 
   // A repeat gets its line while the playhead is on it.
   tab.type("Flight time", "109")
-  expect tab.count(css(".link")) == 10
+  expect tab.count(css(".link")) == 9
 }
 
 test "a bar spans its run, and a click goes to its start" {
