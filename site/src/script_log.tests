@@ -1,6 +1,6 @@
 import test_tabs { css, open_tab, wait }
 import ./equipment { Unit }
-import ./helpers { go_to, open_quiet_cruise, outcome, pick, script_lines, time_shown }
+import ./helpers { go_to, open_quiet_cruise, outcome, pick, run_now, script_lines, time_shown }
 import ./review { Review }
 import ./script { Command, Entry, Script }
 
@@ -100,6 +100,54 @@ test "a command in the very second of the shutdown comes too late as well" {
   expect outcome(tab) == "Shuts down at 3:45"
   expect script_lines(tab)[2..]
     == ["3:44 Solar noise for 15 s", "3:45 Solar noise for 15 s (after the shutdown)"]
+}
+
+test "a line by hand that's still queued at the shutdown says so, wherever the playhead is" {
+  tab = open_tab("/")
+  run_now(tab, 60, :no_signal)
+  noted = "1:00 Swap radio is run by hand (never got its turn)"
+  for second in [0, 60, 225] {
+    go_to(tab, second)
+    expect script_lines(tab) == shutdown_lines + [noted]
+    expect tab.attribute(css(".mark:not(.trouble)"), "data-tip") == noted
+  }
+
+  tab.click("Remove 0:00 Heater B gets a short")
+  expect script_lines(tab)[1] == "1:00 Swap radio is run by hand"
+  expect tab.attribute(css(".mark:not(.trouble)"), "data-tip") == script_lines(tab)[1]
+  expect tab.is_visible("#4 Swap radio at 1:01, by hand")
+}
+
+test "a line by hand that only has to wait has no note" {
+  tab = open_tab("/")
+  run_now(tab, 60, :low_battery)
+  expect script_lines(tab)[2] == "1:00 Shed loads is run by hand"
+  expect tab.is_visible("#5 Shed loads at 1:22, by hand")
+}
+
+test "a recovery by hand has had its turn if it starts in the flight's last second" {
+  tab = open_tab("/?flight=blank")
+  run_now(tab, 238, :low_battery)
+  run_now(tab, 239, :no_signal)
+  expect script_lines(tab)
+    == ["3:58 Shed loads is run by hand", "3:59 Swap radio is run by hand (never got its turn)"]
+  tab.click("Remove 3:58 Shed loads is run by hand")
+  expect script_lines(tab) == ["3:59 Swap radio is run by hand"]
+  expect tab.is_visible("#1 Swap radio at 4:00, by hand")
+}
+
+test "a line by hand that's after the shutdown has just that note, and so has its mark" {
+  var linked = Review(:shutdown)
+  linked.script.add(224, :run_by_hand(:low_battery))
+  linked.script.add(225, :run_by_hand(:low_battery))
+  linked.script.add(225, :enter(:noise))
+  tab = open_tab("/?flight=shutdown#{linked.to_link()}")
+  expect script_lines(tab)[2..] == [
+    "3:44 Shed loads is run by hand (never got its turn)",
+    "3:45 Shed loads is run by hand (after the shutdown)",
+    "3:45 Solar noise for 15 s (after the shutdown)",
+  ]
+  expect tab.is_visible("3:45 Shed loads is run by hand (after the shutdown), Solar noise for 15 s")
 }
 
 test "a link's faults are noted as already dead by the script's order, even within a second" {
