@@ -63,6 +63,29 @@ pub fn unanswered_requests(flight: Flight) -> List<UnansweredRequest> {
   })
 }
 
+// Why a line of the script came to nothing.
+pub type Note = after_shutdown | already_dead
+
+pub fn note_on(position: Size, flight: Flight) -> Note? {
+  require position < flight.script.entries.size
+  spec line = flight.script.entries[position]
+
+  // A line by hand has either its recovery or a note, and never both.
+  claim if line.command is :run_by_hand(alarm) {
+    (result is none) == any run in flight.runs {
+      run.request == Request { alarm, at: line.at, origin: :by_hand }
+    }
+  }
+
+  claim (result == Note.after_shutdown) == not flight.has_power_at(line.at)
+  claim (result == Note.already_dead)
+    == (flight.has_power_at(line.at) and flight.script.finds_unit_dead(position))
+
+  entry = flight.script.entries[position]
+  if not flight.has_power_at(entry.at) { return :after_shutdown }
+  if flight.script.finds_unit_dead(position) { :already_dead } else { none }
+}
+
 pub fn cycles(flight: Flight) -> List<Cycle> {
   find_cycles(flight.runs.map(run => run.request.alarm))
 }

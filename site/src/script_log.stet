@@ -3,6 +3,7 @@ import fields
 import icons { Icon }
 import extra/data_table
 import ./console
+import ./findings
 import ./plot
 import ./script { Second }
 import ./wording { clock }
@@ -12,14 +13,7 @@ Line is fields.Fields
 
 live lines = List.filled_by(console.script.entries.size, position => {
   entry = console.script.entries[position]
-  note = if not console.flight.has_power_at(entry.at) {
-    " (after the shutdown)"
-  } else if console.script.finds_unit_dead(position) {
-    " (already dead)"
-  } else {
-    ""
-  }
-
+  note = wording.of_note(findings.note_on(position, console.flight))
   Line { position, time: clock(entry.at), event: wording.of_command(entry.command) + note }
 })
 

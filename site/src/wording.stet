@@ -1,7 +1,7 @@
 // How the console puts things into words.
 import ./alarms { Alarm }
 import ./craft { Fault, Hazard, glitch_seconds }
-import ./findings { Outcome }
+import ./findings { Note, Outcome }
 import ./fix { Fix }
 import ./monitor { Wait }
 import ./script { Command }
@@ -48,6 +48,12 @@ pub fn of_command(command: Command) -> Text {
     :set_enabled(alarm, false) => "“{alarm.label}” is disabled"
     :run_by_hand(alarm) => "{alarm.recovery} is run by hand"
   }
+}
+
+pub table of_note(note: Note?) -> Str {
+  none                  => ""
+  some(:after_shutdown) => " (after the shutdown)"
+  some(:already_dead)   => " (already dead)"
 }
 
 pub fn of_outcome(outcome: Outcome) -> Text {
