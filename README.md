@@ -23,8 +23,10 @@ It's a web page with no server, written in Stet. Stet's pages are experimental, 
 - **It's the usual recovery.** It's numbered with the others, can interrupt and be interrupted, can be blamed for trips, and counts in the cycles. Healthy units that it gives up are listed and counted. Its own experiment leaves it out, and so does that of any earlier recovery.
 - **It's marked “by hand”** on its bar and at the top level of the tree. Its bar is hollow, which shows even when it's too short for words, and a diamond marks when a reviewer asked for it. Both are in the key. Picking the bar tells that time, and how long it was queued.
 - **Its line** can be removed, undone and linked like any other, and the map's flights keep it. It's no part of the fix, so it changes no trial and withdraws no offer.
+- **Its line ends “(never got its turn)”** exactly if its recovery hasn't started when the flight ends, wherever the playhead is. A line that has “(after the shutdown)” gets no second note. Its mark on the timeline has the same note as the line.
 
-Three things must always hold:
+Four things must always hold:
+- A line by hand has either its recovery on the timeline or a note that says why not.
 - A recovery that's run by hand is never shown as a monitor's trip, or blamed on a fault or on another recovery.
 - Pressing Run now changes no reading up to the playhead.
 - Every script without such a line, and every older link, flies as before.
@@ -64,11 +66,12 @@ A flight also lasts its four minutes unless the battery runs out, and no script 
 That the protection acts when it should is proved a second at a time, and only tested over a whole flight. A monitor trips exactly when its count reaches its waiting time, and a good reading or switching it off clears the count. Choosing what runs next never loses a trip, answers one twice, or leaves one waiting while the probe is idle or running something lower.
 
 ### Recoveries by hand
-These claims are in flight, protection, sequencer, causes and script. The rules above on overlaps, interruptions and the last unit cover these recoveries too, and so do the findings below.
+These claims are in flight, protection, sequencer, causes, findings and script. The rules above on overlaps, interruptions and the last unit cover these recoveries too, and so do the findings below.
 
 | Rule | What's proved | What's only tested |
 |-|-|-|
 | It starts the next second, or waits its turn. | Each line joins the queue, unless the probe has shut down. From the next second it starts, whatever its monitor's reading and switch, unless a recovery of equal or higher priority has the probe. It may wait behind those until the flight ends. That asking for it clears the monitor's count is proved a second at a time. | That a line runs its recovery only once, that a press adds the right line, and that a double press adds one. |
+| A line has its recovery or a note. | A line by hand is picked out for a note exactly if its recovery never starts. That's “after the shutdown” if the probe had no power to hear it, and otherwise “never got its turn”, which no other kind of line gets. | The words, in the script and on the mark, and that the bar is drawn. |
 | It's never shown as a trip, or blamed on anything. | A recovery is recorded as by hand exactly if a line of the script asked for it. No other recovery is blamed for it. | The words and signs on the page, including that no fault is blamed. |
 | It's no part of the fix. | Adding its line leaves the fix as it was. | That the trials and an offer stay on the page, and that the map's flights keep the line. |
 | A press changes no reading up to the playhead. | | All of it, on generated scripts. |
@@ -113,8 +116,8 @@ Nothing above depends on a check at run time. Outside the flight, an index or a 
 - **An interrupted recovery isn't resumed.** Its thrusters stop, and the switches are left as they are. That second's readings have already been taken, and no later one has the sweep's drift or power draw. In the interrupter's experiment, it takes its remaining steps, and its sweep runs its ten seconds.
 - **A trip of lower or equal priority is queued,** by priority and then by age, and runs even if its reading has recovered.
 - **A monitor doesn't count** while its own recovery is queued or running. Disabling it clears its count and drops its queued trip, but doesn't drop a request by hand or stop a recovery that has started. A new waiting time keeps the count, so a monitor that has already reached it shows “Next bad trips”, and trips on its next bad reading.
-- **A request by hand is queued as a trip is,** and its button stays lit until it starts. Each line gets its own run, so a press while that same recovery is running or queued runs it once more afterward. One that never gets its turn is only a diamond and a dotted line.
-- **A double press** is two presses of one button in the same second of the flight or, while it's flying, within half a second of real time. A link that has the same line twice in one second runs the recovery once.
+- **A request by hand is queued as a trip is,** and its button stays lit until it starts. Each line gets its own run, so a press while that same recovery is running or queued runs it once more afterward. One that never gets its turn has a diamond and a dotted line, and no bar.
+- **A double press** is two presses of one button in the same second of the flight or, while it's flying, within half a second of real time. A link that has the same line twice in one second runs the recovery once, and both lines count that run as theirs.
 - **A dead unit stays dead until it's repaired.** A fault that it's given meanwhile does nothing, then or after the repair, and its menu offers none. A link, or a kill that's added earlier, can still leave one in the script. Its line ends “(already dead)”, unless it's after the shutdown. Killing a shorted unit makes it dead. Commands in one second count in the script's order.
 - **A new setting holds from the playhead on,** and replaces any later change to that setting.
 - **One recovery set off another** if its experiment avoids the other's trip, and it's the latest of which that's true. So what an interruption leaves undone is put down to the interrupter. If the battery would have run out, it stays flat and the rest of the hardware and the interrupted recovery carry on, so that later faults still count. The console says so when it blames that recovery.

@@ -64,7 +64,7 @@ pub fn unanswered_requests(flight: Flight) -> List<UnansweredRequest> {
 }
 
 // Why a line of the script came to nothing.
-pub type Note = after_shutdown | already_dead
+pub type Note = after_shutdown | already_dead | no_turn
 
 pub fn note_on(position: Size, flight: Flight) -> Note? {
   require position < flight.script.entries.size
@@ -77,13 +77,17 @@ pub fn note_on(position: Size, flight: Flight) -> Note? {
     }
   }
 
+  claim if result == Note.no_turn { line.command is :run_by_hand(_) }
   claim (result == Note.after_shutdown) == not flight.has_power_at(line.at)
   claim (result == Note.already_dead)
     == (flight.has_power_at(line.at) and flight.script.finds_unit_dead(position))
 
   entry = flight.script.entries[position]
   if not flight.has_power_at(entry.at) { return :after_shutdown }
-  if flight.script.finds_unit_dead(position) { :already_dead } else { none }
+  if flight.script.finds_unit_dead(position) { return :already_dead }
+  :run_by_hand(alarm) = entry.command else return none
+  request = Request { alarm, at: entry.at, origin: :by_hand }
+  if flight.runs.any(run => run.request == request) { none } else { :no_turn }
 }
 
 pub fn cycles(flight: Flight) -> List<Cycle> {

@@ -78,7 +78,7 @@ pub view Help() {
     <h3>"Running a recovery by hand"</h3>
     <ul>
       <li>
-        "Run now adds a line to the script at the playhead, and that monitor's recovery starts the next second, whatever its reading and even if it's off. If a recovery of equal or higher priority has the probe then, it's queued until its turn."
+        "Run now adds a line to the script at the playhead, and that monitor's recovery starts the next second, whatever its reading and even if it's off. If a recovery of equal or higher priority has the probe then, it's queued until its turn. If the flight ends first, its line says “never got its turn”."
       </li>
       <li>
         "It's the usual recovery, so it clears the monitor's count, can set off others and can abandon a healthy unit. It's never a trip, and nothing is blamed for it. Its bar is hollow, and a diamond marks when it was asked for."

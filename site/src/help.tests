@@ -49,4 +49,5 @@ test "the help explains Run now, and when it has to wait" {
   tab.click("How it works")
   expect tab.has_text(css(".help"), "that monitor's recovery starts the next second")
   expect tab.has_text(css(".help"), "equal or higher priority has the probe then, it's queued")
+  expect tab.has_text(css(".help"), "If the flight ends first, its line says “never got its turn”.")
 }

@@ -5,7 +5,7 @@ import extra/data_table
 import ./console
 import ./findings
 import ./plot
-import ./script { Second }
+import ./script { Entry, Second }
 import ./wording { clock }
 
 data Line { position: Size, time: Text, event: Text }
@@ -58,10 +58,18 @@ pub view ScriptMarks() {
   }
 }
 
+fn entry_of(line: Line) -> Entry { console.script.entries[line.position] }
+
+// A line by hand keeps its note, or its mark would say that the recovery was run.
+fn words_for_mark(line: Line) -> Text {
+  command = entry_of(line).command
+  if command is :run_by_hand(_) { line.event } else { wording.of_command(command) }
+}
+
 view Mark(second: Second) {
-  live commands = console.script.entries.filter(it => it.at == second).map(it => it.command)
-  live is_trouble = @commands.any(command => command is :inject(_, _) | :enter(_))
-  live summary = "{clock(second)} {@commands.map(wording.of_command).join(", ")}"
+  live own_lines = @lines.filter(line => entry_of(line).at == second)
+  live is_trouble = @own_lines.any(line => entry_of(line).command is :inject(_, _) | :enter(_))
+  live summary = "{clock(second)} {@own_lines.map(words_for_mark).join(", ")}"
 
   <button
     class="plain mark"
