@@ -1,5 +1,5 @@
 import test_tabs { BrowserTab, css, open_tab }
-import ./helpers { go_to, open_quiet_cruise, outcome, pick, time_shown }
+import ./helpers { go_to, open_quiet_cruise, outcome, pick, run_now, time_shown }
 
 with test_tabs
 
@@ -28,8 +28,33 @@ test "the tallies count only what has happened by the playhead" {
   expect tallies_at(tab, 20) == "0 interruptions, 0 cycles, 0 wrongly abandoned"
   expect tallies_at(tab, 21) == "0 interruptions, 0 cycles, 1 wrongly abandoned"
   expect tallies_at(tab, 35) == "1 interruption, 0 cycles, 1 wrongly abandoned"
-  expect tallies_at(tab, 140) == "3 interruptions, 0 cycles, 3 wrongly abandoned"
+  expect tallies_at(tab, 134) == "3 interruptions, 0 cycles, 3 wrongly abandoned"
+  expect tallies_at(tab, 135) == "3 interruptions, 1 cycle, 3 wrongly abandoned"
+  expect tallies_at(tab, 140) == "3 interruptions, 1 cycle, 3 wrongly abandoned"
   expect tallies_at(tab, 141) == "4 interruptions, 1 cycle, 3 wrongly abandoned"
+}
+
+fn cycles_at(tab: BrowserTab, seconds: [Int]) -> List<Text> {
+  seconds.map(second => {
+    go_to(tab, second)
+    tab.texts(css(".tallies .cycles"))[0]
+  })
+}
+
+test "the tally counts a cycle once it has run, though a longer one takes it in later" {
+  tab = open_tab("/?flight=blank")
+  tab.click("Eclipse")
+  run_now(tab, 6, :off_target)
+  up_to_170 = [63, 64, 144, 145, 170]
+  tallied: List<Text> = ["0 cycles", "1 cycle", "1 cycle", "2 cycles", "2 cycles"]
+  expect cycles_at(tab, up_to_170) == tallied
+  expect cycles_at(tab, [171, 172, 173, 240]) == ["1 cycle", "1 cycle", "2 cycles", "2 cycles"]
+  expect tab.texts(css(".report .cycles time")) == ["2:51", "2:25"]
+
+  go_to(tab, 170)
+  tab.click("Too cold monitor")
+  expect cycles_at(tab, up_to_170) == tallied
+  expect cycles_at(tab, [171, 240]) == ["3 cycles", "3 cycles"]
 }
 
 test "a cycle is named in the report, and framed in its lanes" {
