@@ -213,6 +213,17 @@ pub fn wasted_by(second: Int, retirements: [Retirement]) -> Set<Unit> {
   Set.of(retirements.filter(it => it.at <= second and it.was_healthy()).map(it => it.unit))
 }
 
+// How many of each finding there have been so far.
+pub data Tally { interruptions: Int, cycles: Int, wasted_units: Int }
+
+pub fn tally_at(second: Int, flight: Flight) -> Tally {
+  Tally {
+    interruptions: interruptions(flight).count(it => it.at <= second),
+    cycles: cycles(flight).count(it => flight.runs[it.confirmed_by()].start <= second),
+    wasted_units: wasted_by(second, retirements(flight)).size,
+  }
+}
+
 // How long a probe's readings must have been good at the end, for it to count as settled.
 const settling_seconds = 60
 

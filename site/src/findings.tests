@@ -183,3 +183,27 @@ test "every trip that was queued either runs or is listed as unanswered" (
       or not flight.frames[left.until].waiting.has(left.request)
   }
 }
+
+// Scripts that differ from this one only from the playhead on. One has its later lines removed,
+// one has every monitor switched off, and one has these commands added.
+fn other_futures(script: Script, playhead: Second, later: [(Second, Command)]) -> List<Script> {
+  var silenced = script, added_to = script
+  for alarm in Alarm.all { silenced.add(playhead, :set_enabled(alarm, false)) }
+  for (at, command) in later { added_to.add(max(at, playhead), command) }
+  [Script.of(script.entries.filter(it => it.at < playhead)), silenced, added_to]
+}
+
+test "nothing that's done at the playhead or later changes the tallies there" (
+  case: cases.Case,
+  commands: List<(Second, Command)>,
+  later: List<(Second, Command)>,
+) {
+  set_time_limit(2m)
+  flight = fly(busy_script(case, commands))
+  for run in flight.runs {
+    playhead = Second(run.start)
+    for changed in other_futures(flight.script, playhead, later) {
+      expect tally_at(playhead, fly(changed)) == tally_at(playhead, flight)
+    }
+  }
+}

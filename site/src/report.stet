@@ -1,7 +1,7 @@
 // The board's three questions, answered for the whole flight. What's still to come is faded.
 import ./console
 import ./cycles { Cycle }
-import ./findings { Retirement, wasted_by }
+import ./findings { Retirement, tally_at }
 import ./wording { clock }
 
 live wrongly_abandoned = console.retirements.filter(it => it.was_healthy())
@@ -11,9 +11,10 @@ fn start_of(position: Size) -> Int { console.flight.runs[position].start }
 
 // How many of each finding there have been up to the playhead.
 pub view Tallies() {
-  live cuts = console.interruptions.count(it => it.at <= console.now)
-  live cycles = console.cycles.count(it => start_of(it.confirmed_by()) <= console.now)
-  live units = wasted_by(console.now, console.retirements).size
+  live tally = tally_at(console.now, console.flight)
+  live cuts = @tally.interruptions
+  live cycles = @tally.cycles
+  live units = @tally.wasted_units
 
   <ul class="tallies" aria-label="Findings so far">
     <li class="cuts" class.any={@cuts > 0}>{@cuts.with_noun("interruption", "interruptions")}</li>
