@@ -13,6 +13,7 @@ It's a web page with no server, written in Stet. Stet's pages are experimental, 
 - Pick a unit to inject a fault, repair it or clear its failed mark. Move a monitor's slider to change its waiting time, or switch it off. Each of these happens at the playhead, and the rest of the flight is redrawn at once. What's still to come is faded.
 - Pick a bar to see why that recovery ran, and which of its steps it got to take. Dashed lines show the flight had neither it nor any later recovery started, which is the experiment that blame goes by.
 - Under the timeline are the interruptions, the cycles and the units wrongly abandoned. Then comes a map of how the flight would end for every setting of each monitor, the trials of the fix, the tree of causes, and the script, from which any event can be removed.
+- The “So far” tallies, above the timeline, count the findings as if the flight ended at the playhead. The list of cycles and their frames are for the whole flight. So the tally of cycles can be ahead of the list, and can fall when a longer cycle takes in shorter ones.
 - Each cycle has a number in its list, and its frames on the timeline carry that number.
 - **Undo** and **Redo** cover every change to the script or the strike time, and a change of case. A drag of a slider is one step. A reload or a new link forgets those steps.
 - The address holds the whole script, after its `#`, so a reload or **Copy link** brings the same flight back. **How it works** lists the recoveries and the keys, and explains Run now and the trials.
@@ -84,6 +85,7 @@ These claims are in flight, protection, sequencer, causes, findings and script. 
 | Abandoned units | Every marking is listed once, with the recovery that made it and when a reviewer cleared it, if one did. No unit is ever marked without an entry. It's called healthy exactly if the script hadn't left it dead or shorted by then, and otherwise that fault is named. The tally is of just the healthy units in that list, up to a given second. | Whether a healthy unit had a glitch or nothing wrong. |
 | Causes | A trip is blamed on the latest recovery whose experiment turns one of the trip's bad readings good, or on none if no experiment does. That recovery started before the trip. An experiment matches the flight until its recovery starts. After that the interrupted recovery, if any, takes each remaining step on time and nothing else is switched, a sweep runs its full time, and its units are dead or shorted just as the script says. Nothing is blamed for a “No signal” whose readings all came with both radios dead. | That the readings used for blame are the experiment's own, after its recovery starts. Which unit of a pair the interrupted recovery switches on. That nothing is blamed once both heaters or both sensors have long been dead. |
 | Cycles | Every cycle really repeats, twice over, or three times for a single recovery. Wherever several recoveries run in the same order twice over, one cycle takes in both laps. | That a single recovery's three runs are always flagged, that no cycle is inside another, and that it's this flight's recoveries that are looked through. |
+| So far | | That nothing that's done at the playhead or later changes the tallies there, on generated scripts. That the tally of cycles looks through the recoveries that have started. |
 | The ending | It's a shutdown exactly if the battery ran out, and otherwise unsettled exactly if the last minute has a bad reading. A flight never ends well if it gave up a healthy unit. | The second of the shutdown, the count of healthy units, and that a settled flight which gave up none is said to end well. |
 
 ### The trials and the search

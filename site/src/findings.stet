@@ -213,13 +213,15 @@ pub fn wasted_by(second: Int, retirements: [Retirement]) -> Set<Unit> {
   Set.of(retirements.filter(it => it.at <= second and it.was_healthy()).map(it => it.unit))
 }
 
-// How many of each finding there have been so far.
+// How many of each finding there would be, if the flight ended at some second.
 pub data Tally { interruptions: Int, cycles: Int, wasted_units: Int }
 
 pub fn tally_at(second: Int, flight: Flight) -> Tally {
+  // The whole flight's cycles won't do, since a longer one takes in those that came before it.
+  started = flight.runs.filter(run => run.start <= second)
   Tally {
     interruptions: interruptions(flight).count(it => it.at <= second),
-    cycles: cycles(flight).count(it => flight.runs[it.confirmed_by()].start <= second),
+    cycles: find_cycles(started.map(run => run.request.alarm)).size,
     wasted_units: wasted_by(second, retirements(flight)).size,
   }
 }
