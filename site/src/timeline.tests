@@ -1,7 +1,7 @@
 import test_tabs { BrowserTab, css, open_tab, wait }
 import ./cases { Case }
 import ./flight { fly }
-import ./helpers { busy_script, outcome, reading_at, run_now, time_shown }
+import ./helpers { busy_script, go_to, outcome, reading_at, run_now, time_shown }
 import ./script { Command, Second }
 
 with test_tabs
@@ -108,6 +108,20 @@ test "bars, queues, cycles and marks each lie at their own seconds, in their own
   // A frame stands a few pixels clear of its bars, and a mark is centered on its second.
   expect place_of(tab, ".cycle-band + .cycle-band") == (98, 226, 2)
   expect place_of(tab, ".mark + .mark") == (8, 12, -1)
+}
+
+test "a trip keeps its dot if its monitor is switched off in that very second, or the next" {
+  set_time_limit(2m)
+  (case, tripped_at) = each((Case.shutdown, 34), (Case.long_night, 49))
+  switched_at = tripped_at + each(0, 1)
+  tab = open_tab("/?flight={case.name}")
+  tab.resize(1760, 900)
+  go_to(tab, switched_at)
+  tab.click("No signal monitor")
+  expect tab.texts(css(".monitor .doing"))[4] == "Disabled"
+  expect tab.count(css(".queued.alarm-no_signal")) == 1
+  expect place_of(tab, ".queued.alarm-no_signal") == (tripped_at, switched_at, 4)
+  expect tab.count(css(".alarm-no_signal .bar")) == 0
 }
 
 test "the long night's nine frames carry the numbers of their four cycles, even on a phone" {
