@@ -2,7 +2,7 @@ import ./cases { script_of }
 import ./causes { find_causes }
 import ./equipment { Side }
 import ./flight { fly }
-import ./helpers { busy_script }
+import ./helpers { busy_script, trips_shown_by }
 import ./monitor { Wait }
 import ./script { Command, Entry, Second }
 
@@ -204,6 +204,21 @@ test "nothing that's done at the playhead or later changes the tallies there" (
     playhead = Second(run.start)
     for changed in other_futures(flight.script, playhead, later) {
       expect tally_at(playhead, fly(changed)) == tally_at(playhead, flight)
+    }
+  }
+}
+
+test "nothing that's done at the playhead or later changes which trips are shown up to it" (
+  case: cases.Case,
+  commands: List<(Second, Command)>,
+  later: List<(Second, Command)>,
+) {
+  set_time_limit(2m)
+  flight = fly(busy_script(case, commands))
+  for trip in trips_shown_by(flight.last_second(), flight) {
+    playhead = Second(trip.at)
+    for changed in other_futures(flight.script, playhead, later) {
+      expect trips_shown_by(playhead, fly(changed)) == trips_shown_by(playhead, flight)
     }
   }
 }

@@ -1,6 +1,6 @@
 import ./alarms { steps_of }
 import ./cases
-import ./helpers { busy_script, replay }
+import ./helpers { busy_script, replay, trips_shown_by }
 import ./script { Entry }
 
 fn runs_of(flight: Flight) -> List<Text> {
@@ -83,18 +83,14 @@ test "a monitor trips at just the seconds that its setting and its readings call
 ) {
   script = busy_script(case, commands)
   flight = fly(script)
+  trips = trips_shown_by(flight_seconds, flight)
   for second in 0..flight.last_second() {
     for alarm in Alarm.all {
       setting = script.setting_at(second, alarm)
       expect flight.frames[second].monitor(alarm).setting == setting
 
-      requests = flight.frames[second].waiting + flight.runs.map(run => run.request)
-      has_tripped =
-        requests.any(it => it.alarm == alarm and it.at == second and not it.is_by_hand())
-      is_due = should_trip(flight, script, alarm, second)
-
-      // A trip leaves no trace if its monitor is switched off in the same second.
-      expect has_tripped == is_due or (is_due and not setting.is_enabled)
+      dots = trips.count(it => it.alarm == alarm and it.at == second)
+      expect dots == if should_trip(flight, script, alarm, second) { 1 } else { 0 }
     }
   }
 }

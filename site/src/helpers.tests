@@ -3,9 +3,11 @@ import ./alarms { Alarm, steps_of }
 import ./cases { Case, script_of }
 import ./craft { Craft }
 import ./equipment { Side, Unit, other_than }
+import ./findings { unanswered_requests }
+import ./flight { Flight }
 import ./gauges { Gauge }
 import ./script { Command, Script, Second, flight_seconds }
-import ./sequencer { Run }
+import ./sequencer { Request, Run }
 
 pub fn time_shown(tab: BrowserTab) -> Text { tab.texts(css(".clock"))[0] }
 
@@ -60,6 +62,13 @@ pub fn busy_script(case: Case, commands: [(Second, Command)]) -> Script {
   var script = script_of(case)
   for (at, command) in commands { script.add(at, command) }
   script
+}
+
+// The trips that have a dot on the timeline up to this second, in order.
+pub fn trips_shown_by(second: Int, flight: Flight) -> List<Request> {
+  (flight.runs.map(it => it.request) + unanswered_requests(flight).map(it => it.request))
+    .filter(it => it.at <= second and not it.is_by_hand())
+    .sorted_by(it => (it.at, Int(it.alarm)))
 }
 
 // The hardware at each second, had just these recoveries run. This is a plain model to check
