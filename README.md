@@ -13,7 +13,7 @@ It's a web page with no server, written in Stet. Stet's pages are experimental, 
 - Pick a unit to inject a fault, repair it or clear its failed mark. Move a monitor's slider to change its waiting time, or switch it off. Each of these happens at the playhead, and the rest of the flight is redrawn at once. What's still to come is faded.
 - Pick a bar to see why that recovery ran, and which of its steps it got to take. Dashed lines show the flight had neither it nor any later recovery started, which is the experiment that blame goes by.
 - Under the timeline are the interruptions, the cycles and the units wrongly abandoned. Then comes a map of how the flight would end for every setting of each monitor, the trials of the fix, the tree of causes, and the script, from which any event can be removed.
-- The “So far” tallies, above the timeline, count the findings as if the flight ended at the playhead. The list of cycles and their frames are for the whole flight. So the tally of cycles can be ahead of the list, and can fall when a longer cycle takes in shorter ones.
+- The “So far” tallies, above the timeline, count the findings as if the flight ended at the playhead. The list of cycles and their frames are for the whole flight. So the tally of cycles can be ahead of the list, and can fall when a longer cycle takes in shorter ones. Nothing that you do at the playhead or later changes the tallies there, or which trips are shown up to it.
 - Each cycle has a number in its list, and its frames on the timeline carry that number.
 - **Undo** and **Redo** cover every change to the script or the strike time, and a change of case. A drag of a slider is one step. A reload or a new link forgets those steps.
 - The address holds the whole script, after its `#`, so a reload or **Copy link** brings the same flight back. **How it works** lists the recoveries and the keys, and explains Run now and the trials.
@@ -55,7 +55,7 @@ Three words are used below. A *script* is all that the reviewers did, and when. 
 
 | Rule | What's proved | Where, in site/src |
 |-|-|-|
-| A monitor trips only after its required run of consecutive bad readings. | Every trip, whether it ran or stayed queued, follows an unbroken run of bad readings that's as long as the wait in force when it tripped. The monitor was on from the first of those readings until the recovery started. Only a recovery by hand needs no trip. | script, monitor, protection |
+| A monitor trips only after its required run of consecutive bad readings. | Every trip, whether it ran, stayed queued or was dropped, follows an unbroken run of bad readings that's as long as the wait in force when it tripped. The monitor was on from the first of those readings until the recovery started. Only a recovery by hand needs no trip. | script, monitor, protection |
 | Only one recovery runs at a time. | No two recoveries overlap. The one that's running takes each step on time, and an interrupted or queued one takes none. The switches and thrusters obey those steps and nothing else, except that an interruption stops a sweep at once and for good. | alarms, sequencer, craft |
 | Only a higher priority can interrupt it. | Until the flight ends, a recovery is cut short only by one of strictly higher priority, which starts that very second. | sequencer |
 | The last available unit of a pair is never automatically marked failed. | The unit that a pair is using is never marked, so one is always left. When a recovery asks to give a unit up, that happens exactly if its partner is unmarked. A mark appears only by that reported step, and goes only when a reviewer clears it. | pair, protection |
@@ -85,7 +85,7 @@ These claims are in flight, protection, sequencer, causes, findings and script. 
 | Abandoned units | Every marking is listed once, with the recovery that made it and when a reviewer cleared it, if one did. No unit is ever marked without an entry. It's called healthy exactly if the script hadn't left it dead or shorted by then, and otherwise that fault is named. The tally is of just the healthy units in that list, up to a given second. | Whether a healthy unit had a glitch or nothing wrong. |
 | Causes | A trip is blamed on the latest recovery whose experiment turns one of the trip's bad readings good, or on none if no experiment does. That recovery started before the trip. An experiment matches the flight until its recovery starts. After that the interrupted recovery, if any, takes each remaining step on time and nothing else is switched, a sweep runs its full time, and its units are dead or shorted just as the script says. Nothing is blamed for a “No signal” whose readings all came with both radios dead. | That the readings used for blame are the experiment's own, after its recovery starts. Which unit of a pair the interrupted recovery switches on. That nothing is blamed once both heaters or both sensors have long been dead. |
 | Cycles | Every cycle really repeats, twice over, or three times for a single recovery. Wherever several recoveries run in the same order twice over, one cycle takes in both laps. | That a single recovery's three runs are always flagged, that no cycle is inside another, and that it's this flight's recoveries that are looked through. |
-| So far | | That nothing that's done at the playhead or later changes the tallies there, on generated scripts. That the tally of cycles looks through the recoveries that have started. |
+| So far | | That nothing that's done at the playhead or later changes the tallies there, or which trips are shown up to it, on generated scripts. That the tally of cycles looks through the recoveries that have started. |
 | The ending | It's a shutdown exactly if the battery ran out, and otherwise unsettled exactly if the last minute has a bad reading. A flight never ends well if it gave up a healthy unit. | The second of the shutdown, the count of healthy units, and that a settled flight which gave up none is said to end well. |
 
 ### The trials and the search
@@ -117,7 +117,7 @@ Nothing above depends on a check at run time. Outside the flight, an index or a 
 - **Available** means not marked failed. The probe can't see real faults, so a dead spare is still available. It can therefore mark its only working unit failed, as in The last radio, and keep a dead one while the healthy one sits abandoned. It switches the last unit off and on again instead of marking it.
 - **An interrupted recovery isn't resumed.** Its thrusters stop, and the switches are left as they are. That second's readings have already been taken, and no later one has the sweep's drift or power draw. In the interrupter's experiment, it takes its remaining steps, and its sweep runs its ten seconds.
 - **A trip of lower or equal priority is queued,** by priority and then by age, and runs even if its reading has recovered.
-- **A monitor doesn't count** while its own recovery is queued or running. Disabling it clears its count and drops its queued trip, but doesn't drop a request by hand or stop a recovery that has started. A new waiting time keeps the count, so a monitor that has already reached it shows “Next bad trips”, and trips on its next bad reading.
+- **A monitor doesn't count** while its own recovery is queued or running. Disabling it clears its count and drops its queued trip, which keeps its dot, even in the second that it tripped. That doesn't drop a request by hand or stop a recovery that has started. A new waiting time keeps the count, so a monitor that has already reached it shows “Next bad trips”, and trips on its next bad reading.
 - **A request by hand is queued as a trip is,** and its button stays lit until it starts. Each line gets its own run, so a press while that same recovery is running or queued runs it once more afterward. One that never gets its turn has a diamond and a dotted line, and no bar.
 - **A double press** is two presses of one button in the same second of the flight or, while it's flying, within half a second of real time. A link that has the same line twice in one second runs the recovery once, and both lines count that run as theirs.
 - **A dead unit stays dead until it's repaired.** A fault that it's given meanwhile does nothing, then or after the repair, and its menu offers none. A link, or a kill that's added earlier, can still leave one in the script. Its line ends “(already dead)”, unless it's after the shutdown. Killing a shorted unit makes it dead. Commands in one second count in the script's order.

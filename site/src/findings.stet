@@ -51,16 +51,16 @@ spec fn is_takeover(victim: Run, winner: Run, at: Int) -> Bool {
 pub data UnansweredRequest { request: Request, until: Int }
 
 pub fn unanswered_requests(flight: Flight) -> List<UnansweredRequest> {
-  var last_seen = Map<Request, Int>()
+  var queued_until = Map<Request, Int>()
   for second, frame in flight.frames {
-    for request in frame.waiting { last_seen[request] = second }
+    for trip in frame.newly_queued { queued_until[trip] = second }
+    for request in frame.waiting {
+      queued_until[request] = min(second + 1, flight.last_second())
+    }
   }
 
-  last_seen.retain((request, _) => not flight.runs.any(run => run.request == request))
-  last_seen.map((request, second) => UnansweredRequest {
-    request,
-    until: min(second + 1, flight.last_second()),
-  })
+  queued_until.retain((request, _) => not flight.runs.any(run => run.request == request))
+  queued_until.map((request, until) => UnansweredRequest { request, until })
 }
 
 // Why a line of the script came to nothing.

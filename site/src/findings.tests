@@ -64,6 +64,13 @@ test "a trip that never gets its turn is found, with how long it was queued" {
   expect unanswered_requests(fly(script_of(:last_radio))).is_empty()
 }
 
+test "a link that switches a monitor off and on in the second of its trip keeps the dot too" {
+  flicks = [false, true].map(is_on => Entry { at: 34, command: :set_enabled(:no_signal, is_on) })
+  dropped = Request { alarm: :no_signal, at: 34, origin: :trip(6) }
+  expect unanswered_requests(fly(Script.of(script_of(:shutdown).entries + flicks)))[0]
+    == UnansweredRequest { request: dropped, until: 34 }
+}
+
 test "a probe has settled only if its whole last minute is good" {
   // Noise spoils the 15 readings after it starts, and the last minute begins at 181.
   for (start, expected) in [(165, Outcome.sound), (166, Outcome.unsettled)] {

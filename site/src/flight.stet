@@ -23,6 +23,8 @@ pub data Frame {
   monitors: List<MonitorState>,
   pairs: [Pair; 3],
   waiting: List<Request>,
+  // The trips that had to queue in this second, even if one of its commands has dropped them since.
+  newly_queued: List<Request>,
   deed: Deed?,
 }
 
@@ -80,6 +82,9 @@ pub type Flight {
   // The same goes for a request that's queued, even if it never gets its turn.
   claim every second, frame in @frames {
     every request in frame.waiting { is_rightly_queued(request, @script, @frames, second) }
+  }
+  claim every second, frame in @frames {
+    every trip in frame.newly_queued { is_rightly_queued(trip, @script, @frames, second) }
   }
   // Each line that asks for a recovery joins the queue, if the probe is alive to hear it. From the
   // next second it waits only behind its equal or better, whatever is done to its monitor.
@@ -262,6 +267,7 @@ fn fly_second(
   claim result.craft == craft and result.pairs == protection.pairs
   claim craft.is_shut_down() or has_the_faults(craft, script, second + 1)
   claim result.waiting == protection.sequencer.waiting and was_set_by(script, protection)
+  claim every trip in result.newly_queued { protection.has_just_tripped(trip) }
   claim accounts_for_marks(result, old protection.pairs, script, second)
   claim does_what_is_due(result, protection.sequencer.runs, second)
   claim keeps_the_past(protection.sequencer, old protection.sequencer)
@@ -282,16 +288,17 @@ fn fly_second(
   }
 
   if second > 0 { craft.advance() }
-  if craft.is_shut_down() { return frame_of(craft, protection, none) }
+  if craft.is_shut_down() { return frame_of(craft, protection, none, []) }
 
   deed = protection.tick(craft.readings.bad())
   if has_interruption(protection.sequencer.runs, second) { craft.stop_sweep() }
   if deed is some(done) { craft.obey(done) }
+  newly_queued = protection.sequencer.waiting.filter(it => it.at == second)
   disturb(edit craft, script, second)
   configure(edit protection, script, second)
   proof settings_go_by_seconds(script, second)
   proof faults_go_by_seconds(script, second)
-  frame_of(craft, protection, deed)
+  frame_of(craft, protection, deed, newly_queued)
 }
 
 // Carries out this second's commands that are about the hardware.
@@ -376,15 +383,21 @@ fn configure(edit protection: Protection, script: Script, second: Int) {
   }
 }
 
-fn frame_of(craft: Craft, protection: Protection, deed: Deed?) -> Frame {
+fn frame_of(
+  craft: Craft,
+  protection: Protection,
+  deed: Deed?,
+  take newly_queued: List<Request>,
+) -> Frame {
   claim result.craft == craft and result.deed == deed and result.pairs == protection.pairs
-  claim result.waiting == protection.sequencer.waiting
+  claim result.waiting == protection.sequencer.waiting and result.newly_queued == newly_queued
 
   Frame {
     craft,
     monitors: protection.monitors.map(it => MonitorState { setting: it.setting, count: it.count }),
     pairs: protection.pairs,
     waiting: protection.sequencer.waiting,
+    newly_queued,
     deed,
   }
 }

@@ -208,6 +208,15 @@ spec fn is_fresh(request: Request, monitor: Monitor) -> Bool {
     and is_authorized(request, monitor, request.at)
 }
 
+// Whether the latest reading set this trip off, whatever has been done to its monitor since.
+pub spec fn Protection.has_just_tripped(self, trip: Request) -> Bool {
+  monitor = @monitors[Int(trip.alarm)]
+  trip.at == @sequencer.now - 1
+    and not trip.is_by_hand()
+    and is_earned(trip, monitor.readings)
+    and is_authorized(trip, monitor, trip.at)
+}
+
 spec fn Protection.is_set_for(self, request: Request) -> Bool {
   setting = @monitors[Int(request.alarm)].setting
   setting.is_enabled and request.origin == :trip(setting.wait)
