@@ -16,7 +16,9 @@ It's a web page with no server, written in Stet. Stet's pages are experimental, 
 - The “So far” tallies, above the timeline, count the findings as if the flight ended at the playhead. The list of cycles and their frames are for the whole flight. So the tally of cycles can be ahead of the list, and can fall when a longer cycle takes in shorter ones. Nothing that you do at the playhead or later changes the tallies there, or which trips are shown up to it.
 - Each cycle has a number in its list, and its frames on the timeline carry that number.
 - **Undo** and **Redo** cover every change to the script or the strike time, and a change of case. A drag of a slider is one step. A reload or a new link forgets those steps.
-- The address holds the whole script, after its `#`, so a reload or **Copy link** brings the same flight back. **How it works** lists the recoveries and the keys, and explains Run now and the trials.
+- The address holds the whole script, after its `#`, so a reload or **Copy link** brings the same flight back. Once a slider is let go, a reload keeps the drag and each change after it. While a slider or a key is still held, the address waits until it has rested for half a second.
+- **Browsers limit how often an address can change.** After about 50 separate changes in ten seconds, such as quick taps of an arrow key, the address is up to half a second behind, and a reload in that time loses the latest ones. A drag or a held key counts as one, and one more for each rest. Copy link isn't affected.
+- **How it works** lists the recoveries and the keys, and explains Run now and the trials.
 
 ### Running a recovery by hand
 **Run now**, in a monitor's row, adds a line to the script at the playhead, and that monitor's recovery starts the next second. The reading may be good or bad, and the monitor on or off. Its count is cleared. A double press adds one line, and the buttons are disabled once the flight has ended.
@@ -109,7 +111,7 @@ These are only tested:
 - **The order of the queue,** and that a marked unit never has power.
 - **The map, the links, and all that the page says and draws,** which includes turning a click into a command.
 
-Generated flights are checked against three plain models: an account of when each monitor should trip, a replay of the hardware from launch, and a reading of each unit's fault from the script. The replay also checks every experiment and cause, though it shares the real physics. Each experiment is also compared with a real flight in which reviewers let no more recoveries start. Page tests read back the figures, lists and lines.
+Generated flights are checked against three plain models: an account of when each monitor should trip, a replay of the hardware from launch, and a reading of each unit's fault from the script. The replay also checks every experiment and cause, though it shares the real physics. Each experiment is also compared with a real flight in which reviewers let no more recoveries start. Page tests read back the figures, lists and lines. They have no limit on changes of address, so test/reload.mjs drags and reloads the built site in a real Chromium.
 
 Nothing above depends on a check at run time. Outside the flight, an index or a sum that isn't proved safe is checked as it runs.
 

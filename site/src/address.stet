@@ -20,10 +20,32 @@ task read_address {
   }
 }
 
+var is_key_repeating = false
+live is_held = console.is_dragging or @is_key_repeating
+
+task notice_repeating_keys {
+  window.on_keydown(event => @is_key_repeating = event.repeat)
+  loop {
+    await Window.wait_for(["keyup", "blur"])
+    @is_key_repeating = false
+  }
+}
+
+// Browsers allow only so many changes of address, and the router puts off any more. A drag or a
+// held key would use them all up, so its changes wait until it's let go or rests.
 task follow_review {
   restart on console.review
 
+  if @is_held { await race(() => await let_go(), () => await sleep(500ms)) }
   router.replace(address_of(console.review))
+}
+
+// A slider doesn't report a release where its drag began, or once it's disabled.
+fn let_go() {
+  await race(
+    () => await until not @is_held,
+    () => await Window.wait_for(["pointerup", "pointercancel"]),
+  )
 }
 
 // Hosts refuse a long request, so a changed script goes after the `#`, which they're never sent.

@@ -26,6 +26,23 @@ test "a reload right after a change keeps it" {
   expect script_lines(tab) == ["0:10 Solar noise for 15 s", "0:20 Solar noise for 15 s"]
 }
 
+test "the address waits while a slider is dragged, until it rests or is let go" {
+  tab = open_tab("/?flight=blank")
+  width = tab.bounding_box("Strike time").width
+  tab.point_at("Strike time", width * 0.9, 8.0)
+  tab.pointer_down()
+  wait(400ms)
+  tab.point_at("Strike time", width * 0.5, 8.0)
+  wait(400ms)
+  expect tab.address() == "/?flight=blank"
+  wait(200ms)
+  expect open_tab(tab.address(), browser: "colleague").value("Strike time") == "60"
+  tab.point_at("Strike time", width, 8.0)
+  tab.pointer_up()
+  tab.reload()
+  expect tab.value("Strike time") == "120"
+}
+
 test "a link that's copied right after a change has that change" {
   tab = open_tab("/")
   tab.click("Off target monitor")

@@ -26,6 +26,7 @@ var history = undo.History<Review>.new()
 
 // A drag joins the history when it ends, and only if it has changed something.
 var before_drag: Review? = none
+pub live is_dragging = @before_drag is not none
 live has_dragged = @before_drag is some(before) and before != @review
 
 pub live can_undo = @has_dragged or @history.can_undo()
