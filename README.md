@@ -124,6 +124,8 @@ Nothing above depends on a check at run time. Outside the flight, an index or a 
 - **A double press** is two presses of one button in the same second of the flight or, while it's flying, within half a second of real time. A link that has the same line twice in one second runs the recovery once, and both lines count that run as theirs.
 - **A dead unit stays dead until it's repaired.** A fault that it's given meanwhile does nothing, then or after the repair, and its menu offers none. A link, or a kill that's added earlier, can still leave one in the script. Its line ends “(already dead)”, unless it's after the shutdown. Killing a shorted unit makes it dead. Commands in one second count in the script's order.
 - **A new setting holds from the playhead on,** and replaces any later change to that setting.
+- **Switching a monitor off and on in one second is no change,** since the second switch replaces the first. The monitor keeps its count and its queued trip. Like any new setting, it does replace later switches of that monitor. A link that's written by hand can have both lines, and then both are carried out.
+- **“Ends well” judges only the four minutes.** A probe whose battery is draining fast at 4:00 still ends well, if no reading has gone bad by then.
 - **One recovery set off another** if its experiment avoids the other's trip, and it's the latest of which that's true. So what an interruption leaves undone is put down to the interrupter. If the battery would have run out, it stays flat and the rest of the hardware and the interrupted recovery carry on, so that later faults still count. The console says so when it blames that recovery.
 - **One culprit is named, where several recoveries may have had a part.** If one switches the radio off and a second cuts it short, the silence needed both, and only the second is blamed.
 - **A recovery is blamed for a trip that it only brought forward.** So the console can name a culprit for trouble that was coming anyway. In A quiet cruise, run Shed loads by hand at 0:10 and kill Heater A at 0:20. Too cold's trip is put down to #1, and would have come eight seconds later without it.

@@ -81,6 +81,12 @@ test "a probe has settled only if its whole last minute is good" {
   }
 }
 
+test "only the four minutes are judged, though the battery is draining fast at the end" {
+  flight = fly(busy_script(:blank, [(215, :inject(Unit { kind: :sensor, side: :a }, :short))]))
+  expect flight.frames[239..].map(it => it.craft.readings.battery) == [448, 425]
+  expect outcome(flight) == :sound
+}
+
 // Reads the script backward from the marking, and never looks at the flight.
 fn fault_in(script: Script, unit: Unit, second: Int) -> Fault? {
   var found: Fault? = none

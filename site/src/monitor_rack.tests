@@ -87,6 +87,13 @@ test "disabling a monitor is too late once it has tripped" {
   expect activities(tab)[3] == "Running" and not tab.has_text(css(".outcome"), "Ends well")
 }
 
+test "switching a monitor off and on in one second is no change, even to its queued trip" {
+  tab = open_tab("/")
+  go_to(tab, 34)
+  for _ in 0..2 { tab.click("No signal monitor") }
+  expect activities(tab)[4] == "Queued" and tab.is_disabled("Reset case")
+}
+
 test "nothing can be set once the flight is over" {
   tab = open_tab("/")
   tab.click("Skip to the end")

@@ -54,7 +54,7 @@ pub table of_note(note: Note?) -> Str {
   none                  => ""
   some(:after_shutdown) => " (after the shutdown)"
   some(:already_dead)   => " (already dead)"
-  some(:no_turn) => " (never got its turn)"
+  some(:no_turn)        => " (never got its turn)"
 }
 
 pub fn of_outcome(outcome: Outcome) -> Text {
