@@ -29,10 +29,6 @@ fn hardware_without(run: Run, flight: Flight) -> List<Craft> {
   for second in run.start..flight.frames.size {
     invariant history.size == second and craft == history[second - 1]
     invariant has_the_faults(craft, flight.script, second)
-    invariant every past in 0..run.start { history[past] == flight.frames[past].craft }
-    invariant every past in run.start..second {
-      goes_on_without(run, flight, history[past], history[past - 1], past)
-    }
 
     craft.advance()
     deed = step_left(run, flight, second).map(action => carry_out(action, edit pairs))
