@@ -1,5 +1,5 @@
 import test_tabs { BrowserTab, css, open_tab }
-import ./helpers { go_to, open_quiet_cruise, run_now }
+import ./helpers { go_to, open_quiet_cruise, pick, run_now }
 
 with test_tabs
 
@@ -36,7 +36,11 @@ test "a queued recovery tells of its wait, and of what set it off" {
 test "it owns up when the probe would have died without the recovery that's blamed" {
   tab = open_tab("/")
   go_to(tab, 135)
-  expect account(tab).contains("Set off by #7 Shed loads")
+  expect heading(tab)[0] == "#8 Swap heater"
+  expect account(tab).ends_with(
+    "Set off by #7 Shed loads: had the protection stopped before that, and let #6 Swap heater "
+      + "finish, this trip wouldn't have happened, though the battery would have run out at 2:00."
+  )
   go_to(tab, 195)
   expect account(tab).contains("though the battery would have run out at 2:3")
 }
@@ -55,6 +59,16 @@ test "a recovery that the shutdown cuts off takes no more steps" {
   tab.click("Skip to the end")
   expect heading(tab) == ["#14 Swap heater", "Cut off by the shutdown"]
   expect tab.texts(css(".sequence .skipped")) == ["Change heater", "Heater on"]
+}
+
+test "a trip can take just one reading, and its recovery can outlast the flight" {
+  tab = open_tab("/?flight=blank")
+  tab.type("No signal waiting time", "1")
+  go_to(tab, 230)
+  pick(tab, "Radio A", "Kill it")
+  go_to(tab, 231)
+  expect account(tab).starts_with("“No signal” tripped at 3:51, having waited for 1 bad reading.")
+  expect tab.texts(css(".chain small")) == ["3:51 · Still running at the end"]
 }
 
 test "pausing on a recovery draws the flight without it" {

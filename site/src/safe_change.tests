@@ -97,3 +97,17 @@ test "only a change to the fix or the strike time stops a search or withdraws it
     expect is_idle(tab)
   }
 }
+
+test "an offer can switch a monitor off, which keeps its wait and picks its row's first square" {
+  set_time_limit(2m)
+  tab = open_tab("/?flight=blank")
+  tab.type("Low battery waiting time", "30")
+  wait(1s)
+  expect trial_counts(tab) == counted(22, 4, 3)
+  expect answer_to_search(tab) == "Low battery is off. That betters 7 trials, and worsens none."
+  tab.click("Apply")
+  wait(1s)
+  expect tab.texts(css(".fix")) == ["The fix: Low battery waits 30 s (usually 3 s) and is off."]
+  expect trial_counts(tab) == counted(29, 7, 2)
+  expect tab.is_checked(css(".map .alarm-low_battery .square:first-of-type input"))
+}

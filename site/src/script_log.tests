@@ -150,6 +150,26 @@ test "a line by hand that's after the shutdown has just that note, and so has it
   expect tab.is_visible("3:45 Shed loads is run by hand (after the shutdown), Solar noise for 15 s")
 }
 
+test "a mark tells all the lines of its second, without a fault's note" {
+  var linked = Review(:textbook)
+  linked.script.add(100, :inject(Unit { kind: :radio, side: :a }, :glitch))
+  linked.script.add(100, :run_by_hand(:too_hot))
+  tab = open_tab("/?flight=textbook#{linked.to_link()}")
+  expect script_lines(tab)[1..]
+    == ["1:40 Radio A glitches for 10 s (already dead)", "1:40 Cool down is run by hand"]
+  expect tab.count(css(".mark")) == 2
+  expect tab.is_visible("1:40 Radio A glitches for 10 s, Cool down is run by hand")
+}
+
+test "a link's two lines by hand in one second share one recovery, so neither has a note" {
+  twice = Entry { at: 10, command: :run_by_hand(:no_signal) }
+  linked = Review { case: :blank, script: Script.of([twice, twice]) }
+  tab = open_tab("/?flight=blank#{linked.to_link()}")
+  expect script_lines(tab) == ["0:10 Swap radio is run by hand", "0:10 Swap radio is run by hand"]
+  expect tab.count(css(".queued")) == 1 and tab.count(css(".queued.by-hand")) == 1
+  expect tab.count(css(".bar")) == 1 and tab.is_visible("#1 Swap radio at 0:11, by hand")
+}
+
 test "a link's faults are noted as already dead by the script's order, even within a second" {
   (a, b) = (Unit { kind: :radio, side: :a }, Unit { kind: :radio, side: :b })
   commands: List<Command> = [
@@ -278,4 +298,38 @@ test "a drag that changes nothing leaves nothing to undo, and keeps what there i
   expect tab.is_disabled("Undo")
   tab.click("Redo")
   expect script_lines(tab) == ["0:00 “Too hot” waits 1 s", "0:00 Eclipse for 60 s"]
+}
+
+test "drags of two sliders are two steps to undo, and a reload forgets both" {
+  tab = open_tab("/?flight=blank")
+  tab.resize(1440, 900)
+  for slider in ["Strike time", "Too hot waiting time"] {
+    width = tab.bounding_box(slider).width
+    tab.point_at(slider, width * 0.5, 8.0)
+    tab.pointer_down()
+    tab.point_at(slider, width - 1.0, 8.0)
+    tab.pointer_up()
+  }
+
+  expect script_lines(tab) == ["0:00 “Too hot” waits 30 s"]
+  tab.click("Undo")
+  expect tab.value("Too hot waiting time") == "4" and script_lines(tab).is_empty()
+  expect tab.value("Strike time") == "120"
+  tab.reload()
+  expect tab.value("Too hot waiting time") == "4" and script_lines(tab).is_empty()
+  expect tab.value("Strike time") == "120" and tab.is_disabled("Undo") and tab.is_disabled("Redo")
+}
+
+test "a key that's pressed in the middle of a drag starts a new step to undo" {
+  tab = open_tab("/?flight=blank")
+  tab.resize(1440, 900)
+  width = tab.bounding_box("Strike time").width
+  tab.point_at("Strike time", width * 0.5, 8.0)
+  tab.pointer_down()
+  tab.press("k")
+  tab.point_at("Strike time", width - 1.0, 8.0)
+  tab.pointer_up()
+  expect tab.value("Strike time") == "120"
+  tab.click("Undo")
+  expect tab.value("Strike time") == "60"
 }

@@ -124,6 +124,20 @@ test "a trip keeps its dot if its monitor is switched off in that very second, o
   expect tab.count(css(".alarm-no_signal .bar")) == 0
 }
 
+test "a trip that's dropped has no line, and one that never gets its turn has a line to the end" {
+  tab = open_tab("/")
+  tab.resize(1760, 900)
+  for second in [34, 40] {
+    go_to(tab, second)
+    tab.click("No signal monitor")
+  }
+
+  expect outcome(tab) == "Shuts down at 3:43" and tab.count(css(".alarm-no_signal .bar")) == 0
+  expect tab.count(css(".queued.alarm-no_signal")) == 2
+  expect [1, 2].map(nth => place_of(tab, ":nth-child({nth} of .queued.alarm-no_signal)"))
+    == [(34, 34, 4), (62, 223, 4)]
+}
+
 test "the long night's nine frames carry the numbers of their four cycles, even on a phone" {
   tab = open_tab("/?flight=long_night")
   tab.resize(each(1440, 390), 900)

@@ -1,4 +1,5 @@
-import test_tabs { css, open_tab, role, wait }
+import test_tabs { BrowserTab, css, open_tab, role, wait }
+import ./alarms { Alarm }
 import ./helpers { go_to, open_quiet_cruise, outcome, time_shown }
 
 with test_tabs
@@ -15,6 +16,43 @@ test "a square foretells the ending that picking it gives" {
   wait(1s)
   tab.click("Off target is off: Ends well, with no healthy unit abandoned")
   expect not tab.is_checked("Off target monitor") and tab.count(css(".bar")) == 0
+}
+
+// What each of a row's squares says, from left to right.
+fn squares_in(tab: BrowserTab, alarm: Alarm) -> List<Text> {
+  row = ".map .alarm-{alarm.name}"
+  List.filled_by(tab.count(css("{row} .square")), i => {
+    tab.name_of(css("{row} .square:nth-of-type({i + 1}) input"))
+  })
+}
+
+test "a row has Off first, and then the waits from 1 s to 30 s" {
+  tab = open_tab("/")
+  wait(1s)
+  squares = squares_in(tab, :off_target)
+  expect squares[0] == "Off target is off: Ends well, with no healthy unit abandoned"
+  expect squares[1..].map(it => Text(it.cut(':').0))
+    == List.filled_by(30, i => "Off target waits {i + 1} s")
+  expect [squares[1], squares[6], squares[7]] == [
+    "Off target waits 1 s: Shuts down at 3:11",
+    "Off target waits 6 s: Shuts down at 3:48",
+    "Off target waits 7 s: Ends well, with no healthy unit abandoned",
+  ]
+}
+
+test "no square is chosen for a monitor whose wait changes in flight" {
+  tab = open_tab("/")
+  go_to(tab, 60)
+  tab.type("Off target waiting time", "7")
+  wait(1s)
+  for alarm in Alarm.all {
+    chosen = squares_in(tab, alarm).filter(square => tab.is_checked(square))
+    if alarm == :off_target {
+      expect chosen.is_empty()
+    } else {
+      expect chosen.size == 1 and chosen[0].starts_with("{alarm.label} waits {alarm.usual_wait} s:")
+    }
+  }
 }
 
 test "the map says that it's out of date until it has caught up with the script" {
