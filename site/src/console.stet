@@ -3,6 +3,7 @@ import extra/undo
 import ./alarms { Alarm }
 import ./cases { Case }
 import ./causes { find_causes }
+import ./change { Change }
 import ./findings
 import ./fix { fix_of }
 import ./flight { fly }
@@ -144,8 +145,8 @@ pub fn remove_entry(position: Size) {
 }
 
 // Sets a monitor for the whole flight, and goes back to the launch.
-pub fn try_setting(alarm: Alarm, choice: Wait?) {
-  change_script(what_if.with_setting(@script, alarm, choice))
+pub fn try_change(change: Change) {
+  change_script(what_if.with_change(@script, change))
   go_to(0)
 }
 

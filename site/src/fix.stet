@@ -1,6 +1,7 @@
 // A fix is how the reviewers have finally left the monitors, apart from any one flight.
 import ./alarms { Alarm }
-import ./monitor { Setting, Wait }
+import ./change { Change }
+import ./monitor { Setting }
 import ./script { Script, flight_seconds }
 
 pub data Fix { settings: [Setting; 5] }
@@ -26,11 +27,11 @@ pub fn Fix.usual() -> Fix {
 }
 
 // The fix with one monitor set as a square of the map sets it. One that's off keeps its wait.
-pub fn Fix.changed(self, alarm: Alarm, choice: Wait?) -> Fix {
+pub fn Fix.changed(self, change: Change) -> Fix {
   var settings = @settings
-  settings[Int(alarm)] = Setting {
-    wait: choice else @setting(alarm).wait,
-    is_enabled: choice is not none,
+  settings[Int(change.alarm)] = match change.choice {
+    :off => Setting { ..@setting(change.alarm), is_enabled: false }
+    :waits(wait) => Setting { wait, is_enabled: true }
   }
 
   Fix { settings }

@@ -32,7 +32,7 @@ task withdraw {
 
 fn apply() {
   some(:offer(offer)) = @answer else return
-  console.try_setting(offer.change.alarm, offer.change.choice)
+  console.try_change(offer.change)
 
   // The Apply button is about to go.
   Window.focus("find-safe-change")

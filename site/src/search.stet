@@ -1,23 +1,18 @@
 // Looks for the one change to a fix that betters the most trials, and worsens none.
 import ./alarms { Alarm }
+import ./change { Change, changes_to }
 import ./findings { Outcome }
 import ./fix { fix_of }
-import ./monitor { Wait, longest_wait }
 import ./script { Script }
 import ./trials { Setup, StrikeTime, all_trials, is_worse }
-import ./what_if { with_setting }
-
-// One of the map's settings. No wait means that the monitor is switched off.
-pub data Change { alarm: Alarm, choice: Wait? }
-
-const choices: List<Wait?> = List.filled_by(longest_wait + 1, i => Wait.of(i + 1))
+import ./what_if { with_change }
 
 // Ties go to the earlier of these: down the rack, and from the shortest wait to Off.
 pub const changes: List<Change> =
-  Alarm.all.flat_map(alarm => choices.map(choice => Change { alarm, choice }))
+  Alarm.all.flat_map(alarm => changes_to(alarm).sorted_by(change => change.choice == :off))
 
-fn Change.made_to(self, setup: Setup) -> Setup {
-  Setup { ..setup, fix: setup.fix.changed(@alarm, @choice) }
+fn setup_with(change: Change, setup: Setup) -> Setup {
+  Setup { ..setup, fix: setup.fix.changed(change) }
 }
 
 pub data Offer { change: Change, bettered: Int }
@@ -37,12 +32,12 @@ pub type Search {
 
 spec fn is_safe(change: Change, setup: Setup) -> Bool {
   every trial in all_trials {
-    not is_worse(trial.ending(change.made_to(setup)), trial.ending(setup))
+    not is_worse(trial.ending(setup_with(change, setup)), trial.ending(setup))
   }
 }
 
 spec fn bettered_by(change: Change, setup: Setup) -> Int {
-  all_trials.count(trial => is_worse(trial.ending(setup), trial.ending(change.made_to(setup))))
+  all_trials.count(trial => is_worse(trial.ending(setup), trial.ending(setup_with(change, setup))))
 }
 
 // The best is safe, and betters as many trials as it says, which is some. No safe change betters
@@ -67,7 +62,7 @@ spec fn is_best_of_first(count: Int, best: Offer?, setup: Setup) -> Bool {
 
 // Ties go to the monitor higher in the rack, then to the shorter wait, with Off last.
 spec fn place_of(change: Change) -> Int {
-  Int(change.alarm) * 31 + if change.choice is some(wait) { wait - 1 } else { 30 }
+  Int(change.alarm) * 31 + if change.choice is :waits(wait) { wait - 1 } else { 30 }
 }
 
 // Every setting is tried, once, and in that order.
@@ -103,7 +98,7 @@ fn Search.bettered_if_safe(self, change: Change) -> Int? {
   claim (result is not none) == is_safe(change, @setup)
   claim if result is some(count) { count == bettered_by(change, @setup) }
 
-  changed = change.made_to(@setup)
+  changed = setup_with(change, @setup)
   var bettered = 0
   for i, trial in all_trials {
     ending = trial.ending(changed)
@@ -136,10 +131,7 @@ pub proof fn applying_does_no_harm(
   offer: Offer,
 ) {
   spec present = Setup { fix: fix_of(script), strike }
-  spec applied = Setup {
-    fix: fix_of(with_setting(script, offer.change.alarm, offer.change.choice)),
-    strike,
-  }
+  spec applied = Setup { fix: fix_of(with_change(script, offer.change)), strike }
 
   require search.answer_for(present) == Answer.offer(offer)
 

@@ -1,11 +1,13 @@
 import ./cases { Case, script_of }
+import ./change { Choice }
 import ./findings { outcome }
 import ./fix { fix_of }
 import ./flight { fly }
 import ./helpers { busy_script }
+import ./monitor { Wait }
 import ./script { Command, Script, Second }
 import ./trials { StrikeTime }
-import ./what_if { with_setting }
+import ./what_if { with_change }
 
 fn answer(script: Script, strike: StrikeTime = 10) -> Answer? {
   setup = Setup { fix: fix_of(script), strike }
@@ -19,36 +21,37 @@ fn answer(script: Script, strike: StrikeTime = 10) -> Answer? {
   search.answer_for(setup)
 }
 
-fn offer(alarm: Alarm, choice: Wait?, bettered: Int) -> Answer {
-  :offer(Offer { change: Change { alarm, choice }, bettered })
+fn waiting(alarm: Alarm, wait: Wait) -> Change { Change { alarm, choice: :waits(wait) } }
+
+fn offer(alarm: Alarm, wait: Wait, bettered: Int) -> Answer {
+  :offer(Offer { change: waiting(alarm, wait), bettered })
 }
 
 test "the changes are the map's 155, down the rack, and from the shortest wait to Off" {
   expect changes.size == 155 and Set.of(changes).size == 155
-  expect changes[0] == Change { alarm: :low_battery, choice: 1 }
-  expect changes[29] == Change { alarm: :low_battery, choice: 30 }
-  expect changes[30] == Change { alarm: :low_battery, choice: none }
-  expect changes[31] == Change { alarm: :too_hot, choice: 1 }
+  expect changes[0] == waiting(:low_battery, 1)
+  expect changes[29] == waiting(:low_battery, 30)
+  expect changes[30] == Change { alarm: :low_battery, choice: :off }
+  expect changes[31] == waiting(:too_hot, 1)
 }
 
 test "a change does to the fix what picking its square of the map does" (
   case: Case,
   commands: List<(Second, Command)>,
-  alarm: Alarm,
-  choice: Wait?,
+  change: Change,
 ) {
   script = busy_script(case, commands)
-  expect fix_of(with_setting(script, alarm, choice)) == fix_of(script).changed(alarm, choice)
+  expect fix_of(with_change(script, change)) == fix_of(script).changed(change)
 }
 
 test "two safe changes mend the usual settings, and then there's no other" {
   var script = script_of(:shutdown)
   expect answer(script) == offer(:off_target, 15, 10)
-  script = with_setting(script, :off_target, 15)
+  script = with_change(script, waiting(:off_target, 15))
 
   // The waits from 17 to 19 s better as many.
   expect answer(script) == offer(:no_signal, 16, 14)
-  expect answer(with_setting(script, :no_signal, 16)) == Answer.nothing_safe
+  expect answer(with_change(script, waiting(:no_signal, 16))) == Answer.nothing_safe
 }
 
 test "a change is judged against the present fix, at the strike time" {
@@ -66,22 +69,26 @@ fn scores(script: Script, strike: StrikeTime) -> List<Int> {
   })
 }
 
-// A plain model, which picks every square of the map in the map's own order, and then sorts.
+// A plain model, which picks every square of the map in the map's own order, and then sorts. It
+// lists the squares for itself, since the map and the search share their list.
 fn plain_answer(script: Script, strike: StrikeTime) -> Answer {
   before = scores(script, strike)
   var safe = List<Offer>()
   for alarm in Alarm.all {
-    for choice in what_if.trials(script, alarm).map(it => it.choice) {
-      after = scores(with_setting(copy script, alarm, choice), strike)
+    for column in 0..=30 {
+      change = if column == 0 { Change { alarm, choice: :off } } else { waiting(alarm, column) }
+      after = scores(with_change(copy script, change), strike)
       gains = List.filled_by(after.size, i => after[i] - before[i])
       if gains.any(gain => gain < 0) or gains.all(gain => gain == 0) { continue }
-      safe.push(Offer { change: Change { alarm, choice }, bettered: gains.count(gain => gain > 0) })
+      safe.push(Offer { change, bettered: gains.count(gain => gain > 0) })
     }
   }
 
-  safe.sort_by(
-    it => (-it.bettered, Int(it.change.alarm), it.change.choice is none, it.change.choice else 1)
-  )
+  safe.sort_by(it => {
+    wait_or_last = if it.change.choice is :waits(wait) { Int(wait) } else { Int.max_value() }
+    (-it.bettered, Int(it.change.alarm), wait_or_last)
+  })
+
   if safe.first() is some(best) { :offer(best) } else { :nothing_safe }
 }
 

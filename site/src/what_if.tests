@@ -5,9 +5,9 @@ import ./script { Command, flight_seconds }
 test "a sensor monitor that outwaits the glitch saves the probe" {
   // The pointing is out of limits from 16 to 21, which is six readings.
   for trial in trials(script_of(:shutdown), :off_target) {
-    is_patient = (trial.choice else 99) > 6
+    is_patient = trial.change.choice is :off | :waits(7..=30)
     expect (trial.outcome == :sound) == is_patient
-    expect is_current(script_of(:shutdown), :off_target, trial.choice) == (trial.choice == 4)
+    expect is_current(script_of(:shutdown), trial.change) == (trial.change.choice == :waits(4))
   }
 }
 
@@ -15,24 +15,28 @@ test "a trial overrides what was done to that monitor in flight" {
   var script = script_of(:shutdown)
   script.add(5, :set_enabled(:off_target, false))
   script.add(9, :set_wait(:off_target, 20))
-  expect with_setting(script, :off_target, 4) == script_of(:shutdown)
-  expect not trials(script, :off_target).any(trial => is_current(script, :off_target, trial.choice))
+  expect with_change(script, Change { alarm: :off_target, choice: :waits(4) })
+    == script_of(:shutdown)
+  expect not trials(script, :off_target).any(trial => is_current(script, trial.change))
 }
 
 test "a trial sets its monitor for the whole flight, and leaves the others as they were" (
   case: Case,
   commands: List<(Second, Command)>,
-  alarm: Alarm,
-  choice: Wait?,
+  change: Change,
 ) {
   script = busy_script(case, commands)
-  tried = with_setting(script, alarm, choice)
-  expect is_current(tried, alarm, choice)
+  tried = with_change(script, change)
+  expect is_current(tried, change)
   for second in 0..=flight_seconds {
-    setting = tried.setting_at(second, alarm)
-    expect setting.is_enabled == (choice is not none) and setting.wait == (choice else setting.wait)
+    setting = tried.setting_at(second, change.alarm)
+    match change.choice {
+      :off => expect not setting.is_enabled
+      :waits(wait) => expect setting.is_enabled and setting.wait == wait
+    }
+
     for other in Alarm.all {
-      if other != alarm {
+      if other != change.alarm {
         expect tried.setting_at(second, other) == script.setting_at(second, other)
       }
     }

@@ -1,7 +1,7 @@
 // A map of how the flight ends for every setting of every monitor.
 import ./alarms { Alarm }
+import ./change { choices }
 import ./console
-import ./monitor { longest_wait }
 import ./script { Script }
 import ./signs { Key, Sign }
 import ./what_if { Trial, trials }
@@ -31,8 +31,11 @@ pub view WhatIfMap() {
   <div class="map">
     <div class="row-of-trials scale" aria-hidden="true">
       <span>"Waiting time, s"</span>
-      <span>"Off"</span>
-      for wait in 1..=longest_wait { <span>"{wait}"</span> }
+      for i, choice in choices key i {
+        <span>
+          if choice is :waits(wait) { "{wait}" } else { "Off" }
+        </span>
+      }
     </div>
     for alarm in Alarm.all {
       <div
@@ -43,7 +46,7 @@ pub view WhatIfMap() {
       >
         <strong>{alarm.label}</strong>
         if @rows.get(alarm) is some(row) {
-          for i, trial in row.trials key i { <Square alarm={alarm} trial={trial}/> }
+          for i, trial in row.trials key i { <Square trial={trial}/> }
         }
       </div>
     }
@@ -51,17 +54,17 @@ pub view WhatIfMap() {
   <Key/>
 }
 
-view Square(alarm: Alarm, trial: Trial) {
-  live summary = "{wording.of_choice(alarm, trial.choice)}: {wording.of_outcome(trial.outcome)}"
+view Square(trial: Trial) {
+  live summary = "{wording.of_change(trial.change)}: {wording.of_outcome(trial.outcome)}"
 
   <label class="square {wording.tone_of(trial.outcome)}">
     <input
       type="radio"
-      name="what-if-{alarm.name}"
+      name="what-if-{trial.change.alarm.name}"
       aria-label={@summary}
       data-tip={@summary}
-      checked={what_if.is_current(console.script, alarm, trial.choice)}
-      on.change={console.try_setting(alarm, trial.choice)}
+      checked={what_if.is_current(console.script, trial.change)}
+      on.change={console.try_change(trial.change)}
     />
     <Sign outcome={trial.outcome} class="sign"/>
   </label>

@@ -1,9 +1,9 @@
 // How the console puts things into words.
 import ./alarms { Alarm }
+import ./change { Change }
 import ./craft { Fault, Hazard, glitch_seconds }
 import ./findings { Note, Outcome }
 import ./fix { Fix }
-import ./monitor { Wait }
 import ./script { Command }
 import ./search { Answer }
 import ./sequencer { Run }
@@ -108,14 +108,16 @@ pub fn of_square(square: Square) -> Text {
   "{summary}. {verdict} than with the usual settings: {of_outcome(square.usual)}"
 }
 
-// One of the map's settings. No wait means that the monitor is off.
-pub fn of_choice(alarm: Alarm, choice: Wait?) -> Text {
-  if choice is some(wait) { "{alarm.label} waits {wait} s" } else { "{alarm.label} is off" }
+pub fn of_change(change: Change) -> Text {
+  match change.choice {
+    :off => "{change.alarm.label} is off"
+    :waits(wait) => "{change.alarm.label} waits {wait} s"
+  }
 }
 
 pub fn of_answer(answer: Answer) -> Text {
   :offer(offer) = answer else return "No safe change betters any trial."
-  "{of_choice(offer.change.alarm, offer.change.choice)}. "
+  "{of_change(offer.change)}. "
     + "That betters {offer.bettered.with_noun("trial", "trials")}, and worsens none."
 }
 
