@@ -26,7 +26,7 @@ pub view FixPanel() {
     "trouble at the strike time. Pick one to load it into the console."
   </p>
   <div class="fix-panel">
-    <Setup/>
+    <FixAndStrike/>
     <div class="trials">
       <TrialGrid squares={@squares}/>
       <Key/>
@@ -64,7 +64,7 @@ view Worse(squares: [Square]) {
   </ul>
 }
 
-view Setup() {
+view FixAndStrike() {
   <div class="setup">
     <p class="fix"><b>"The fix: "</b>{wording.of_fix(console.setup.fix)}</p>
     <div class="strike">

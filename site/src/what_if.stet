@@ -16,11 +16,12 @@ pub fn with_change(take script: Script, change: Change) -> Script {
   script
 }
 
-pub data Trial { change: Change, outcome: Outcome }
+// How the flight ends with one change, which is what a square of the map shows.
+pub data WhatIf { change: Change, outcome: Outcome }
 
-pub fn trials(script: Script, alarm: Alarm) -> List<Trial> {
+pub fn what_ifs(script: Script, alarm: Alarm) -> List<WhatIf> {
   changes_to(alarm)
-    .map(change => Trial { change, outcome: outcome(fly(with_change(copy script, change))) })
+    .map(change => WhatIf { change, outcome: outcome(fly(with_change(copy script, change))) })
 }
 
 // Whether the script already has the monitor set this way for the whole flight.

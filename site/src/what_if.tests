@@ -4,23 +4,23 @@ import ./script { Command, flight_seconds }
 
 test "a sensor monitor that outwaits the glitch saves the probe" {
   // The pointing is out of limits from 16 to 21, which is six readings.
-  for trial in trials(script_of(:shutdown), :off_target) {
-    is_patient = trial.change.choice is :off | :waits(7..=30)
-    expect (trial.outcome == :sound) == is_patient
-    expect is_current(script_of(:shutdown), trial.change) == (trial.change.choice == :waits(4))
+  for square in what_ifs(script_of(:shutdown), :off_target) {
+    is_patient = square.change.choice is :off | :waits(7..=30)
+    expect (square.outcome == :sound) == is_patient
+    expect is_current(script_of(:shutdown), square.change) == (square.change.choice == :waits(4))
   }
 }
 
-test "a trial overrides what was done to that monitor in flight" {
+test "a change overrides what was done to that monitor in flight" {
   var script = script_of(:shutdown)
   script.add(5, :set_enabled(:off_target, false))
   script.add(9, :set_wait(:off_target, 20))
   expect with_change(script, Change { alarm: :off_target, choice: :waits(4) })
     == script_of(:shutdown)
-  expect not trials(script, :off_target).any(trial => is_current(script, trial.change))
+  expect not what_ifs(script, :off_target).any(square => is_current(script, square.change))
 }
 
-test "a trial sets its monitor for the whole flight, and leaves the others as they were" (
+test "a change sets its monitor for the whole flight, and leaves the others as they were" (
   case: Case,
   commands: List<(Second, Command)>,
   change: Change,

@@ -1,7 +1,7 @@
 p { margin: 0.25rem 0 0.5rem; color: var(--muted-foreground); }
 .map { display: grid; gap: 3px; padding: 3px; overflow-x: auto; }
 
-.row-of-trials {
+.map-row {
   display: grid;
   grid-template-columns: 7.5rem repeat(31, minmax(1.6rem, 1fr));
   align-items: center;
@@ -9,8 +9,8 @@ p { margin: 0.25rem 0 0.5rem; color: var(--muted-foreground); }
   min-height: 1.9rem;
 }
 
-.row-of-trials strong { color: var(--alarm); }
-.row-of-trials[aria-busy="true"] .square { opacity: 0.6; }
+.map-row strong { color: var(--alarm); }
+.map-row[aria-busy="true"] .square { opacity: 0.6; }
 .scale { min-height: 0; font-size: 0.75rem; color: var(--muted-foreground); }
 .scale span + span { text-align: center; }
 

@@ -4,22 +4,22 @@ import ./change { choices }
 import ./console
 import ./script { Script }
 import ./signs { Key, Sign }
-import ./what_if { Trial, trials }
+import ./what_if { WhatIf, is_current, what_ifs }
 import ./wording
 
 // The script that a row was worked out for tells whether it's out of date.
-data Row { script: Script, trials: List<Trial> }
+data Row { script: Script, squares: List<WhatIf> }
 
 pub view WhatIfMap() {
   var rows = Map<Alarm, Row>()
 
   // That's 155 flights, so it waits for a slider to settle, and lets the page draw between rows.
-  task fly_trials {
+  task fly_rows {
     restart on console.script
 
     await sleep(150ms)
     for alarm in Alarm.all {
-      @rows[alarm] = Row { script: console.script, trials: trials(console.script, alarm) }
+      @rows[alarm] = Row { script: console.script, squares: what_ifs(console.script, alarm) }
       await sleep(10ms)
     }
   }
@@ -29,7 +29,7 @@ pub view WhatIfMap() {
     "monitor set differently from launch to the end. Pick one to load it into the console."
   </p>
   <div class="map">
-    <div class="row-of-trials scale" aria-hidden="true">
+    <div class="map-row scale" aria-hidden="true">
       <span>"Waiting time, s"</span>
       for i, choice in choices key i {
         <span>
@@ -39,14 +39,14 @@ pub view WhatIfMap() {
     </div>
     for alarm in Alarm.all {
       <div
-        class="row-of-trials alarm-{alarm.name}"
+        class="map-row alarm-{alarm.name}"
         role="radiogroup"
         aria-label="What if: {alarm.label}"
         aria-busy={@rows.get(alarm)?.script != console.script}
       >
         <strong>{alarm.label}</strong>
         if @rows.get(alarm) is some(row) {
-          for i, trial in row.trials key i { <Square trial={trial}/> }
+          for i, square in row.squares key i { <MapSquare square={square}/> }
         }
       </div>
     }
@@ -54,18 +54,18 @@ pub view WhatIfMap() {
   <Key/>
 }
 
-view Square(trial: Trial) {
-  live summary = "{wording.of_change(trial.change)}: {wording.of_outcome(trial.outcome)}"
+view MapSquare(square: WhatIf) {
+  live summary = "{wording.of_change(square.change)}: {wording.of_outcome(square.outcome)}"
 
-  <label class="square {wording.tone_of(trial.outcome)}">
+  <label class="square {wording.tone_of(square.outcome)}">
     <input
       type="radio"
-      name="what-if-{trial.change.alarm.name}"
+      name="what-if-{square.change.alarm.name}"
       aria-label={@summary}
       data-tip={@summary}
-      checked={what_if.is_current(console.script, trial.change)}
-      on.change={console.try_change(trial.change)}
+      checked={is_current(console.script, square.change)}
+      on.change={console.try_change(square.change)}
     />
-    <Sign outcome={trial.outcome} class="sign"/>
+    <Sign outcome={square.outcome} class="sign"/>
   </label>
 }
