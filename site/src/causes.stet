@@ -15,8 +15,9 @@ part proofs/causes
 // The hardware at each second of the flight, had neither this run nor any later one happened. It
 // carries on past a flat battery. Shedding loads may be all that keeps the probe alive, and still
 // be what sets off the next alarm, while a fault that comes later is no rescue's doing.
-fn hardware_without(run: Run, flight: Flight) -> List<Craft> {
-  require 0 < run.start < flight.frames.size
+fn hardware_without(position: Size, flight: Flight) -> List<Craft> {
+  require position < flight.runs.size
+  spec run = flight.runs[position]
   claim never panics
   claim result.size == flight.frames.size
   claim every second in 0..run.start { result[second] == flight.frames[second].craft }
@@ -24,14 +25,15 @@ fn hardware_without(run: Run, flight: Flight) -> List<Craft> {
     goes_on_without(run, flight, result[second], result[second - 1], second)
   }
 
-  var history = flight.frames[..run.start].map(frame => frame.craft)
-  var craft = history[run.start - 1], pairs = flight.frames[run.start - 1].pairs
-  for second in run.start..flight.frames.size {
+  start = flight.runs[position].start
+  var history = flight.frames[..start].map(frame => frame.craft)
+  var craft = history[start - 1], pairs = flight.frames[start - 1].pairs
+  for second in start..flight.frames.size {
     invariant history.size == second and craft == history[second - 1]
     invariant has_the_faults(craft, flight.script, second)
 
     craft.advance()
-    deed = step_left(run, flight, second).map(action => carry_out(action, edit pairs))
+    deed = step_left(position, flight, second).map(action => carry_out(action, edit pairs))
     if deed is some(done) { craft.obey(done) }
     disturb(edit craft, flight.script, second)
     clear_marks(edit pairs, flight.script, second)
@@ -43,12 +45,13 @@ fn hardware_without(run: Run, flight: Flight) -> List<Craft> {
   history
 }
 
-// What the recovery that `run` interrupted would have done in this second.
-fn step_left(run: Run, flight: Flight, second: Size) -> Action? {
+// What the recovery that this one interrupted would have done in this second.
+fn step_left(position: Size, flight: Flight, second: Size) -> Action? {
+  proved require position < flight.runs.size
   claim never panics
-  claim is_left_to_do(result, run, flight, second)
+  claim is_left_to_do(result, flight.runs[position], flight, second)
 
-  victim = try flight.runs.first_where(it => it.end == run.start and it.was_interrupted())
+  victim = flight.runs[try flight.victim_of(position)]
   action_at(victim.request.alarm, second - victim.start)
 }
 
@@ -90,8 +93,9 @@ spec fn is_left_to_do(action: Action?, run: Run, flight: Flight, second: Size) -
 }
 
 // What the gauges would have read in that experiment.
-pub fn readings_without(run: Run, flight: Flight) -> List<Readings> {
-  require 0 < run.start < flight.frames.size
+pub fn readings_without(position: Size, flight: Flight) -> List<Readings> {
+  require position < flight.runs.size
+  spec run = flight.runs[position]
   claim never panics
   claim result.size == flight.frames.size
   claim every second in 0..=run.start { result[second] == flight.frames[second].craft.readings }
@@ -99,7 +103,7 @@ pub fn readings_without(run: Run, flight: Flight) -> List<Readings> {
     if has_no_radio(flight.script, second) { result[second].is_bad(:no_signal) }
   }
 
-  hardware = hardware_without(run, flight)
+  hardware = hardware_without(position, flight)
   prove every second in run.start..hardware.size {
     if has_no_radio(flight.script, second) { hardware[second].readings.is_bad(:no_signal) }
   } by {
@@ -139,9 +143,11 @@ pub fn find_causes(flight: Flight) -> List<Size?> {
     if is_bound_to_be_silent(flight.runs[i].request, flight.script) { cause is none }
   }
 
-  alternatives = flight.runs.map(run => readings_without(run, flight))
+  alternatives = List.filled_by(flight.runs.size, position => readings_without(position, flight))
   var causes = List<Size?>()
   for i, run in flight.runs {
+    invariant every earlier, cause in causes { is_the_cause(cause, earlier, flight) }
+
     causes.push(alternatives[..i].find_last_where(readings => avoids(readings, run.request)))
   }
 
@@ -164,13 +170,13 @@ spec fn is_the_cause(cause: Size?, position: Int, flight: Flight) -> Bool {
   run = flight.runs.get(position) else return false
   every earlier in 0..position {
     if earlier >= (cause else 0) {
-      depends_on(run.request, flight.runs[earlier], flight) == (cause == earlier)
+      depends_on(run.request, earlier, flight) == (cause == earlier)
     }
   }
 }
 
-spec fn depends_on(request: Request, run: Run, flight: Flight) -> Bool {
-  0 < run.start < flight.frames.size and has_a_good_one(readings_without(run, flight), request)
+spec fn depends_on(request: Request, position: Int, flight: Flight) -> Bool {
+  0 <= position < flight.runs.size and has_a_good_one(readings_without(position, flight), request)
 }
 
 // Whether these readings have a good one among the seconds that the request's monitor counted.

@@ -71,20 +71,20 @@ test "a radio that dies isn't blamed on a rescue that saved the battery two minu
 test "shedding loads is still blamed for the cold, though the probe would have died without it" {
   // Run 6 sheds loads at 109, and the cold trips at 121.
   flight = fly(cases.script_of(:shutdown))
-  expect shutdown_in(readings_without(flight.runs[6], flight)) == 120
+  expect shutdown_in(readings_without(6, flight)) == 120
   expect flight.runs[7].request.at == 121 and find_causes(flight)[7] == 6
 }
 
 test "without its first recovery, the lost probe is back on target in three seconds" {
   flight = fly(cases.script_of(:shutdown))
-  readings = readings_without(flight.runs[0], flight)
+  readings = readings_without(0, flight)
   expect readings[19..24].map(it => it.pointing) == [68, 75, 45, 15, 5]
   expect readings.size == flight.frames.size and readings[30..].all(it => it.bad().is_empty())
 }
 
 test "a sweep runs its ten seconds in the experiment that leaves out its interrupter" {
   flight = fly(cases.script_of(:long_night))
-  readings = readings_without(flight.runs[7], flight)
+  readings = readings_without(7, flight)
   expect flight.runs[7].start == 130 and readings[135].pointing == 397
 
   // The sweep began at 129, and the thrusters draw 6 a second.
@@ -101,7 +101,7 @@ test "an interrupted swap goes by the marks that reviewers have cleared in its e
       (Second(cleared_at), :restore(radio_a)),
     ]))
 
-    expect readings_without(flight.runs[2], flight)[48].signal == signal
+    expect readings_without(2, flight)[48].signal == signal
   }
 }
 
@@ -111,10 +111,10 @@ test "the experiments, and so the causes, match a replay from launch with fewer 
 ) {
   flight = fly(busy_script(case, commands))
   var expected = List<Size?>.filled(flight.runs.size, none)
-  for suspect, run in flight.runs {
+  for suspect in 0..flight.runs.size {
     hardware = replay(flight.script, flight.runs[..suspect], stops_at_shutdown: false)
     readings = hardware.map(craft => craft.readings)
-    expect readings_without(run, flight) == readings[..flight.frames.size]
+    expect readings_without(suspect, flight) == readings[..flight.frames.size]
 
     for later in suspect + 1..flight.runs.size {
       request = flight.runs[later].request
@@ -148,11 +148,11 @@ test "an experiment reads just as the real probe does, if reviewers let no more 
 ) {
   set_time_limit(2m)
   flight = fly(busy_script(case, commands))
-  for position, run in flight.runs {
+  for position in 0..flight.runs.size {
     real = fly(script_without(position, flight))
     expect real.runs.map(it => it.request) == flight.runs[..position].map(it => it.request)
     seconds = min(real.frames.size, flight.frames.size)
-    expect readings_without(run, flight)[..seconds]
+    expect readings_without(position, flight)[..seconds]
       == real.frames[..seconds].map(frame => frame.craft.readings)
   }
 }

@@ -10,16 +10,14 @@ import ./sequencer { Request, Run, is_due }
 
 part proofs/findings
 
-// The run after `victim` is the one that took over.
-pub data Interruption { victim: Size, at: Int }
-
-pub fn Interruption.by(self) -> Size { @victim + 1 }
+// `victim` and `interrupter` are positions in the list of runs.
+pub data Interruption { victim: Size, interrupter: Size, at: Int }
 
 pub fn interruptions(flight: Flight) -> List<Interruption> {
   // Each one names a recovery that was cut short, and the higher priority that took over just then.
   claim every cut in result {
-    cut.by() < flight.runs.size
-      and is_takeover(flight.runs[cut.victim], flight.runs[cut.by()], cut.at)
+    cut.interrupter < flight.runs.size
+      and is_takeover(flight.runs[cut.victim], flight.runs[cut.interrupter], cut.at)
   }
 
   // Every recovery that didn't get its full length is listed, once and in order.
@@ -33,7 +31,8 @@ pub fn interruptions(flight: Flight) -> List<Interruption> {
 
   var found = List<Interruption>()
   for victim, run in flight.runs {
-    if run.was_interrupted() { found.push(Interruption { victim, at: run.end }) }
+    interrupter = flight.interrupter_of(victim) else continue
+    found.push(Interruption { victim, interrupter, at: run.end })
   }
 
   found

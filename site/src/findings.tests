@@ -13,7 +13,7 @@ fn verdicts(script: Script) -> List<(Text, Int, Bool)> {
 }
 
 test "each interruption has its victim, the run that took over, and the second" {
-  found = interruptions(fly(script_of(:shutdown))).map(it => (it.victim, it.by(), it.at))
+  found = interruptions(fly(script_of(:shutdown))).map(it => (it.victim, it.interrupter, it.at))
   expect found == [(0, 1, 35), (2, 3, 56), (5, 6, 109), (7, 8, 141), (9, 10, 169), (11, 12, 197)]
 }
 

@@ -417,3 +417,20 @@ pub fn Flight.has_power_at(self, second: Second) -> Bool {
 pub fn Flight.running_at(self, second: Int) -> Size? {
   @runs.find_where(run => run.start <= second < run.end)
 }
+
+// The position of the recovery that cut this one short, if one did.
+pub fn Flight.interrupter_of(self, position: Size) -> Size? {
+  require position < @runs.size
+
+  if @runs[position].was_interrupted() { position + 1 } else { none }
+}
+
+// The position of the recovery that this one cut short, if it did.
+pub fn Flight.victim_of(self, position: Size) -> Size? {
+  require position < @runs.size
+  claim every i, run in @runs {
+    (result == i) == (run.was_interrupted() and run.end == @runs[position].start)
+  }
+
+  if position > 0 and @interrupter_of(position - 1) == position { position - 1 } else { none }
+}

@@ -38,7 +38,7 @@ view Interruptions() {
     <ul>
       for cut in console.interruptions key cut.victim {
         <Finding at={cut.at}>
-          <RunName position={cut.by()}/>
+          <RunName position={cut.interrupter}/>
           " interrupted "
           <RunName position={cut.victim}/>
         </Finding>

@@ -23,24 +23,24 @@ pub fn reason(run: Run, culprit: Size?, flight: Flight) -> Text {
 
 fn cause(culprit: Size?, flight: Flight) -> Text {
   position = culprit else return "The injected faults were enough to trip it."
-  earlier = flight.runs[position]
-  spared = if position > 0 and flight.runs[position - 1].was_interrupted() {
-    "and let {wording.of_run(position - 1, flight.runs[position - 1])} finish, "
+  spared = if flight.victim_of(position) is some(victim) {
+    "and let {name_of(victim, flight)} finish, "
   } else {
     ""
   }
 
-  blame = "Set off by {wording.of_run(position, earlier)}: had the protection stopped before that, "
+  blame = "Set off by {name_of(position, flight)}: had the protection stopped before that, "
     + "{spared}this trip wouldn't have happened"
-  shutdown = shutdown_in(readings_without(earlier, flight)) else return "{blame}."
+  shutdown = shutdown_in(readings_without(position, flight)) else return "{blame}."
   "{blame}, though the battery would have run out at {clock(shutdown)}."
 }
 
+fn name_of(position: Size, flight: Flight) -> Text { wording.of_run(position, flight.runs[position]) }
+
 pub fn ending(position: Size, flight: Flight) -> Text {
-  run = flight.runs[position]
-  if run.was_interrupted() {
-    "Interrupted by {wording.of_run(position + 1, flight.runs[position + 1])}"
-  } else if run.end <= flight.last_second() {
+  if flight.interrupter_of(position) is some(interrupter) {
+    "Interrupted by {name_of(interrupter, flight)}"
+  } else if flight.runs[position].end <= flight.last_second() {
     "Ran to its end"
   } else if flight.ends_in_shutdown() {
     "Cut off by the shutdown"

@@ -16,10 +16,9 @@ live readings = console.flight.frames.map(frame => frame.craft.readings)
 live questioned = if console.is_flying { none } else { console.running }
 
 live alternative = @questioned.map(position => {
-  run = console.flight.runs[position]
-  var unprotected = readings_without(run, console.flight)
+  var unprotected = readings_without(position, console.flight)
   if shutdown_in(unprotected) is some(second) { unprotected.truncate(second + 1) }
-  (run.start, unprotected)
+  (console.flight.runs[position].start, unprotected)
 })
 
 pub view Timeline() {
@@ -146,7 +145,7 @@ view Links() {
     for cut in console.interruptions key cut.victim {
       <path
         class="cut"
-        d="M{cut.at} {plot.bar_height(@runs[cut.victim].request.alarm)}V{plot.bar_height(@runs[cut.by()].request.alarm)}"
+        d="M{cut.at} {plot.bar_height(@runs[cut.victim].request.alarm)}V{plot.bar_height(@runs[cut.interrupter].request.alarm)}"
       />
     }
   </svg>
