@@ -45,23 +45,6 @@ spec fn is_takeover(victim: Run, winner: Run, at: Int) -> Bool {
     and winner.request.alarm.priority > victim.request.alarm.priority
 }
 
-// A request that sat in the queue until `until`, when the flight ended or, for a trip, its monitor
-// was disabled.
-pub data UnansweredRequest { request: Request, until: Int }
-
-pub fn unanswered_requests(flight: Flight) -> List<UnansweredRequest> {
-  var queued_until = Map<Request, Int>()
-  for second, frame in flight.frames {
-    for trip in frame.newly_queued { queued_until[trip] = second }
-    for request in frame.waiting {
-      queued_until[request] = min(second + 1, flight.last_second())
-    }
-  }
-
-  queued_until.retain((request, _) => not flight.runs.any(run => run.request == request))
-  queued_until.map((request, until) => UnansweredRequest { request, until })
-}
-
 // Why a line of the script came to nothing.
 pub type Note = after_shutdown | already_dead | no_turn
 
@@ -85,8 +68,8 @@ pub fn note_on(position: Size, flight: Flight) -> Note? {
   if not flight.has_power_at(entry.at) { return :after_shutdown }
   if flight.script.finds_unit_dead(position) { return :already_dead }
   :run_by_hand(alarm) = entry.command else return none
-  request = Request { alarm, at: entry.at, origin: :by_hand }
-  if flight.runs.any(run => run.request == request) { none } else { :no_turn }
+  fate = flight.fate_of(Request { alarm, at: entry.at, origin: :by_hand })
+  if fate?.run is none { :no_turn } else { none }
 }
 
 pub fn cycles(flight: Flight) -> List<Cycle> {

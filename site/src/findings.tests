@@ -54,23 +54,6 @@ test "each case ends as its briefing says" {
     == [:shut_down(225), :sound, :unsettled, :unsettled, :shut_down(186), :sound]
 }
 
-test "a trip that never gets its turn is found, with how long it was queued" {
-  // The radio goes off at 56, and higher priorities have the probe from then until the end.
-  var script = script_of(:shutdown)
-  starved = Request { alarm: :no_signal, at: 62, origin: :trip(6) }
-  expect unanswered_requests(fly(script))[0] == UnansweredRequest { request: starved, until: 225 }
-  script.add(70, :set_enabled(:no_signal, false))
-  expect unanswered_requests(fly(script))[0] == UnansweredRequest { request: starved, until: 70 }
-  expect unanswered_requests(fly(script_of(:last_radio))).is_empty()
-}
-
-test "a link that switches a monitor off and on in the second of its trip keeps the dot too" {
-  flicks = [false, true].map(is_on => Entry { at: 34, command: :set_enabled(:no_signal, is_on) })
-  dropped = Request { alarm: :no_signal, at: 34, origin: :trip(6) }
-  expect unanswered_requests(fly(Script.of(script_of(:shutdown).entries + flicks)))[0]
-    == UnansweredRequest { request: dropped, until: 34 }
-}
-
 test "a probe has settled only if its whole last minute is good" {
   // Noise spoils the 15 readings after it starts, and the last minute begins at 181.
   for (start, expected) in [(165, Outcome.sound), (166, Outcome.unsettled)] {
@@ -174,27 +157,6 @@ test "a unit that's abandoned twice is listed twice, and counts once in the endi
 
   expect verdicts(script) == [("Radio A", 19, true), ("Radio B", 59, true), ("Radio A", 99, true)]
   expect outcome(fly(script)) == :wasteful(2)
-}
-
-test "every trip that was queued either runs or is listed as unanswered" (
-  case: cases.Case,
-  commands: List<(Second, Command)>,
-) {
-  flight = fly(busy_script(case, commands))
-  unanswered = unanswered_requests(flight)
-  for frame in flight.frames {
-    for request in frame.waiting {
-      expect flight.runs.count(it => it.request == request)
-          + unanswered.count(it => it.request == request)
-        == 1
-    }
-  }
-
-  for left in unanswered {
-    expect flight.frames[left.request.at..left.until].all(frame => frame.waiting.has(left.request))
-    expect left.until == flight.last_second()
-      or not flight.frames[left.until].waiting.has(left.request)
-  }
 }
 
 // Scripts that differ from this one only from the playhead on. One has its later lines removed,

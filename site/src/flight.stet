@@ -10,7 +10,8 @@ import ./script {
   settings_go_by_seconds, settings_start_as_usual, units_start_sound,
 }
 import ./sequencer {
-  Request, Run, Sequencer, has_interruption, is_due, is_served, keeps_the_past, keeps_the_runs,
+  Fate, Request, Run, Sequencer, ends_with_the_runs, has_interruption, is_due, is_served,
+  keeps_the_past, keeps_the_runs,
 }
 
 part proofs/flight
@@ -23,8 +24,6 @@ pub data Frame {
   monitors: List<MonitorState>,
   pairs: [Pair; 3],
   waiting: List<Request>,
-  // The trips that had to queue in this second, even if one of its commands has dropped them since.
-  newly_queued: List<Request>,
   deed: Deed?,
 }
 
@@ -52,6 +51,8 @@ pub type Flight {
   pub readonly script: Script,
   pub readonly frames: List<Frame>,
   pub readonly runs: List<Run>,
+  // Every trip and request by hand, with what became of it.
+  pub readonly fates: List<Fate>,
 }
   // It lasts the full time, unless the battery runs out, and then that's its last frame.
   claim 1 <= @frames.size <= flight_seconds + 1
@@ -83,9 +84,10 @@ pub type Flight {
   claim every second, frame in @frames {
     every request in frame.waiting { is_rightly_queued(request, @script, @frames, second) }
   }
-  claim every second, frame in @frames {
-    every trip in frame.newly_queued { is_rightly_queued(trip, @script, @frames, second) }
+  claim every fate in @fates {
+    is_rightly_queued(fate.request, @script, @frames, fate.request.at)
   }
+  claim ends_with_the_runs(@fates, @runs)
   // Each line that asks for a recovery joins the queue, if the probe is alive to hear it. From the
   // next second it waits only behind its equal or better, whatever is done to its monitor.
   claim every second, frame in @frames { hears_the_script(frame, @script, second) }
@@ -248,7 +250,9 @@ pub fn fly(script: Script) -> Flight {
 
   proof runs_are_warranted(frames, protection, script)
   proof interruptions_stop_sweeps(frames, protection.sequencer, script)
-  Flight { script, frames, runs: protection.sequencer.runs }
+  fates = protection.sequencer.fates(frames.size - 1)
+  proof fates_are_warranted(fates, frames, protection, script)
+  Flight { script, frames, runs: protection.sequencer.runs, fates }
 }
 
 // The readings come first, then what the protection does about them, and last the commands.
@@ -267,7 +271,6 @@ fn fly_second(
   claim result.craft == craft and result.pairs == protection.pairs
   claim craft.is_shut_down() or has_the_faults(craft, script, second + 1)
   claim result.waiting == protection.sequencer.waiting and was_set_by(script, protection)
-  claim every trip in result.newly_queued { protection.has_just_tripped(trip) }
   claim accounts_for_marks(result, old protection.pairs, script, second)
   claim does_what_is_due(result, protection.sequencer.runs, second)
   claim keeps_the_past(protection.sequencer, old protection.sequencer)
@@ -288,17 +291,16 @@ fn fly_second(
   }
 
   if second > 0 { craft.advance() }
-  if craft.is_shut_down() { return frame_of(craft, protection, none, []) }
+  if craft.is_shut_down() { return frame_of(craft, protection, none) }
 
   deed = protection.tick(craft.readings.bad())
   if has_interruption(protection.sequencer.runs, second) { craft.stop_sweep() }
   if deed is some(done) { craft.obey(done) }
-  newly_queued = protection.sequencer.waiting.filter(it => it.at == second)
   disturb(edit craft, script, second)
   configure(edit protection, script, second)
   proof settings_go_by_seconds(script, second)
   proof faults_go_by_seconds(script, second)
-  frame_of(craft, protection, deed, newly_queued)
+  frame_of(craft, protection, deed)
 }
 
 // Carries out this second's commands that are about the hardware.
@@ -383,21 +385,15 @@ fn configure(edit protection: Protection, script: Script, second: Int) {
   }
 }
 
-fn frame_of(
-  craft: Craft,
-  protection: Protection,
-  deed: Deed?,
-  take newly_queued: List<Request>,
-) -> Frame {
+fn frame_of(craft: Craft, protection: Protection, deed: Deed?) -> Frame {
   claim result.craft == craft and result.deed == deed and result.pairs == protection.pairs
-  claim result.waiting == protection.sequencer.waiting and result.newly_queued == newly_queued
+  claim result.waiting == protection.sequencer.waiting
 
   Frame {
     craft,
     monitors: protection.monitors.map(it => MonitorState { setting: it.setting, count: it.count }),
     pairs: protection.pairs,
     waiting: protection.sequencer.waiting,
-    newly_queued,
     deed,
   }
 }
@@ -416,6 +412,14 @@ pub fn Flight.has_power_at(self, second: Second) -> Bool {
 // The position in `runs` of the recovery that has the probe at this second.
 pub fn Flight.running_at(self, second: Int) -> Size? {
   @runs.find_where(run => run.start <= second < run.end)
+}
+
+// What became of this request, or none if it was never made.
+pub fn Flight.fate_of(self, request: Request) -> Fate? {
+  claim (result is some(fate) and fate.run is not none)
+    == any run in @runs { run.request == request }
+
+  @fates.last_where(fate => fate.request == request)
 }
 
 // The position of the recovery that cut this one short, if one did.

@@ -214,3 +214,39 @@ test "each line that asks for a recovery is answered once or still queued, and c
     }
   }
 }
+
+test "a trip that never gets its turn has a fate, with how long it was queued" {
+  // The radio goes off at 56, and higher priorities have the probe from then until the end.
+  var script = cases.script_of(:shutdown)
+  starved = Request { alarm: :no_signal, at: 62, origin: :trip(6) }
+  expect fly(script).fates[0] == Fate { request: starved, queued_until: 225, run: none }
+  script.add(70, :set_enabled(:no_signal, false))
+  expect fly(script).fates[0] == Fate { request: starved, queued_until: 70, run: none }
+  expect fly(cases.script_of(:last_radio)).fates.all(it => it.run is not none)
+}
+
+test "a link that switches a monitor off and on in the second of its trip keeps the dot too" {
+  flicks = [false, true].map(is_on => Entry { at: 34, command: :set_enabled(:no_signal, is_on) })
+  dropped = Request { alarm: :no_signal, at: 34, origin: :trip(6) }
+  expect fly(Script.of(cases.script_of(:shutdown).entries + flicks)).fates[0]
+    == Fate { request: dropped, queued_until: 34, run: none }
+}
+
+test "every request that was queued has one fate, which is its one recovery or none" (
+  case: cases.Case,
+  commands: List<(Second, Command)>,
+) {
+  flight = fly(busy_script(case, commands))
+  for frame in flight.frames {
+    for request in frame.waiting { expect flight.fates.count(it => it.request == request) == 1 }
+  }
+
+  for fate in flight.fates {
+    (request, until) = (fate.request, fate.queued_until)
+    runs = flight.runs.filter(run => run.request == request)
+    expect runs == if fate.run is some(position) { [flight.runs[position]] } else { [] }
+    expect fate.was_held_up() == runs.all(run => run.seconds_queued() > 0)
+    expect flight.frames[request.at..until].all(frame => frame.waiting.has(request))
+    expect until == flight.last_second() or not flight.frames[until].waiting.has(request)
+  }
+}

@@ -3,7 +3,6 @@ import ./alarms { Alarm, steps_of }
 import ./cases { Case, script_of }
 import ./craft { Craft }
 import ./equipment { Side, Unit, other_than }
-import ./findings { unanswered_requests }
 import ./flight { Flight }
 import ./gauges { Gauge }
 import ./script { Command, Script, Second, flight_seconds }
@@ -66,7 +65,7 @@ pub fn busy_script(case: Case, commands: [(Second, Command)]) -> Script {
 
 // The trips that have a dot on the timeline up to this second, in order.
 pub fn trips_shown_by(second: Int, flight: Flight) -> List<Request> {
-  (flight.runs.map(it => it.request) + unanswered_requests(flight).map(it => it.request))
+  flight.fates.map(it => it.request)
     .filter(it => it.at <= second and not it.is_by_hand())
     .sorted_by(it => (it.at, Int(it.alarm)))
 }

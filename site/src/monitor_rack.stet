@@ -81,9 +81,8 @@ view RunNow(alarm: Alarm) {
   </button>
 }
 
-// A request by hand is in the queue for the second that it's made in, even if it needn't wait.
 fn is_held_up(request: Request) -> Bool {
-  not console.flight.runs.any(run => run.request == request and run.seconds_queued() == 0)
+  (console.flight.fate_of(request) else panic("every request has a fate")).was_held_up()
 }
 
 fn activity(alarm: Alarm) -> Text {

@@ -62,6 +62,11 @@ pub type Protection {
     is_authorized(request, @monitors[Int(request.alarm)], @sequencer.now - 1)
       and (request.is_by_hand() or @monitors[Int(request.alarm)].setting.is_enabled)
   }
+  // A trip that was dropped had been earned too, and its monitor was enabled until it tripped.
+  claim every fate in @sequencer.dropped {
+    monitor = @monitors[Int(fate.request.alarm)]
+    is_earned(fate.request, monitor.readings) and is_authorized(fate.request, monitor, fate.request.at)
+  }
 
 spec fn is_earned(request: Request, readings: [Bool]) -> Bool {
   :trip(wait) = request.origin else return true
@@ -157,6 +162,7 @@ pub fn Protection.tick(edit self, bad: [Alarm]) -> Deed? {
 fn watch(bad: [Alarm], edit monitors: [Monitor; 5], edit sequencer: Sequencer) {
   proved require every monitor in monitors { monitor.readings.size == sequencer.now }
   claim sequencer.now == old sequencer.now and sequencer.runs == old sequencer.runs
+  claim sequencer.dropped == old sequencer.dropped
   claim every alarm: Alarm {
     has_observed(bad.has(alarm), old monitors[Int(alarm)], monitors[Int(alarm)])
   }
@@ -206,15 +212,6 @@ spec fn is_fresh(request: Request, monitor: Monitor) -> Bool {
     and request.origin == :trip(monitor.setting.wait)
     and is_earned(request, monitor.readings)
     and is_authorized(request, monitor, request.at)
-}
-
-// Whether the latest reading set this trip off, whatever has been done to its monitor since.
-pub spec fn Protection.has_just_tripped(self, trip: Request) -> Bool {
-  monitor = @monitors[Int(trip.alarm)]
-  trip.at == @sequencer.now - 1
-    and not trip.is_by_hand()
-    and is_earned(trip, monitor.readings)
-    and is_authorized(trip, monitor, trip.at)
 }
 
 spec fn Protection.is_set_for(self, request: Request) -> Bool {

@@ -26,6 +26,13 @@ pub fn Run.seconds_queued(self) -> Int { @start - @request.earliest_start() }
 
 pub fn Run.was_interrupted(self) -> Bool { @end < @start + @request.alarm.length }
 
+// What became of a request. It was queued until its recovery started, its monitor was switched off
+// or the flight ended. `run` is that recovery's position in the list of runs, if it started.
+pub data Fate { request: Request, queued_until: Int, run: Size? = none }
+
+// A request by hand is in the queue for the second that it's made in, even if it needn't wait.
+pub fn Fate.was_held_up(self) -> Bool { @run is none or @queued_until > @request.earliest_start() }
+
 pub fn has_interruption(runs: [Run], second: Int) -> Bool {
   runs.any(run => run.end == second and run.was_interrupted())
 }
@@ -45,6 +52,8 @@ pub type Sequencer {
   pub readonly runs: List<Run> = [],
   // Requests that haven't had their turn, oldest first.
   pub readonly waiting: List<Request> = [],
+  // The trips that were taken out of the queue when their monitors were switched off.
+  pub readonly dropped: List<Fate> = [],
 }
   // Only one recovery runs at a time.
   claim every later in 0..@runs.size {
@@ -62,6 +71,7 @@ pub type Sequencer {
   // No recovery starts before it's called for.
   claim every run in @runs { run.request.earliest_start() <= run.start < @now }
   claim every request in @waiting { request.earliest_start() <= @now }
+  claim every fate in @dropped { fate.run is none and not fate.request.is_by_hand() }
 
 pub fn Sequencer.new() -> Sequencer { Sequencer {} }
 
@@ -83,7 +93,7 @@ pub fn Sequencer.request(edit self, alarm: Alarm, wait: Wait) {
 pub fn Sequencer.request_by_hand(edit self, alarm: Alarm) {
   spec asked = Request { alarm, at: (old @now) - 1, origin: :by_hand }
   claim every it: Request { @waiting.has(it) == ((old @waiting).has(it) or it == asked) }
-  claim @runs == old @runs and @now == old @now
+  claim @runs == old @runs and @now == old @now and @dropped == old @dropped
 
   request = Request { alarm, at: @now - 1, origin: :by_hand }
   if not @waiting.has(request) { @waiting.push(request) }
@@ -93,7 +103,10 @@ pub fn Sequencer.request_by_hand(edit self, alarm: Alarm) {
 pub fn Sequencer.withdraw(edit self, alarm: Alarm) {
   claim @waiting == old @waiting.filter(it => it.alarm != alarm or it.is_by_hand())
   claim @runs == old @runs and @now == old @now
+  claim every fate in @dropped { (old @dropped).has(fate) or (old @waiting).has(fate.request) }
 
+  trips = @waiting.filter(it => it.alarm == alarm and not it.is_by_hand())
+  @dropped.append(trips.map(request => Fate { request, queued_until: @now - 1 }))
   @waiting.retain(it => it.alarm != alarm or it.is_by_hand())
 }
 
@@ -108,6 +121,7 @@ pub fn Sequencer.dispatch(edit self) {
   claim is_permutation(@requests(), (old self).requests())
 
   claim @now == old @now + 1 and keeps_the_past(self, old self) and keeps_the_runs(self, old self)
+  claim @dropped == old @dropped
 
   // A waiting request either starts or goes on waiting, and no other does.
   claim every request in old @waiting { @has(request) }
@@ -171,6 +185,35 @@ pub fn Sequencer.action(self) -> Action? {
 
   run = try @running_at(@now - 1)
   action_at(run.request.alarm, @now - 1 - run.start)
+}
+
+// What became of every request, in a flight that ended at `last_second`. Those that never got their
+// turn come first, and then those of the runs, in order.
+pub fn Sequencer.fates(self, last_second: Int) -> List<Fate> {
+  claim ends_with_the_runs(result, @runs)
+  claim every fate in result {
+    @dropped.has(fate)
+      or @waiting.has(fate.request)
+      or any run in @runs { run.request == fate.request }
+  }
+
+  left_waiting = @waiting.map(request => Fate { request, queued_until: last_second })
+  started = List.filled_by(@runs.size, position => {
+    Fate { request: @runs[position].request, queued_until: @runs[position].start, run: position }
+  })
+
+  @dropped + left_waiting + started
+}
+
+// Each run has its own fate at the end of the list, and no other fate names a run.
+pub spec fn ends_with_the_runs(fates: [Fate], runs: [Run]) -> Bool {
+  unanswered = fates.size - runs.size
+  unanswered >= 0
+    and (every i in 0..unanswered { fates[i].run is none })
+    and every position, run in runs {
+      fate = fates[unanswered + position]
+      fate.request == run.request and fate.queued_until == run.start and fate.run == position
+    }
 }
 
 // Whether the request is waiting, or is the latest to have started.

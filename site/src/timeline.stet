@@ -2,7 +2,6 @@
 import ./alarms { Alarm }
 import ./causes { readings_without, shutdown_in }
 import ./console
-import ./findings
 import ./gauges { limit_of }
 import ./plot { Band, across, lane_height }
 import ./script { flight_seconds }
@@ -42,12 +41,12 @@ pub view Timeline() {
         on.pointerup={@is_scrubbing = false}
         on.pointercancel={@is_scrubbing = false}
       ></div>
-      for i, left in findings.unanswered_requests(console.flight) key i {
-        <Queued request={left.request} until={left.until}/>
-      }
-      for i, run in console.flight.runs key i {
-        <Queued request={run.request} until={run.start}/>
-        <RunBar position={i} run={run}/>
+      // A bar's key is its number, so it keeps the focus when the requests with no bar come or go.
+      for i, fate in console.flight.fates key fate.run else (-1 - i) {
+        <Queued request={fate.request} until={fate.queued_until}/>
+        if fate.run is some(position) {
+          <RunBar position={position} run={console.flight.runs[position]}/>
+        }
       }
       if console.flight.ends_in_shutdown() {
         <div class="blackout" style.left="{across(console.flight.last_second())}%">

@@ -80,8 +80,7 @@ spec fn is_unbroken(frames: [Frame], runs: [Run], script: Script) -> Bool {
 
 spec fn queues_rightly(frames: [Frame], script: Script) -> Bool {
   every second, frame in frames {
-    (every request in frame.waiting { is_rightly_queued(request, script, frames, second) })
-      and every trip in frame.newly_queued { is_rightly_queued(trip, script, frames, second) }
+    every request in frame.waiting { is_rightly_queued(request, script, frames, second) }
   }
 }
 
@@ -93,10 +92,6 @@ proof fn queue_stays_right(
 ) {
   require frames.size == earlier.size + 1 and frames[..earlier.size] == earlier
   require frames[earlier.size].waiting == protection.sequencer.waiting
-  require every trip in frames[earlier.size].newly_queued {
-    trip.at == earlier.size and protection.has_just_tripped(trip)
-  }
-
   require earlier.size <= protection.sequencer.now <= frames.size
   require was_told_the_truth(protection, frames), was_set_by(script, protection)
   require queues_rightly(earlier, script), was_asked_by(script, protection.sequencer)
@@ -117,6 +112,27 @@ proof fn runs_are_warranted(frames: [Frame], protection: Protection, script: Scr
           script.setting_for(second, run.request.alarm).is_enabled
         }
     }
+  }
+}
+
+proof fn fates_are_warranted(
+  fates: [Fate],
+  frames: [Frame],
+  protection: Protection,
+  script: Script,
+) {
+  spec sequencer = protection.sequencer
+
+  require sequencer.now <= frames.size, was_asked_by(script, sequencer)
+  require was_told_the_truth(protection, frames), was_set_by(script, protection)
+  require every fate in fates {
+    sequencer.dropped.has(fate)
+      or sequencer.waiting.has(fate.request)
+      or any run in sequencer.runs { run.request == fate.request }
+  }
+
+  claim every fate in fates {
+    is_rightly_queued(fate.request, script, frames, fate.request.at)
   }
 }
 
