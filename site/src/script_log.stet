@@ -3,7 +3,7 @@ import fields
 import icons { Icon }
 import extra/data_table
 import ./console
-import ./findings
+import ./notes
 import ./plot
 import ./script { Entry, Second }
 import ./wording { clock }
@@ -13,7 +13,7 @@ Line is fields.Fields
 
 live lines = List.filled_by(console.script.entries.size, position => {
   entry = console.script.entries[position]
-  note = wording.of_note(findings.note_on(position, console.flight))
+  note = wording.of_note(notes.note_on(position, console.flight))
   Line { position, time: clock(entry.at), event: wording.of_command(entry.command) + note }
 })
 

@@ -2,8 +2,9 @@
 import ./alarms { Alarm }
 import ./change { Change }
 import ./craft { Fault, Hazard, glitch_seconds }
-import ./findings { Note, Outcome }
+import ./findings { Outcome }
 import ./fix { Fix }
+import ./notes { Note }
 import ./script { Command }
 import ./search { Answer }
 import ./sequencer { Run }
