@@ -36,16 +36,11 @@ task notice_repeating_keys {
 task follow_review {
   restart on console.review
 
-  if @is_held { await race(() => await let_go(), () => await sleep(500ms)) }
-  router.replace(address_of(console.review))
-}
+  if @is_held {
+    await race(() => await until not @is_held, () => await sleep(500ms))
+  }
 
-// A slider doesn't report a release where its drag began, or once it's disabled.
-fn let_go() {
-  await race(
-    () => await until not @is_held,
-    () => await Window.wait_for(["pointerup", "pointercancel"]),
-  )
+  router.replace(address_of(console.review))
 }
 
 // Hosts refuse a long request, so a changed script goes after the `#`, which they're never sent.

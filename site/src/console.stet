@@ -1,4 +1,5 @@
-// The console's state, which is only a review and a place in time. The rest follows from those.
+// The console's state: the review, its history for Undo with any drag that's under way, and the
+// playhead with how it's moving. The flight and its findings follow from the review.
 import extra/undo
 import ./alarms { Alarm }
 import ./cases { Case }
@@ -132,8 +133,7 @@ fn begin_drag() {
   if @before_drag is none { @before_drag = @review }
 }
 
-// A browser doesn't report the end of a drag that's let go where it began, so the next press on a
-// slider has to call this too.
+// slider.stet calls this when a slider is let go. Any other change ends a drag too.
 pub fn end_drag() {
   if @before_drag.take() is some(before) and before != @review { @history.record(before) }
 }

@@ -14,7 +14,7 @@ p { margin: 0; }
 .verdict { grid-area: verdict; }
 
 .strike { display: grid; font-variant-numeric: tabular-nums; }
-.strike input { width: 100%; margin: 0; }
+.strike :global(input) { width: 100%; margin: 0; }
 .counts { font-weight: 600; }
 
 h3 { margin: 0.75rem 0 0.25rem; font-size: 0.85rem; color: var(--bad); }

@@ -3,6 +3,7 @@ import worker
 import ./console
 import ./safe_change { SafeChange }
 import ./signs { Key }
+import ./slider { Slider }
 import ./trial_grid { TrialGrid }
 import ./trials { Grid, Square, latest_strike }
 import ./wording { clock }
@@ -69,17 +70,13 @@ view FixAndStrike() {
     <p class="fix"><b>"The fix: "</b>{wording.of_fix(console.setup.fix)}</p>
     <div class="strike">
       <span><b>"Strike time: "</b>{clock(console.setup.strike)}</span>
-      <input
-        type="range"
+      <Slider
         aria-label="Strike time"
         aria-valuetext={clock(console.setup.strike)}
         min="0"
         max={latest_strike}
         value={console.setup.strike}
-        on.pointerdown={console.end_drag()}
-        on.keydown={console.end_drag()}
         on.input={console.drag_strike(value)}
-        on.change={console.end_drag()}
       />
     </div>
   </div>

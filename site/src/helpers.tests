@@ -56,6 +56,9 @@ pub fn script_lines(tab: BrowserTab) -> List<Text> {
     .map(row => row.join(" "))
 }
 
+// The script of the first case.
+pub const shutdown_lines: List<Text> = ["0:00 Heater B gets a short", "0:10 Sensor A glitches for 10 s"]
+
 // Every generated flight starts from one of the cases, so that there's plenty going on in it.
 pub fn busy_script(case: Case, commands: [(Second, Command)]) -> Script {
   var script = script_of(case)

@@ -41,7 +41,7 @@ h2 small { margin: 0; }
   font-variant-numeric: tabular-nums;
 }
 
-.wait input { width: 100%; height: 1.25rem; min-height: 0; margin: 0; accent-color: var(--alarm); }
+.wait :global(input) { width: 100%; height: 1.25rem; min-height: 0; margin: 0; accent-color: var(--alarm); }
 .progress { grid-template-columns: 5.75rem minmax(0, 1fr) auto; }
 .doing { color: var(--muted-foreground); }
 .pips { display: flex; gap: 1px; }

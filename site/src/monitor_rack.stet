@@ -4,6 +4,7 @@ import ./console
 import ./gauges { limit_of }
 import ./monitor { longest_wait }
 import ./sequencer { Request }
+import ./slider { Slider }
 
 const double_press = 500ms
 
@@ -37,16 +38,12 @@ view MonitorControls(alarm: Alarm) {
     </div>
     <div class="wait">
       <span>"Waits {@state.setting.wait} s"</span>
-      <input
-        type="range"
+      <Slider
         aria-label="{alarm.label} waiting time"
         min="1"
         max={longest_wait}
         value={@state.setting.wait}
-        on.pointerdown={console.end_drag()}
-        on.keydown={console.end_drag()}
         on.input={console.drag_wait(alarm, value)}
-        on.change={console.end_drag()}
       />
     </div>
     <div class="progress">

@@ -1,12 +1,10 @@
 import test_tabs { css, open_tab, wait }
 import ./equipment { Unit }
-import ./helpers { go_to, open_quiet_cruise, outcome, pick, run_now, script_lines, time_shown }
+import ./helpers { go_to, open_quiet_cruise, outcome, pick, run_now, script_lines, shutdown_lines, time_shown }
 import ./review { Review }
 import ./script { Command, Entry, Script }
 
 with test_tabs
-
-const shutdown_lines: List<Text> = ["0:00 Heater B gets a short", "0:10 Sensor A glitches for 10 s"]
 
 test "commands join the script in order of time, and are marked on the timeline" {
   tab = open_tab("/")
@@ -58,23 +56,6 @@ test "a reset or a change of case can be undone" {
   tab.click("Undo")
   tab.click("Undo")
   expect script_lines(tab) == changed and tab.value("Case") == "shutdown"
-}
-
-test "one drag of a slider is one step to undo, though the probe flies on meanwhile" {
-  tab = open_tab("/")
-  tab.resize(1440, 900)
-  tab.click("Fly")
-  tab.point_at("Too hot waiting time", 60.0, 8.0)
-  tab.pointer_down()
-  for x in [80.0, 100.0] {
-    wait(400ms)
-    tab.point_at("Too hot waiting time", x, 8.0)
-  }
-
-  tab.pointer_up()
-  expect script_lines(tab).size == 5
-  tab.click("Undo")
-  expect script_lines(tab) == shutdown_lines and tab.is_disabled("Undo")
 }
 
 test "a command that the probe doesn't live to see says so" {
@@ -215,121 +196,4 @@ test "a phone shows the whole of a line's note" {
   wait(1s)
   cell = css(".script td", text: "Radio A glitches for 10 s (already dead)")
   expect not tab.overflows_horizontally(cell)
-}
-
-test "Undo passes over a drag that ended where it began" {
-  tab = open_tab("/")
-  tab.resize(1440, 900)
-  tab.click("Eclipse")
-  tab.type("Too hot waiting time", "1")
-  tab.point_at("Too hot waiting time", 80.0, 8.0)
-  tab.pointer_down()
-  expect tab.value("Too hot waiting time") != "1"
-  tab.point_at("Too hot waiting time", 1.0, 8.0)
-  tab.pointer_up()
-  tab.click("Undo")
-  expect tab.value("Too hot waiting time") == "4" and script_lines(tab).size == 3
-}
-
-test "a drag in flight that ends where it began is a step of its own" {
-  tab = open_tab("/?flight=blank")
-  tab.resize(1440, 900)
-  tab.type("Too hot waiting time", "1")
-  tab.click("Fly")
-  tab.point_at("Too hot waiting time", 80.0, 8.0)
-  tab.pointer_down()
-  wait(1s)
-  tab.point_at("Too hot waiting time", 1.0, 8.0)
-  tab.pointer_up()
-  dragged = script_lines(tab)
-  wait(1s)
-  tab.click("Too hot waiting time")
-  expect dragged.size == 2 and script_lines(tab).size == 3
-  tab.click("Undo")
-  expect script_lines(tab) == dragged
-}
-
-type DragEnd = let_go_elsewhere | let_go_at_start | held_until_the_end
-
-test "however a drag ends, Undo takes back just the change that's made after it" {
-  set_time_limit(2m)
-  ending = each(DragEnd.let_go_elsewhere, DragEnd.let_go_at_start, DragEnd.held_until_the_end)
-  is_by_key = each(false, true)
-  tab = open_tab("/?flight=blank")
-  tab.resize(1440, 900)
-  tab.type("Too hot waiting time", "1")
-  go_to(tab, 230)
-  tab.click("Fly")
-  tab.point_at("Too hot waiting time", 80.0, 8.0)
-  tab.pointer_down()
-  wait(1s)
-  match ending {
-    :let_go_elsewhere => tab.point_at("Too hot waiting time", 100.0, 8.0)
-    :let_go_at_start => tab.point_at("Too hot waiting time", 1.0, 8.0)
-    :held_until_the_end => wait(2s)
-  }
-
-  tab.pointer_up()
-  dragged = script_lines(tab)
-  go_to(tab, 20)
-  if is_by_key {
-    tab.press_in("Too hot waiting time", "right")
-  } else {
-    tab.click("Too hot waiting time")
-  }
-
-  expect script_lines(tab) != dragged
-  tab.click("Undo")
-  expect script_lines(tab) == dragged
-}
-
-test "a drag that changes nothing leaves nothing to undo, and keeps what there is to redo" {
-  tab = open_tab("/?flight=blank")
-  tab.resize(1440, 900)
-  tab.type("Too hot waiting time", "1")
-  tab.reload()
-  tab.click("Eclipse")
-  tab.click("Undo")
-  tab.point_at("Too hot waiting time", 80.0, 8.0)
-  tab.pointer_down()
-  expect not tab.is_disabled("Undo") and tab.is_disabled("Redo")
-  tab.point_at("Too hot waiting time", 1.0, 8.0)
-  tab.pointer_up()
-  expect tab.is_disabled("Undo")
-  tab.click("Redo")
-  expect script_lines(tab) == ["0:00 “Too hot” waits 1 s", "0:00 Eclipse for 60 s"]
-}
-
-test "drags of two sliders are two steps to undo, and a reload forgets both" {
-  tab = open_tab("/?flight=blank")
-  tab.resize(1440, 900)
-  for slider in ["Strike time", "Too hot waiting time"] {
-    width = tab.bounding_box(slider).width
-    tab.point_at(slider, width * 0.5, 8.0)
-    tab.pointer_down()
-    tab.point_at(slider, width - 1.0, 8.0)
-    tab.pointer_up()
-  }
-
-  expect script_lines(tab) == ["0:00 “Too hot” waits 30 s"]
-  tab.click("Undo")
-  expect tab.value("Too hot waiting time") == "4" and script_lines(tab).is_empty()
-  expect tab.value("Strike time") == "120"
-  tab.reload()
-  expect tab.value("Too hot waiting time") == "4" and script_lines(tab).is_empty()
-  expect tab.value("Strike time") == "120" and tab.is_disabled("Undo") and tab.is_disabled("Redo")
-}
-
-test "a key that's pressed in the middle of a drag starts a new step to undo" {
-  tab = open_tab("/?flight=blank")
-  tab.resize(1440, 900)
-  width = tab.bounding_box("Strike time").width
-  tab.point_at("Strike time", width * 0.5, 8.0)
-  tab.pointer_down()
-  tab.press("k")
-  tab.point_at("Strike time", width - 1.0, 8.0)
-  tab.pointer_up()
-  expect tab.value("Strike time") == "120"
-  tab.click("Undo")
-  expect tab.value("Strike time") == "60"
 }
