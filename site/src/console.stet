@@ -9,6 +9,7 @@ import ./findings
 import ./fix { fix_of }
 import ./flight { fly }
 import ./monitor { Wait }
+import ./notes
 import ./review { Review }
 import ./script { Command, Script, Second }
 import ./trials { Setup, StrikeTime, Trial }
@@ -35,6 +36,7 @@ pub live can_undo = @has_dragged or @history.can_undo()
 pub live can_redo = not @has_dragged and @history.can_redo()
 pub live script = @review.script
 pub live flight = fly(@script)
+pub live lines = notes.lines_of(@flight)
 pub live causes = find_causes(@flight)
 pub live interruptions = findings.interruptions(@flight)
 pub live cycles = findings.cycles(@flight)

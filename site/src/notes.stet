@@ -1,10 +1,25 @@
 // Finds the lines of the script that came to nothing in their flight, and why.
 import ./flight { Flight }
+import ./script { Entry }
 import ./sequencer { Request }
 
 pub type Note = after_shutdown | already_dead | no_turn
 
-pub fn note_on(position: Size, flight: Flight) -> Note? {
+pub data Line { entry: Entry, note: Note? }
+
+// The flight's script, with each line's note.
+pub fn lines_of(flight: Flight) -> List<Line> {
+  claim result.size == flight.script.entries.size
+  claim every position, entry in flight.script.entries {
+    result[position].entry == entry and result[position].note == note_on(position, flight)
+  }
+
+  List.filled_by(flight.script.entries.size, position => {
+    Line { entry: flight.script.entries[position], note: note_on(position, flight) }
+  })
+}
+
+fn note_on(position: Size, flight: Flight) -> Note? {
   require position < flight.script.entries.size
   spec line = flight.script.entries[position]
 

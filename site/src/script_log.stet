@@ -1,20 +1,17 @@
-// The script, as a table to edit and as marks along the top of the timeline.
+// The script as a table, from which any line can be removed.
 import fields
 import icons { Icon }
 import extra/data_table
 import ./console
-import ./notes
-import ./plot
-import ./script { Entry, Second }
 import ./wording { clock }
 
-data Line { position: Size, time: Text, event: Text }
-Line is fields.Fields
+data Row { position: Size, time: Text, event: Text }
+Row is fields.Fields
 
-live lines = List.filled_by(console.script.entries.size, position => {
-  entry = console.script.entries[position]
-  note = wording.of_note(notes.note_on(position, console.flight))
-  Line { position, time: clock(entry.at), event: wording.of_command(entry.command) + note }
+live rows = List.filled_by(console.lines.size, position => {
+  line = console.lines[position]
+  event = wording.of_command(line.entry.command) + wording.of_note(line.note)
+  Row { position, time: clock(line.entry.at), event }
 })
 
 pub view ScriptLog() {
@@ -23,7 +20,7 @@ pub view ScriptLog() {
     data_table.column("event", "Event", sortable: false, cell_class: "wrap"),
     data_table.actions_column("Remove"),
   ]
-  live table = data_table.table(@lines, line => "{line.position}", @columns, is_paged: false)
+  live table = data_table.table(@rows, row => "{row.position}", @columns, is_paged: false)
 
   <section class="panel">
     <h2>"Script " <small>"Every fault and change in this flight"</small></h2>
@@ -34,51 +31,19 @@ pub view ScriptLog() {
       cards={false}
       class="script"
     >
-      view cell(line, field) {
+      view cell(row, field) {
         if field == "actions" {
           <button
             class="ghost icon small"
-            aria-label="Remove {line.time} {line.event}"
-            on.click={console.remove_entry(line.position)}
+            aria-label="Remove {row.time} {row.event}"
+            on.click={console.remove_entry(row.position)}
           >
             <Icon name={icons.x}/>
           </button>
         } else {
-          {@table.cell_text(line, field)}
+          {@table.cell_text(row, field)}
         }
       }
     </data_table.Table>
   </section>
-}
-
-// There's one mark for each second that has any commands.
-pub view ScriptMarks() {
-  for second in Set.of(console.script.entries.map(entry => entry.at)) {
-    <Mark second={second}/>
-  }
-}
-
-fn entry_of(line: Line) -> Entry { console.script.entries[line.position] }
-
-// A line by hand keeps its note, or its mark would say that the recovery was run.
-fn words_for_mark(line: Line) -> Text {
-  command = entry_of(line).command
-  if command is :run_by_hand(_) { line.event } else { wording.of_command(command) }
-}
-
-view Mark(second: Second) {
-  live own_lines = @lines.filter(line => entry_of(line).at == second)
-  live is_trouble = @own_lines.any(line => entry_of(line).command is :inject(_, _) | :enter(_))
-  live summary = "{clock(second)} {@own_lines.map(words_for_mark).join(", ")}"
-
-  <button
-    class="plain mark"
-    class.trouble={@is_trouble}
-    style.left="{plot.across(second)}%"
-    aria-label={@summary}
-    data-tip={@summary}
-    on.click={console.go_to(second)}
-  >
-    <Icon name={if @is_trouble { icons.zap } else { icons.wrench }}/>
-  </button>
 }

@@ -1,6 +1,8 @@
 import test_tabs { css, open_tab, wait }
 import ./equipment { Unit }
-import ./helpers { go_to, open_quiet_cruise, outcome, pick, run_now, script_lines, shutdown_lines, time_shown }
+import ./helpers {
+  go_to, open_quiet_cruise, outcome, pick, run_now, script_lines, shutdown_lines, time_shown,
+}
 import ./review { Review }
 import ./script { Command, Entry, Script }
 
@@ -129,17 +131,6 @@ test "a line by hand that's after the shutdown has just that note, and so has it
     "3:45 Solar noise for 15 s (after the shutdown)",
   ]
   expect tab.is_visible("3:45 Shed loads is run by hand (after the shutdown), Solar noise for 15 s")
-}
-
-test "a mark tells all the lines of its second, without a fault's note" {
-  var linked = Review(:textbook)
-  linked.script.add(100, :inject(Unit { kind: :radio, side: :a }, :glitch))
-  linked.script.add(100, :run_by_hand(:too_hot))
-  tab = open_tab("/?flight=textbook#{linked.to_link()}")
-  expect script_lines(tab)[1..]
-    == ["1:40 Radio A glitches for 10 s (already dead)", "1:40 Cool down is run by hand"]
-  expect tab.count(css(".mark")) == 2
-  expect tab.is_visible("1:40 Radio A glitches for 10 s, Cool down is run by hand")
 }
 
 test "a link's two lines by hand in one second share one recovery, so neither has a note" {

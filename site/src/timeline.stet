@@ -5,7 +5,7 @@ import ./console
 import ./gauges { limit_of }
 import ./plot { Band, across, lane_height }
 import ./script { flight_seconds }
-import ./script_log { ScriptMarks }
+import ./script_marks { ScriptMarks }
 import ./sequencer { Request, Run }
 import ./wording { clock }
 
