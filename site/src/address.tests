@@ -1,6 +1,7 @@
 import test_tabs { css, open_tab, wait }
 import ./cases { Case }
-import ./helpers { busy_script, go_to, outcome, pick, script_lines }
+import ./flight_helpers { busy_script }
+import ./page_helpers { go_to, outcome, pick, script_lines }
 import ./script { Command, Second }
 
 with test_tabs

@@ -1,5 +1,5 @@
 import test_tabs { css, open_tab, wait }
-import ./helpers { time_shown, outcome }
+import ./page_helpers { outcome, time_shown }
 
 with test_tabs
 

@@ -1,7 +1,7 @@
 // The board's seven cases for Run now, from the press to the findings.
 import test_tabs { BrowserTab, css, open_tab, wait }
 import ./alarms { Alarm }
-import ./helpers { counted, go_to, outcome, pick, run_now, script_lines, trial_counts }
+import ./page_helpers { counted, go_to, outcome, pick, run_now, script_lines, trial_counts }
 
 with test_tabs
 

@@ -3,7 +3,8 @@ import ./cases
 import ./craft { Fault }
 import ./equipment { Kind, Side, Unit }
 import ./flight { fly }
-import ./helpers { busy_script, replay }
+import ./flight_helpers { busy_script }
+import ./replay { replay }
 import ./script { Command, Script, Second }
 
 fn causes_of(script: Script) -> List<Size?> { find_causes(fly(script)) }

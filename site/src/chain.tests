@@ -1,5 +1,5 @@
 import test_tabs { css, open_tab }
-import ./helpers { open_quiet_cruise, run_now, time_shown }
+import ./page_helpers { open_quiet_cruise, run_now, time_shown }
 
 with test_tabs
 

@@ -1,6 +1,6 @@
 import ./cases { Case }
 import ./flight { fly }
-import ./helpers { busy_script }
+import ./flight_helpers { busy_script }
 import ./script { Command, Second }
 
 // Each letter is a run: b for the battery, h hot, c cold, t off target and s for the signal.

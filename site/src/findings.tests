@@ -2,7 +2,7 @@ import ./cases { script_of }
 import ./causes { find_causes }
 import ./equipment { Side }
 import ./flight { fly }
-import ./helpers { busy_script, trips_shown_by }
+import ./flight_helpers { busy_script, trips_shown_by }
 import ./monitor { Wait }
 import ./script { Command, Entry, Second }
 

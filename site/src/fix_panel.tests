@@ -1,5 +1,5 @@
 import test_tabs { BrowserTab, css, open_tab, wait }
-import ./helpers { go_to, open_quiet_cruise, outcome, pick, script_lines, time_shown }
+import ./page_helpers { go_to, open_quiet_cruise, outcome, pick, script_lines, time_shown }
 
 with test_tabs
 

@@ -1,6 +1,7 @@
 import ./alarms { steps_of }
 import ./cases
-import ./helpers { busy_script, replay, trips_shown_by }
+import ./flight_helpers { busy_script, trips_shown_by }
+import ./replay { replay }
 import ./script { Entry }
 
 fn runs_of(flight: Flight) -> List<Text> {

@@ -1,5 +1,5 @@
 import test_tabs { css, open_tab }
-import ./helpers { time_shown }
+import ./page_helpers { time_shown }
 
 with test_tabs
 

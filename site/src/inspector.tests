@@ -1,5 +1,5 @@
 import test_tabs { BrowserTab, css, open_tab }
-import ./helpers { go_to, open_quiet_cruise, pick, run_now }
+import ./page_helpers { go_to, open_quiet_cruise, pick, run_now }
 
 with test_tabs
 

@@ -1,6 +1,6 @@
 import test_tabs { BrowserTab, css, open_blank_tab, open_tab, wait }
 import ./monitor { longest_wait }
-import ./helpers { go_to, outcome, run_now, script_lines, step_forward, time_shown }
+import ./page_helpers { go_to, outcome, run_now, script_lines, step_forward, time_shown }
 
 with test_tabs
 

@@ -8,7 +8,7 @@ import ./craft { Fault, Hazard }
 import ./equipment { Kind, Side, Unit }
 import ./findings
 import ./flight { Flight, fly }
-import ./helpers { busy_script }
+import ./flight_helpers { busy_script }
 import ./script { Command, Second }
 import ./wording
 

@@ -1,5 +1,5 @@
 import test_tabs { BrowserTab, css, open_tab }
-import ./helpers { go_to }
+import ./page_helpers { go_to }
 
 with test_tabs
 

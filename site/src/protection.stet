@@ -65,7 +65,8 @@ pub type Protection {
   // A trip that was dropped had been earned too, and its monitor was enabled until it tripped.
   claim every fate in @sequencer.dropped {
     monitor = @monitors[Int(fate.request.alarm)]
-    is_earned(fate.request, monitor.readings) and is_authorized(fate.request, monitor, fate.request.at)
+    is_earned(fate.request, monitor.readings)
+      and is_authorized(fate.request, monitor, fate.request.at)
   }
 
 spec fn is_earned(request: Request, readings: [Bool]) -> Bool {

@@ -1,5 +1,5 @@
 import test_tabs { BrowserTab, css, open_tab }
-import ./helpers { go_to, open_quiet_cruise, outcome, pick, run_now, time_shown }
+import ./page_helpers { go_to, open_quiet_cruise, outcome, pick, run_now, time_shown }
 
 with test_tabs
 

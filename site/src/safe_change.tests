@@ -1,5 +1,5 @@
 import test_tabs { BrowserTab, css, open_tab, wait }
-import ./helpers { counted, go_to, outcome, pick, script_lines, time_shown, trial_counts }
+import ./page_helpers { counted, go_to, outcome, pick, script_lines, time_shown, trial_counts }
 
 with test_tabs
 

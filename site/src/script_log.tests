@@ -1,6 +1,6 @@
 import test_tabs { css, open_tab, wait }
 import ./equipment { Unit }
-import ./helpers {
+import ./page_helpers {
   go_to, open_quiet_cruise, outcome, pick, run_now, script_lines, shutdown_lines, time_shown,
 }
 import ./review { Review }

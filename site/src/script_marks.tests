@@ -1,6 +1,6 @@
 import test_tabs { css, open_tab }
 import ./equipment { Unit }
-import ./helpers { script_lines }
+import ./page_helpers { script_lines }
 import ./review { Review }
 
 with test_tabs

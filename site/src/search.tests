@@ -3,7 +3,7 @@ import ./change { Choice }
 import ./findings { outcome }
 import ./fix { fix_of }
 import ./flight { fly }
-import ./helpers { busy_script }
+import ./flight_helpers { busy_script }
 import ./monitor { Wait }
 import ./script { Command, Script, Second }
 import ./trials { StrikeTime }

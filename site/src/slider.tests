@@ -1,5 +1,5 @@
 import test_tabs { css, open_blank_tab, open_tab, wait }
-import ./helpers { go_to, script_lines, shutdown_lines }
+import ./page_helpers { go_to, script_lines, shutdown_lines }
 
 with test_tabs
 

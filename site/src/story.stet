@@ -35,7 +35,9 @@ fn cause(culprit: Size?, flight: Flight) -> Text {
   "{blame}, though the battery would have run out at {clock(shutdown)}."
 }
 
-fn name_of(position: Size, flight: Flight) -> Text { wording.of_run(position, flight.runs[position]) }
+fn name_of(position: Size, flight: Flight) -> Text {
+  wording.of_run(position, flight.runs[position])
+}
 
 pub fn ending(position: Size, flight: Flight) -> Text {
   if flight.interrupter_of(position) is some(interrupter) {

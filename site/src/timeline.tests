@@ -2,7 +2,8 @@ import test_tabs { BrowserTab, css, open_tab, wait }
 import ./cases { Case }
 import ./findings
 import ./flight { fly }
-import ./helpers { busy_script, go_to, outcome, reading_at, run_now, time_shown }
+import ./flight_helpers { busy_script }
+import ./page_helpers { go_to, outcome, reading_at, run_now, time_shown }
 import ./script { Command, Second }
 
 with test_tabs

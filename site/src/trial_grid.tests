@@ -1,5 +1,5 @@
 import test_tabs { BrowserTab, css, open_tab, role, wait }
-import ./helpers {
+import ./page_helpers {
   counted, go_to, outcome, pick, script_lines, switch_off_too_late, time_shown, trial_counts,
 }
 

@@ -1,5 +1,5 @@
 import ./cases { Case, script_of }
-import ./helpers { busy_script }
+import ./flight_helpers { busy_script }
 import ./script { Command, Entry, Second }
 
 fn setup_of(case: Case, strike: StrikeTime = usual_strike) -> Setup {

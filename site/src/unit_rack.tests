@@ -1,5 +1,5 @@
 import test_tabs { BrowserTab, css, open_tab, wait }
-import ./helpers { go_to, open_quiet_cruise, outcome, pick, reading_at, script_lines }
+import ./page_helpers { go_to, open_quiet_cruise, outcome, pick, reading_at, script_lines }
 
 with test_tabs
 

@@ -1,5 +1,5 @@
 import ./cases { Case, script_of }
-import ./helpers { busy_script }
+import ./flight_helpers { busy_script }
 import ./script { Command, flight_seconds }
 
 test "a sensor monitor that outwaits the glitch saves the probe" {

@@ -1,6 +1,6 @@
 import test_tabs { BrowserTab, css, open_tab, role, wait }
 import ./alarms { Alarm }
-import ./helpers { go_to, open_quiet_cruise, outcome, time_shown }
+import ./page_helpers { go_to, open_quiet_cruise, outcome, time_shown }
 
 with test_tabs
 
