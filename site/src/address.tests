@@ -1,7 +1,7 @@
 import test_tabs { css, open_tab, wait }
 import ./cases { Case }
 import ./flight_helpers { busy_script }
-import ./page_helpers { go_to, outcome, pick, script_lines }
+import ./page_helpers { go_to, open_copied_link, outcome, pick, script_lines }
 import ./script { Command, Second }
 
 with test_tabs
@@ -47,11 +47,8 @@ test "the address waits while a slider is dragged, until it rests or is let go" 
 test "a link that's copied right after a change has that change" {
   tab = open_tab("/")
   tab.click("Off target monitor")
-  tab.click("Copy link")
-  link = tab.copied() else panic("nothing was copied")
-  (_, query) = link.cut('?')
-  other = open_tab("/?{query else ""}", browser: "colleague")
-  expect link.starts_with("http") and outcome(other) == "Ends well, with no healthy unit abandoned"
+  expect outcome(open_copied_link(tab)) == "Ends well, with no healthy unit abandoned"
+  expect tab.copied() is some(link) and link.starts_with("http")
 }
 
 test "a link that's pasted over another of the same case is opened, and Back returns" {

@@ -1,7 +1,10 @@
 // The board's seven cases for Run now, from the press to the findings.
 import test_tabs { BrowserTab, css, open_tab, wait }
 import ./alarms { Alarm }
-import ./page_helpers { counted, go_to, outcome, pick, run_now, script_lines, trial_counts }
+import ./page_helpers {
+  activities, counted, go_to, open_copied_link, outcome, pick, run_now, script_lines, tree_level,
+  trial_counts,
+}
 
 with test_tabs
 
@@ -18,12 +21,6 @@ fn cruise_with_short(unit: Str) -> BrowserTab {
 fn rows(tab: BrowserTab, list: Str) -> List<Text> {
   tab.texts(css("{list} time, {list} b")).chunks(3).map(row => row.join(" "))
 }
-
-fn tree_level(tab: BrowserTab, level: Int) -> List<Text> {
-  tab.texts(css(`.chain [aria-level="` + "{level}" + `"] b`))
-}
-
-fn activity(tab: BrowserTab, alarm: Alarm) -> Text { tab.texts(css(".monitor .doing"))[Int(alarm)] }
 
 test "swapping a shorted sensor by hand saves the probe, and can be undone and redone" {
   tab = cruise_with_short("Sensor A")
@@ -52,15 +49,13 @@ test "a double press adds one line, which the map and the link keep until it's r
   expect tab.count(css(".bar")) == 1 and outcome(tab) == ends_well
   expect [20, 21, 34, 35].map(second => {
     go_to(tab, second)
-    activity(tab, :no_signal)
+    activities(tab)[4]
   }) == ["Watching", "Running", "Running", "Watching"]
 
   wait(1s)
   expect tab.count(css(".map .square.sound")) == 155
 
-  tab.click("Copy link")
-  (_, query) = (tab.copied() else panic("nothing was copied")).cut('?')
-  other = open_tab("/?{query else ""}", browser: "colleague")
+  other = open_copied_link(tab)
   expect script_lines(other) == script_lines(tab) and outcome(other) == ends_well
   expect other.is_visible("#1 Swap radio at 0:21, by hand")
 
@@ -111,18 +106,18 @@ test "a monitor that's off has its recovery run by hand, and stays off" {
   expect tab.is_visible("#1 Swap radio at 1:01, by hand") and outcome(tab) == ends_well
   expect rows(tab, ".rightly") == ["1:04 Radio A #1 Swap radio"]
   go_to(tab, 100)
-  expect not tab.is_checked("No signal monitor") and activity(tab, :no_signal) == "Disabled"
+  expect not tab.is_checked("No signal monitor") and activities(tab)[4] == "Disabled"
 }
 
 test "a recovery by hand clears its monitor's count, so that it never trips" {
   tab = open_tab("/?flight=too_patient")
   go_to(tab, 30)
   before = tab.texts(css(".readout, .doing"))
-  expect activity(tab, :too_cold) == "9 of 20 bad"
+  expect activities(tab)[2] == "9 of 20 bad"
   tab.click("Run now: Too cold")
   expect tab.texts(css(".readout, .doing")) == before
   go_to(tab, 31)
-  expect activity(tab, :too_cold) == "Running" and tab.count(css(".alarm-too_cold .lit")) == 0
+  expect activities(tab)[2] == "Running" and tab.count(css(".alarm-too_cold .lit")) == 0
   expect tab.count(css(".queued")) == 1 and tab.count(css(".queued.by-hand")) == 1
   expect rows(tab, ".rightly") == ["0:33 Heater A #1 Swap heater"] and outcome(tab) == ends_well
 }

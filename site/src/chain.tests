@@ -1,13 +1,13 @@
 import test_tabs { css, open_tab }
-import ./page_helpers { open_quiet_cruise, run_now, time_shown }
+import ./page_helpers { open_quiet_cruise, run_now, time_shown, tree_level }
 
 with test_tabs
 
 test "each recovery is listed under its cause, and leads to its start" {
   tab = open_tab("/")
   tab.type("Case", "Case 5: Too patient")
-  expect tab.texts(css(`.chain [aria-level="1"] b`)) == ["#1 Swap heater", "#2 Swap sensor"]
-  expect tab.texts(css(`.chain [aria-level="2"] b`)) == ["#3 Swap heater", "#4 Swap sensor"]
+  expect tree_level(tab, 1) == ["#1 Swap heater", "#2 Swap sensor"]
+  expect tree_level(tab, 2) == ["#3 Swap heater", "#4 Swap sensor"]
   expect tab.texts(css(`.chain [aria-level="1"] small`))
     == ["0:41 · Ran to its end", "0:53 · Interrupted by #3 Swap heater"]
   expect tab.count(css(".chain b")) == 11
@@ -21,7 +21,7 @@ test "a recovery by hand is at the top level, even when another has spoiled its 
   tab = open_tab("/?flight=blank")
   run_now(tab, 20, :low_battery)
   run_now(tab, 24, :no_signal)
-  expect tab.texts(css(`.chain [aria-level="1"] b`)) == ["#1 Shed loads", "#3 Swap radio"]
+  expect tree_level(tab, 1) == ["#1 Shed loads", "#3 Swap radio"]
   expect tab.texts(css(".chain small")) == [
     "0:21 · by hand · Ran to its end",
     "0:47 · Ran to its end",

@@ -1,5 +1,7 @@
 import test_tabs { BrowserTab, css, open_tab, wait }
-import ./page_helpers { go_to, open_quiet_cruise, outcome, pick, script_lines, time_shown }
+import ./page_helpers {
+  go_to, open_copied_link, open_quiet_cruise, outcome, pick, script_lines, time_shown,
+}
 
 with test_tabs
 
@@ -41,9 +43,7 @@ test "the link keeps the strike time, a reset puts back 0:10, and a drag is one 
   expect strike_shown(tab) == "Strike time: 1:00"
   expect tab.is_visible("Nothing has been done to this probe yet.")
 
-  tab.click("Copy link")
-  (_, query) = (tab.copied() else panic("nothing was copied")).cut('?')
-  other = open_tab("/?{query else ""}", browser: "colleague")
+  other = open_copied_link(tab)
   expect strike_shown(other) == "Strike time: 1:00" and other.value("Case") == "blank"
 
   shown = ["Reset case", "Undo", "Undo", "Redo"].map(button => {

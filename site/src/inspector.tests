@@ -1,5 +1,5 @@
 import test_tabs { BrowserTab, css, open_tab }
-import ./page_helpers { go_to, open_quiet_cruise, pick, run_now }
+import ./page_helpers { go_to, open_quiet_cruise, pick, run_now, tree_level }
 
 with test_tabs
 
@@ -117,8 +117,8 @@ test "a trip that an interruption caused is put down to the recovery that cut in
     "Set off by #2 Shed loads: had the protection stopped before that, "
       + "and let #1 Swap radio finish, this trip wouldn't have happened."
   )
-  expect tab.texts(css(`.chain [aria-level="1"] b`)) == ["#1 Swap radio", "#2 Shed loads"]
-  expect tab.texts(css(`.chain [aria-level="2"] b`)) == ["#3 Swap heater", "#4 Swap radio"]
+  expect tree_level(tab, 1) == ["#1 Swap radio", "#2 Shed loads"]
+  expect tree_level(tab, 2) == ["#3 Swap heater", "#4 Swap radio"]
 
   // A signal of 97.5% is drawn at a height of 9.4.
   tab.click("#2 Shed loads at 0:22, by hand")

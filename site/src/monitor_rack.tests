@@ -1,10 +1,10 @@
-import test_tabs { BrowserTab, css, open_blank_tab, open_tab, wait }
+import test_tabs { css, open_blank_tab, open_tab, wait }
 import ./monitor { longest_wait }
-import ./page_helpers { go_to, outcome, run_now, script_lines, step_forward, time_shown }
+import ./page_helpers {
+  activities, go_to, outcome, run_now, script_lines, step_forward, time_shown,
+}
 
 with test_tabs
-
-fn activities(tab: BrowserTab) -> List<Text> { tab.texts(css(".monitor .doing")) }
 
 test "each monitor shows its limit, its priority and its wait" {
   tab = open_tab("/")

@@ -1,5 +1,5 @@
 // Steps and questions that the page tests share.
-import test_tabs { BrowserTab, css, wait }
+import test_tabs { BrowserTab, css, open_tab, wait }
 import ./alarms { Alarm }
 import ./gauges { Gauge }
 
@@ -17,6 +17,21 @@ pub fn go_to(tab: BrowserTab, second: Int) { tab.type("Flight time", "{second}")
 pub fn reading_at(tab: BrowserTab, second: Int, gauge: Gauge) -> Text {
   go_to(tab, second)
   tab.texts(css(".readout")).filter_map(it => it.strip_prefix("{gauge.label} "))[0]
+}
+
+// What each monitor is doing, down the rack.
+pub fn activities(tab: BrowserTab) -> List<Text> { tab.texts(css(".monitor .doing")) }
+
+// The recoveries at one level of the tree of causes, where the top is 1.
+pub fn tree_level(tab: BrowserTab, level: Int) -> List<Text> {
+  tab.texts(css(`.chain [aria-level="` + "{level}" + `"] b`))
+}
+
+// Presses Copy link, and opens that link in a colleague's browser.
+pub fn open_copied_link(tab: BrowserTab) -> BrowserTab {
+  tab.click("Copy link")
+  (_, query) = (tab.copied() else panic("nothing was copied")).cut('?')
+  open_tab("/?{query else ""}", browser: "colleague")
 }
 
 pub fn pick(tab: BrowserTab, unit: Str, choice: Str) {

@@ -3,9 +3,12 @@ import ./page_helpers { go_to, open_quiet_cruise, outcome, pick, run_now, time_s
 
 with test_tabs
 
-fn tallies_at(tab: BrowserTab, second: Int) -> Text {
-  go_to(tab, second)
-  tab.texts(css(".tallies li")).join(", ")
+// What “So far” says at each of these seconds. `only` picks out one of the tallies.
+fn tallies_at(tab: BrowserTab, seconds: [Int], only: Str = "li") -> List<Text> {
+  seconds.map(second => {
+    go_to(tab, second)
+    tab.texts(css(".tallies {only}")).join(", ")
+  })
 }
 
 test "the report says who interrupted whom, and a row leads to its moment" {
@@ -25,20 +28,15 @@ test "the report says who interrupted whom, and a row leads to its moment" {
 
 test "the tallies count only what has happened by the playhead" {
   tab = open_tab("/")
-  expect tallies_at(tab, 20) == "0 interruptions, 0 cycles, 0 wrongly abandoned"
-  expect tallies_at(tab, 21) == "0 interruptions, 0 cycles, 1 wrongly abandoned"
-  expect tallies_at(tab, 35) == "1 interruption, 0 cycles, 1 wrongly abandoned"
-  expect tallies_at(tab, 134) == "3 interruptions, 0 cycles, 3 wrongly abandoned"
-  expect tallies_at(tab, 135) == "3 interruptions, 1 cycle, 3 wrongly abandoned"
-  expect tallies_at(tab, 140) == "3 interruptions, 1 cycle, 3 wrongly abandoned"
-  expect tallies_at(tab, 141) == "4 interruptions, 1 cycle, 3 wrongly abandoned"
-}
-
-fn cycles_at(tab: BrowserTab, seconds: [Int]) -> List<Text> {
-  seconds.map(second => {
-    go_to(tab, second)
-    tab.texts(css(".tallies .cycles"))[0]
-  })
+  expect tallies_at(tab, [20, 21, 35, 134, 135, 140, 141]) == [
+    "0 interruptions, 0 cycles, 0 wrongly abandoned",
+    "0 interruptions, 0 cycles, 1 wrongly abandoned",
+    "1 interruption, 0 cycles, 1 wrongly abandoned",
+    "3 interruptions, 0 cycles, 3 wrongly abandoned",
+    "3 interruptions, 1 cycle, 3 wrongly abandoned",
+    "3 interruptions, 1 cycle, 3 wrongly abandoned",
+    "4 interruptions, 1 cycle, 3 wrongly abandoned",
+  ]
 }
 
 test "the tally counts a cycle once it has run, though a longer one takes it in later" {
@@ -47,14 +45,15 @@ test "the tally counts a cycle once it has run, though a longer one takes it in 
   run_now(tab, 6, :off_target)
   up_to_170 = [63, 64, 144, 145, 170]
   tallied: List<Text> = ["0 cycles", "1 cycle", "1 cycle", "2 cycles", "2 cycles"]
-  expect cycles_at(tab, up_to_170) == tallied
-  expect cycles_at(tab, [171, 172, 173, 240]) == ["1 cycle", "1 cycle", "2 cycles", "2 cycles"]
+  expect tallies_at(tab, up_to_170, only: ".cycles") == tallied
+  expect tallies_at(tab, [171, 172, 173, 240], only: ".cycles")
+    == ["1 cycle", "1 cycle", "2 cycles", "2 cycles"]
   expect tab.texts(css(".report .cycles time")) == ["2:51", "2:25"]
 
   go_to(tab, 170)
   tab.click("Too cold monitor")
-  expect cycles_at(tab, up_to_170) == tallied
-  expect cycles_at(tab, [171, 240]) == ["3 cycles", "3 cycles"]
+  expect tallies_at(tab, up_to_170, only: ".cycles") == tallied
+  expect tallies_at(tab, [171, 240], only: ".cycles") == ["3 cycles", "3 cycles"]
 }
 
 test "a cycle is named in the report, and framed in its lanes" {
@@ -83,7 +82,7 @@ test "healthy units are listed apart from those that really failed" {
     == ["It was in working order. A reviewer cleared its mark at 0:50."]
   expect tab.texts(css(".rightly b")) == ["Radio B", "#3 Swap radio"]
   expect tab.texts(css(".rightly small")) == ["It was dead."]
-  expect tallies_at(tab, 240) == "0 interruptions, 1 cycle, 1 wrongly abandoned"
+  expect tallies_at(tab, [240])[0] == "0 interruptions, 1 cycle, 1 wrongly abandoned"
 }
 
 test "a unit that's abandoned twice is one unit in the tally, as it is in the ending" {
@@ -97,7 +96,7 @@ test "a unit that's abandoned twice is one unit in the tally, as it is in the en
 
   expect tab.texts(css(".wrongly b:first-child")) == ["Radio A", "Radio B", "Radio A"]
   expect outcome(tab) == "Recovers, but abandons 2 healthy units"
-  expect tallies_at(tab, 240).ends_with(", 2 wrongly abandoned")
+  expect tallies_at(tab, [240])[0].ends_with(", 2 wrongly abandoned")
 }
 
 test "a glitch is told apart from a short, and only the short justifies giving a unit up" {

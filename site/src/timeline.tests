@@ -3,7 +3,7 @@ import ./cases { Case }
 import ./findings
 import ./flight { fly }
 import ./flight_helpers { busy_script }
-import ./page_helpers { go_to, outcome, reading_at, run_now, time_shown }
+import ./page_helpers { activities, go_to, outcome, reading_at, run_now, time_shown }
 import ./script { Command, Second }
 
 with test_tabs
@@ -120,7 +120,7 @@ test "a trip keeps its dot if its monitor is switched off in that very second, o
   tab.resize(1760, 900)
   go_to(tab, switched_at)
   tab.click("No signal monitor")
-  expect tab.texts(css(".monitor .doing"))[4] == "Disabled"
+  expect activities(tab)[4] == "Disabled"
   expect tab.count(css(".queued.alarm-no_signal")) == 1
   expect place_of(tab, ".queued.alarm-no_signal") == (tripped_at, switched_at, 4)
   expect tab.count(css(".alarm-no_signal .bar")) == 0
