@@ -28,3 +28,19 @@ test "a recovery by hand is at the top level, even when another has spoiled its 
     "0:59 · by hand · Ran to its end",
   ]
 }
+
+test "shedding loads three times by hand makes three families, and one cycle of nine" {
+  tab = open_tab("/?flight=blank")
+  for second in [20, 90, 160] { run_now(tab, second, :low_battery) }
+  expect tab.is_visible("#4 Shed loads at 1:31, by hand")
+  expect tab.is_visible("#7 Shed loads at 2:41, by hand")
+  expect tree_level(tab, 1) == ["#1 Shed loads", "#4 Shed loads", "#7 Shed loads"]
+  expect tree_level(tab, 2) == [
+    "#2 Swap heater", "#3 Swap radio", "#5 Swap heater", "#6 Swap radio", "#8 Swap heater",
+    "#9 Swap radio",
+  ]
+  expect tab.texts(css(".chain b")).map(name => name[..2]).join("") == "#1#2#3#4#5#6#7#8#9"
+  expect tab.texts(css(".report .cycles b")) == ["Shed loads", "Swap heater", "Swap radio"]
+  expect tab.texts(css(".cycles small"))
+    == ["3 full laps. The first recovery starts at 0:21, and the last at 3:19."]
+}

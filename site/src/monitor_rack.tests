@@ -1,10 +1,13 @@
 import test_tabs { css, open_blank_tab, open_tab, wait }
 import ./monitor { longest_wait }
 import ./page_helpers {
-  activities, go_to, outcome, run_now, script_lines, step_forward, time_shown,
+  abandoned, activities, go_to, open_copied_link, open_cruise_with_short, outcome, run_now,
+  script_lines, step_forward, time_shown,
 }
 
 with test_tabs
+
+const ends_well = "Ends well, with no healthy unit abandoned"
 
 test "each monitor shows its limit, its priority and its wait" {
   tab = open_tab("/")
@@ -68,7 +71,7 @@ test "a longer wait, set in flight, saves the probe without stopping the clock" 
   tab.click("Fly")
   wait(1100ms)
   tab.type("Off target waiting time", "7")
-  expect outcome(tab) == "Ends well, with no healthy unit abandoned"
+  expect outcome(tab) == ends_well
   wait(1s)
   expect time_shown(tab) == "T+0:10"
   tab.click("Back to launch")
@@ -101,6 +104,44 @@ test "nothing can be set once the flight is over" {
   expect activities(tab).all(it => it == "No power")
 }
 
+test "Run now works at launch, and not once the flight has ended" {
+  tab = open_tab("/?flight=blank")
+  run_now(tab, 0, :no_signal)
+  expect tab.is_visible("#1 Swap radio at 0:01, by hand")
+  expect abandoned(tab, ".wrongly") == ["0:04 Radio A #1 Swap radio"]
+  for second in [239, 240] {
+    go_to(tab, second)
+    for alarm in Alarm.all {
+      expect tab.is_disabled("Run now: {alarm.label}") == (second == 240)
+    }
+  }
+}
+
+test "a monitor that's off has its recovery run by hand, and stays off" {
+  tab = open_tab("/?flight=textbook")
+  tab.click("No signal monitor")
+  expect outcome(tab) == "Survives, but has bad readings in its last minute"
+  run_now(tab, 60, :no_signal)
+  expect tab.is_visible("#1 Swap radio at 1:01, by hand") and outcome(tab) == ends_well
+  expect abandoned(tab, ".rightly") == ["1:04 Radio A #1 Swap radio"]
+  go_to(tab, 100)
+  expect not tab.is_checked("No signal monitor") and activities(tab)[4] == "Disabled"
+}
+
+test "a recovery by hand clears its monitor's count, so that it never trips" {
+  tab = open_tab("/?flight=too_patient")
+  go_to(tab, 30)
+  before = tab.texts(css(".readout, .doing"))
+  expect activities(tab)[2] == "9 of 20 bad"
+  tab.click("Run now: Too cold")
+  expect tab.texts(css(".readout, .doing")) == before
+  go_to(tab, 31)
+  expect activities(tab)[2] == "Running" and tab.count(css(".alarm-too_cold .lit")) == 0
+  expect tab.count(css(".queued")) == 1 and tab.count(css(".queued.by-hand")) == 1
+  expect abandoned(tab, ".rightly") == ["0:33 Heater A #1 Swap heater"]
+    and outcome(tab) == ends_well
+}
+
 test "Run now shows “Queued” only if it has to wait, and stays lit until its recovery starts" {
   tab = open_tab("/?flight=blank")
   run_now(tab, 10, :too_cold)
@@ -115,6 +156,30 @@ test "Run now shows “Queued” only if it has to wait, and stays lit until its
 
   go_to(tab, 23)
   expect activities(tab)[4] == "Running" and tab.count(css(".asked")) == 0
+}
+
+test "a double press adds one line, which the map and the link keep until it's removed" {
+  set_time_limit(2m)
+  tab = open_cruise_with_short("Radio A")
+  expect outcome(tab) == "Shuts down at 2:25"
+  go_to(tab, 20)
+  tab.double_click("Run now: No signal")
+  expect script_lines(tab) == ["0:10 Radio A gets a short", "0:20 Swap radio is run by hand"]
+  expect tab.count(css(".bar")) == 1 and outcome(tab) == ends_well
+  expect [20, 21, 34, 35].map(second => {
+    go_to(tab, second)
+    activities(tab)[4]
+  }) == ["Watching", "Running", "Running", "Watching"]
+
+  wait(1s)
+  expect tab.count(css(".map .square.sound")) == 155
+
+  other = open_copied_link(tab)
+  expect script_lines(other) == script_lines(tab) and outcome(other) == ends_well
+  expect other.is_visible("#1 Swap radio at 0:21, by hand")
+
+  tab.click("Remove 0:20 Swap radio is run by hand")
+  expect outcome(tab) == "Shuts down at 2:25"
 }
 
 test "a double press in flight adds one line, though the clock moves on between its halves" {

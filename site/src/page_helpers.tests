@@ -1,5 +1,5 @@
 // Steps and questions that the page tests share.
-import test_tabs { BrowserTab, css, open_tab, wait }
+import test_tabs { BrowserTab, css, open_tab }
 import ./alarms { Alarm }
 import ./gauges { Gauge }
 
@@ -27,6 +27,11 @@ pub fn tree_level(tab: BrowserTab, level: Int) -> List<Text> {
   tab.texts(css(`.chain [aria-level="` + "{level}" + `"] b`))
 }
 
+// Each row of the ".wrongly" or the ".rightly" abandoned, as its time, its unit and its recovery.
+pub fn abandoned(tab: BrowserTab, list: Str) -> List<Text> {
+  tab.texts(css("{list} time, {list} b")).chunks(3).map(row => row.join(" "))
+}
+
 // Presses Copy link, and opens that link in a colleague's browser.
 pub fn open_copied_link(tab: BrowserTab) -> BrowserTab {
   tab.click("Copy link")
@@ -46,11 +51,12 @@ pub fn run_now(tab: BrowserTab, second: Int, alarm: Alarm) {
 
 pub fn open_quiet_cruise(tab: BrowserTab) { tab.type("Case", "Case 6: A quiet cruise") }
 
-// The ticket's second case: the unexplained shutdown, with “Off target” switched off at 1:00.
-pub fn switch_off_too_late(tab: BrowserTab) {
-  go_to(tab, 60)
-  tab.click("Off target monitor")
-  wait(1s)
+// A quiet cruise, with this unit shorted at 0:10.
+pub fn open_cruise_with_short(unit: Str) -> BrowserTab {
+  tab = open_tab("/?flight=blank")
+  go_to(tab, 10)
+  pick(tab, unit, "Short it, to drain power")
+  tab
 }
 
 pub fn trial_counts(tab: BrowserTab) -> Text { tab.texts(css(".counts"))[0] }

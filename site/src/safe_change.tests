@@ -1,5 +1,8 @@
 import test_tabs { BrowserTab, css, open_tab, wait }
-import ./page_helpers { counted, go_to, outcome, pick, script_lines, time_shown, trial_counts }
+import ./page_helpers {
+  abandoned, counted, go_to, outcome, pick, run_now, script_lines, time_shown, tree_level,
+  trial_counts,
+}
 
 with test_tabs
 
@@ -110,4 +113,23 @@ test "an offer can switch a monitor off, which keeps its wait and picks its row'
   expect tab.texts(css(".fix")) == ["The fix: Low battery waits 30 s (usually 3 s) and is off."]
   expect trial_counts(tab) == counted(29, 7, 2)
   expect tab.is_checked(css(".map .alarm-low_battery .square:first-of-type input"))
+}
+
+test "shedding loads on a healthy probe costs two units, and leaves the fix and its offer alone" {
+  set_time_limit(2m)
+  tab = open_tab("/?flight=blank")
+  tab.click("Find a safe change")
+  wait(3s)
+  run_now(tab, 20, :low_battery)
+  expect tab.texts(css(".chain small"))
+    == ["0:21 · by hand · Ran to its end", "0:47 · Ran to its end", "0:59 · Ran to its end"]
+  expect tree_level(tab, 1) == ["#1 Shed loads"]
+  expect tree_level(tab, 2) == ["#2 Swap heater", "#3 Swap radio"]
+  expect abandoned(tab, ".wrongly")
+    == ["0:49 Heater A #2 Swap heater", "1:02 Radio A #3 Swap radio"]
+
+  wait(1s)
+  expect tab.has_text(css("main"), "The fix: The usual settings.")
+  expect trial_counts(tab) == counted(22, 0, 0) and tab.is_visible("Apply")
+  expect tab.texts(css(".answer")) == [first_offer]
 }

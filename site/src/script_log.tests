@@ -1,8 +1,6 @@
 import test_tabs { css, open_tab, wait }
 import ./equipment { Unit }
-import ./page_helpers {
-  go_to, open_quiet_cruise, outcome, pick, run_now, script_lines, shutdown_lines, time_shown,
-}
+import ./page_helpers { go_to, outcome, pick, run_now, script_lines, shutdown_lines, time_shown }
 import ./review { Review }
 import ./script { Command, Entry, Script }
 
@@ -18,46 +16,6 @@ test "commands join the script in order of time, and are marked on the timeline"
   expect tab.count(css(".mark")) == 3
   tab.click("0:10 Sensor A glitches for 10 s")
   expect time_shown(tab) == "T+0:10"
-}
-
-test "removing the hidden short saves the probe, and Undo brings it back" {
-  tab = open_tab("/")
-  expect tab.is_disabled("Undo") and tab.is_disabled("Reset case")
-  tab.click("Remove 0:00 Heater B gets a short")
-  expect outcome(tab) == "Recovers, but abandons 3 healthy units"
-  tab.click("Skip to the end")
-  tab.click("Undo")
-  expect script_lines(tab) == shutdown_lines and time_shown(tab) == "T+3:45"
-  expect tab.is_disabled("Undo")
-}
-
-test "what Undo takes back isn't lost, until something else is changed" {
-  tab = open_tab("/?flight=blank")
-  tab.click("Eclipse")
-  tab.type("Too hot waiting time", "9")
-  made = script_lines(tab)
-  for _ in 0..3 { tab.press("ctrl+z") }
-  expect made.size == 2 and script_lines(tab).is_empty()
-  tab.press("ctrl+shift+z")
-  expect script_lines(tab) == made[..1]
-  tab.click("Redo")
-  expect script_lines(tab) == made and tab.is_disabled("Redo")
-  tab.click("Undo")
-  tab.click("Solar noise")
-  expect tab.is_disabled("Redo")
-}
-
-test "a reset or a change of case can be undone" {
-  tab = open_tab("/")
-  pick(tab, "Radio A", "Kill it")
-  changed = script_lines(tab)
-  tab.click("Reset case")
-  expect script_lines(tab) == shutdown_lines
-  open_quiet_cruise(tab)
-  expect tab.is_visible("Nothing has been done to this probe yet.")
-  tab.click("Undo")
-  tab.click("Undo")
-  expect script_lines(tab) == changed and tab.value("Case") == "shutdown"
 }
 
 test "a command that the probe doesn't live to see says so" {

@@ -1,7 +1,5 @@
 import test_tabs { BrowserTab, css, open_tab, role, wait }
-import ./page_helpers {
-  counted, go_to, outcome, pick, script_lines, switch_off_too_late, time_shown, trial_counts,
-}
+import ./page_helpers { counted, go_to, outcome, pick, script_lines, time_shown, trial_counts }
 
 with test_tabs
 
@@ -13,6 +11,13 @@ fn square(row: Int, column: Int) -> Text {
 fn endings_shown(tab: BrowserTab) -> List<Int> {
   tones: List<Text> = ["sound", "wasteful", "unsettled", "shut-down"]
   tones.map(tone => tab.count(css(".trial .{tone}")))
+}
+
+// Switches “Off target” off at 1:00, which is too late to save the first case but is in the fix.
+fn switch_off_too_late(tab: BrowserTab) {
+  go_to(tab, 60)
+  tab.click("Off target monitor")
+  wait(1s)
 }
 
 test "the grid has the usual settings' endings, and injecting a fault changes nothing in it" {
