@@ -12,19 +12,21 @@ import ./flight_helpers { busy_script }
 import ./script { Command, Second }
 import ./wording
 
-// One of each kind of command, with a recovery by hand last.
-fn some_commands(edit rng: random.Rng) -> List<Command> {
+// The digests were recorded from just these draws. A new kind of command needs a digest of its own.
+fn draw_command(edit rng: random.Rng, may_run_by_hand: Bool) -> (Second, Command) {
   unit = Unit { kind: Kind.all[rng.below(3)], side: Side.all[rng.below(2)] }
   alarm = Alarm.all[rng.below(5)]
-  [
+  var choices: List<Command> = [
     :inject(unit, Fault.all[rng.below(3)]),
     :repair(unit),
     :restore(unit),
     :enter(Hazard.all[rng.below(2)]),
     :set_wait(alarm, 1 + rng.below(30)),
     :set_enabled(alarm, rng.chance(0.5)),
-    :run_by_hand(alarm),
   ]
+
+  if may_run_by_hand { choices.push(:run_by_hand(alarm)) }
+  (Second(rng.below(241)), choices[rng.below(choices.size)])
 }
 
 fn account_of(flight: Flight) -> Text {
@@ -43,17 +45,13 @@ fn account_of(flight: Flight) -> Text {
   account + wording.of_outcome(findings.outcome(flight))
 }
 
-// A digest of 120 flights, whose scripts have only the first few kinds of command.
-fn digest_of_flights(kinds: Int) -> Text {
+// A digest of 120 flights, which are each case with from 0 to 19 commands added.
+fn digest_of_flights(may_run_by_hand: Bool) -> Text {
   var rng = random.new(17), hash = sha256.Sha256()
   for case in Case.all {
     for length in 0..20 {
       var commands = List<(Second, Command)>()
-      for _ in 0..length {
-        choices = some_commands(edit rng)
-        commands.push((Second(rng.below(241)), choices[rng.below(kinds)]))
-      }
-
+      for _ in 0..length { commands.push(draw_command(edit rng, may_run_by_hand)) }
       hash.add(account_of(fly(busy_script(case, commands))))
     }
   }
@@ -63,10 +61,10 @@ fn digest_of_flights(kinds: Int) -> Text {
 
 test "120 scripts with no recovery by hand fly just as they did before there were any" {
   set_time_limit(2m)
-  expect digest_of_flights(6) == "1a562a1e983a81c4"
+  expect digest_of_flights(may_run_by_hand: false) == "1a562a1e983a81c4"
 }
 
 test "120 scripts that may run recoveries by hand fly just as they always have" {
   set_time_limit(2m)
-  expect digest_of_flights(7) == "eccf32d23adf74a5"
+  expect digest_of_flights(may_run_by_hand: true) == "eccf32d23adf74a5"
 }
