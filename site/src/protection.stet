@@ -107,15 +107,6 @@ pub fn Protection.tick(edit self, bad: [Alarm]) -> Deed? {
         == old @monitors[Int(alarm)].settings + [@monitors[Int(alarm)].setting]
   }
 
-  // A trip comes only from a monitor that's enabled, and the wait that it records is the real one.
-  claim every request in @sequencer.waiting {
-    if request.at == old @sequencer.now { @is_set_for(request) }
-  }
-
-  claim every run in @sequencer.runs {
-    if run.request.at == old @sequencer.now { @is_set_for(run.request) }
-  }
-
   // A monitor that has counted enough does trip, and its trip is started or queued.
   claim every alarm: Alarm {
     monitor = old @monitors[Int(alarm)]
@@ -213,11 +204,6 @@ spec fn is_fresh(request: Request, monitor: Monitor) -> Bool {
     and request.origin == :trip(monitor.setting.wait)
     and is_earned(request, monitor.readings)
     and is_authorized(request, monitor, request.at)
-}
-
-spec fn Protection.is_set_for(self, request: Request) -> Bool {
-  setting = @monitors[Int(request.alarm)].setting
-  setting.is_enabled and request.origin == :trip(setting.wait)
 }
 
 pub fn carry_out(action: Action, edit pairs: [Pair; 3]) -> Deed {

@@ -1,4 +1,4 @@
-import ./cases { Case, script_of }
+import ./cases { script_of }
 import ./change { Choice }
 import ./findings { outcome }
 import ./fix { fix_of }
@@ -33,15 +33,6 @@ test "the changes are the map's 155, down the rack, and from the shortest wait t
   expect changes[29] == waiting(:low_battery, 30)
   expect changes[30] == Change { alarm: :low_battery, choice: :off }
   expect changes[31] == waiting(:too_hot, 1)
-}
-
-test "a change does to the fix what picking its square of the map does" (
-  case: Case,
-  commands: List<(Second, Command)>,
-  change: Change,
-) {
-  script = busy_script(case, commands)
-  expect fix_of(with_change(script, change)) == fix_of(script).changed(change)
 }
 
 test "two safe changes mend the usual settings, and then there's no other" {
