@@ -138,6 +138,11 @@ Nothing above depends on a check at run time. Outside the flight, an index or a 
 - **A search that's stopped offers nothing,** since the best so far may not be the best. Picking a trial or another case doesn't stop one, unless that changes the fix or the strike time.
 - **Cycles are numbered in the order of their first recoveries.** Where two frames overlap in a lane, they have different heights.
 
+## Known faults
+- A double click on a line's ✕ can remove two lines, since the next one moves under the pointer. Undo brings them back one at a time.
+- Copy link can pass on a damaged address. If you add `#abc` to the address of the unchanged first case, that address stays, and is what's copied.
+- Some displays lose detail. At 320 pixels wide, the 20× button is almost off the screen. High contrast hides the trips' dots and the map's chosen squares, and makes every bar look hollow. On paper, the map stops at about 18 s, and the readouts and dashed lines can't be read.
+
 ## The code
 Everything is in site/src. A flight is a pure function of its script, so the page's state is little more than a script, a strike time and a playhead.
 
