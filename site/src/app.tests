@@ -1,7 +1,21 @@
 import test_tabs { css, open_tab, wait }
-import ./page_helpers { outcome, time_shown }
+import ./page_helpers { counted, outcome, script_lines, shutdown_lines, time_shown, trial_counts }
 
 with test_tabs
+
+test "the example in README.md runs as shown" {
+  tab = open_tab("/")
+  expect outcome(tab) == "Shuts down at 3:45"
+  expect script_lines(tab) == shutdown_lines
+  tab.click("#2 Swap heater at 0:35")
+  expect tab.has_text(css(".inspector"), "Set off by #1 Swap sensor")
+  expect tab.texts(css(".wrongly b:first-child")) == ["Sensor A", "Heater A", "Radio A"]
+  tab.click("Back to launch")
+  tab.type("Off target waiting time", "7")
+  expect outcome(tab) == "Ends well, with no healthy unit abandoned" and tab.count(css(".bar")) == 0
+  wait(1s)
+  expect trial_counts(tab) == counted(29, 7, 0)
+}
 
 test "the clock runs only while flying, at the chosen speed" {
   tab = open_tab("/")
