@@ -87,6 +87,7 @@ pub type Flight {
   claim every fate in @fates {
     is_rightly_queued(fate.request, @script, @frames, fate.request.at)
   }
+  // Each recovery is the fate of its own request, and of no other.
   claim ends_with_the_runs(@fates, @runs)
   // Each line that asks for a recovery joins the queue, if the probe is alive to hear it. From the
   // next second it waits only behind its equal or better, whatever is done to its monitor.

@@ -41,7 +41,8 @@ pub view Timeline() {
         on.pointerup={@is_scrubbing = false}
         on.pointercancel={@is_scrubbing = false}
       ></div>
-      // A bar's key is its number, so it keeps the focus when the requests with no bar come or go.
+      // The requests with no bar come first, so they lie under the bars. A bar's key is its number,
+      // so that it keeps the focus when those come or go.
       for i, fate in console.flight.fates key fate.run else (-1 - i) {
         <Queued request={fate.request} until={fate.queued_until}/>
         if fate.run is some(position) {
