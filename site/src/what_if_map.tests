@@ -69,6 +69,10 @@ test "the keyboard is told a square's ending, as the pointer is" {
   tab = open_tab("/")
   tab.resize(1440, 900)
   wait(1s)
+
+  // Scrolling dismisses a tooltip, so bring the whole map into view first.
+  tab.hover(css(".map .alarm-no_signal strong"))
+  wait(1s)
   tab.hover("Too cold waits 20 s: Recovers, but abandons 2 healthy units")
   wait(1s)
   expect tab.texts(role(:tooltip))
